@@ -1,0 +1,52 @@
+// What each key does.
+import extra/term_ui as ui
+import extra/tui { Key, Mods }
+import ./app { App }
+import ./level { Tile }
+
+pub const hint = "1 platform 2 spring 3 spikes 4 pickup 5 start 6 exit 0 erase"
+
+// How many tiles the cursor moves while Shift is held.
+const stride = 5
+
+// Returns false for a key that's left to the terminal library, such as Ctrl-Z.
+pub fn press(edit app: App, key: Key, mods: Mods) -> Bool {
+  if mods is not :plain | :shift { return false }
+  app.notice.clear()
+  if heading(key) is some((columns, rows)) {
+    distance = if mods.has_shift or key is :char('A'..='Z') { stride } else { 1 }
+    app.move_cursor(columns * distance, rows * distance)
+  } else if tile_for(key) is some(tile) {
+    app.edit_level(:paint(app.cursor, tile))
+  } else {
+    match key {
+      :char('5') => app.edit_level(:move_start(app.cursor))
+      :char('6') => app.edit_level(:move_exit(app.cursor))
+      :char('q') => ui.quit()
+      else => {}
+    }
+  }
+
+  true
+}
+
+fn heading(key: Key) -> (Int, Int)? {
+  match key {
+    :left | :char('h' | 'H') => (-1, 0)
+    :right | :char('l' | 'L') => (1, 0)
+    :up | :char('k' | 'K') => (0, 1)
+    :down | :char('j' | 'J') => (0, -1)
+    else => none
+  }
+}
+
+fn tile_for(key: Key) -> Tile? {
+  match key {
+    :char('1') => :platform
+    :char('2') => :spring
+    :char('3') => :spikes
+    :char('4') => :pickup
+    :char('0' | 'x') | :delete | :backspace => :empty
+    else => none
+  }
+}
