@@ -22,13 +22,14 @@ pub fn Cell.shifted(self, columns: Int, rows: Int) -> Cell {
   Cell { column: @column + columns, row: @row + rows }
 }
 
-// The start and the exit are two different cells, whose tiles are empty. Every row is `width` long.
+// The start and the exit are two different cells, whose tiles are empty.
 pub type Level {
   rows: List<List<Tile>>,
   pub readonly width: Size,
   pub readonly start: Cell,
   pub readonly exit: Cell,
 }
+  claim every tiles in @rows { tiles.size == @width }
 
 pub fn Level.height(self) -> Size { @rows.size }
 
