@@ -1,0 +1,143 @@
+// Tries every move from every standing spot, and keeps those that work as links.
+import ./ledges { Ledge }
+import ./level { Cell }
+import ./moves { Move, Place, is_at }
+import ./physics { Hero, Input, World, after, collects }
+
+// A player who has this many ticks in which to start a move has room for error.
+pub const comfortable_window = 4
+
+// A move that works. `window` is how many timings in a row get to the same ledge, counted no
+// further than `comfortable_window`.
+pub data Link {
+  from: Cell,
+  to: Place,
+  move: Move,
+  inputs: List<Input>,
+  pickups: List<Cell>,
+  window: Int,
+}
+
+pub fn Link.is_tight(self) -> Bool { @window < comfortable_window }
+
+// Replayed from rest, the link's buttons take the hero to its end, and collect its pickups.
+pub spec fn replays(world: World, link: Link) -> Bool {
+  is_at(after(world, Hero.at(link.from), link.inputs), link.to)
+    and every pickup in link.pickups { collects(world, Hero.at(link.from), link.inputs, pickup) }
+}
+
+// The links that leave a spot are those from `first` up to `end`.
+data LinkRange { first: Size, end: Size }
+
+pub type Network {
+  pub readonly world: World,
+  pub readonly ledges: List<Ledge>,
+  pub readonly links: List<Link>,
+  // For each pickup that a fatal move collects, the spots that such moves start from.
+  pub readonly fatal_grabs: Map<Cell, List<Cell>>,
+  ledge_by_spot: Map<Cell, Ledge>,
+  links_by_spot: Map<Cell, LinkRange>,
+}
+  // **Every link works.**
+  claim every link in @links { replays(@world, link) }
+
+pub fn Network.new(take world: World) -> Network {
+  claim result.world == old world
+
+  all_ledges = ledges.find(world.level)
+  var ledge_by_spot = Map<Cell, Ledge>()
+  for ledge in all_ledges {
+    for spot in ledge.spots() { ledge_by_spot[spot] = ledge }
+  }
+
+  var links = List<Link>(), links_by_spot = Map<Cell, LinkRange>()
+  var fatal_grabs = Map<Cell, List<Cell>>()
+  for spot, _ in ledge_by_spot {
+    first = links.size
+    links.append(explore(world, ledge_by_spot, spot, edit fatal_grabs))
+    links_by_spot[spot] = LinkRange { first, end: links.size }
+  }
+
+  Network { world, ledges: all_ledges, links, fatal_grabs, ledge_by_spot, links_by_spot }
+}
+
+// Returns the links from one spot. Of several moves to the same place, the plainest is kept, unless
+// a later one collects more or is easier to time.
+fn explore(
+  world: World,
+  ledge_by_spot: Map<Cell, Ledge>,
+  from: Cell,
+  edit fatal_grabs: Map<Cell, List<Cell>>,
+) -> List<Link> {
+  claim every link in result { replays(world, link) }
+
+  var links = List<Link>()
+  for move in moves.all {
+    if not move.suits(world, from) { continue }
+    tried = moves.attempt(world, from, move)
+    to = tried.end else {
+      for pickup in tried.pickups { fatal_grabs.get_or_insert(pickup, []).push_unique(from) }
+      continue
+    }
+
+    if to == :spot(from) and tried.pickups.is_empty() { continue }
+    var link = Link {
+      from,
+      to,
+      move,
+      inputs: tried.inputs,
+      pickups: tried.pickups,
+      window: comfortable_window,
+    }
+
+    // Measuring the window takes several more attempts, so first see if it could matter.
+    if links.any(kept => kept.is_as_good_as(link)) { continue }
+    link.window = timing_window(world, ledge_by_spot, link)
+    if links.any(kept => kept.is_as_good_as(link)) { continue }
+    links.retain(kept => not link.is_as_good_as(kept))
+    links.push(link)
+  }
+
+  links
+}
+
+fn Link.is_as_good_as(self, other: Link) -> Bool {
+  @to == other.to and @window >= other.window and other.pickups.all(pickup => @pickups.has(pickup))
+}
+
+// Tries the move earlier and earlier until it misses, and then later and later.
+fn timing_window(world: World, ledge_by_spot: Map<Cell, Ledge>, link: Link) -> Int {
+  // There's nothing to time if the hero might as well walk.
+  if link.pickups.is_empty() and share_ledge(ledge_by_spot, :spot(link.from), link.to) {
+    return comfortable_window
+  }
+
+  var window = 1
+  for direction in [-1, 1] {
+    var slip = direction
+    while window < comfortable_window {
+      end = moves.attempt(world, link.from, link.move, slip).end else break
+      if not share_ledge(ledge_by_spot, end, link.to) { break }
+      window += 1
+      slip += direction
+    }
+  }
+
+  window
+}
+
+fn share_ledge(ledge_by_spot: Map<Cell, Ledge>, a: Place, b: Place) -> Bool {
+  if a is :spot(one) and b is :spot(other) {
+    ledge_by_spot.get(one) == ledge_by_spot.get(other)
+  } else {
+    a == b
+  }
+}
+
+// The ledge that this cell is a standing spot of.
+pub fn Network.ledge_at(self, cell: Cell) -> Ledge? { @ledge_by_spot.get(cell) }
+
+pub fn Network.links_from(self, cell: Cell) -> [Link] {
+  range = @links_by_spot.get(cell) else return @links[..0]
+  @links[range.first..range.end]
+}

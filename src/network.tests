@@ -1,0 +1,53 @@
+import ./physics { Physics }
+import ./samples { Sketch, Tuning, at, outdoors }
+
+// The widest timing window among the links over a gap, or none if it can't be crossed.
+fn window_over(gap: Int, speed: physics.Rate = 180) -> Int? {
+  picture = ["S.{".".repeat(gap)}...E", "##{".".repeat(gap)}####"]
+  found = Network.new(outdoors(picture, Physics { ..physics.standard, speed }))
+  crossings = found.links.filter(link => link.from.column < 2 and link.to == :spot(at(2 + gap, 1)))
+  crossings.map(link => link.window).max()
+}
+
+// A jump is 27 ticks in the air, and the hero is 600 wide. So a gap of 5 tiles leaves
+// 27 * speed + 600 - 5000 to spare, which at a speed of 180 is 460, or 3 of the ticks before the
+// edge.
+test "a wider gap or a slower hero leaves less room for error, and then none" {
+  expect window_over(4) == comfortable_window and window_over(5) == 3 and window_over(6) is none
+  expect window_over(5, 200) == comfortable_window and window_over(5, 170) == 1
+  expect window_over(5, 160) is none
+}
+
+test "the plainest move to each place is the one that's kept" {
+  found = Network.new(outdoors(["S....E", "###.##"]))
+  expect found.links_from(at(1, 1)).map(link => "{link.move} to {link.to}")
+    == ["walk left to 0,1", "walk right to 2,1", "jump 3 right to 4,1", "jump 4 right to exit"]
+  expect found.links_from(at(3, 1)).is_empty()
+}
+
+test "a move that comes back to its spot is a link only if it collects something" {
+  found = Network.new(outdoors(["o....", ".....", "S...E", "#####"]))
+  expect found.links_from(at(0, 1)).any(link => link.to == :spot(at(0, 1)))
+  expect not found.links_from(at(3, 1)).any(link => link.to == :spot(at(3, 1)))
+}
+
+test "no move that works is forgotten, nor a pickup that it collects" (
+  sketch: Sketch,
+  tuning: Tuning,
+) {
+  world = World { level: sketch.level(), physics: tuning.physics() }
+  found = Network.new(world)
+  for spot in found.ledges.flat_map(ledge => ledge.spots()) {
+    links = found.links_from(spot)
+    expect links.all(link => link.from == spot)
+    for move in moves.all.filter(move => move.suits(world, spot)) {
+      tried = moves.attempt(world, spot, move)
+      end = tried.end else continue
+      if end is :spot(cell) { expect found.ledge_at(cell) is not none }
+      expect end == :spot(spot) or links.any(link => link.to == end)
+      for pickup in tried.pickups {
+        expect links.any(link => link.to == end and link.pickups.has(pickup))
+      }
+    }
+  }
+}
