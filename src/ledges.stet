@@ -12,6 +12,8 @@ pub Ledge is Shown {
   }
 }
 
+pub fn Ledge.first_spot(self) -> Cell { Cell { column: @first, row: @row } }
+
 pub fn Ledge.spots(self) -> List<Cell> {
   List.filled_by(@last - @first + 1, offset => Cell { column: @first + offset, row: @row })
 }

@@ -1,0 +1,96 @@
+import ./level { Cell }
+import ./network { Link }
+import ./physics { Hero }
+import ./samples { Sketch, Tuning, at, outdoors }
+
+fn standing_at(survey: Survey, cell: Cell) -> Standing? {
+  survey.network.ledge_at(cell).map(ledge => survey.standing(ledge))
+}
+
+test "ledges are reachable, tight, pits or out of reach" {
+  survey = Survey.new(outdoors([
+    "....................",
+    "##..................",
+    "....................",
+    "....................",
+    "....................",
+    "S.................E.",
+    "###.###.....########",
+    "###.###.....########",
+    "###.###.....########",
+    "###.###.....########",
+    "#######.....########",
+  ]))
+
+  expect standing_at(survey, at(5, 5)) == :reachable and standing_at(survey, at(3, 1)) == :pit
+  expect standing_at(survey, at(13, 5)) == :tight and standing_at(survey, at(0, 10)) == :unreachable
+  expect survey.route()?.tight_jumps == 1
+}
+
+test "with no route to the exit, a ledge is a pit only if there's no way back either" {
+  survey = Survey.new(outdoors([
+    "S..........E", "#.#........#", "#.#.........", "#.#.........", "#.#.........", "###.........",
+  ]))
+  expect survey.route() is none
+  expect standing_at(survey, at(2, 5)) == :reachable and standing_at(survey, at(1, 1)) == :pit
+}
+
+test "a route goes the long way round to avoid a tight jump" {
+  survey = Survey.new(outdoors(["S......E", "##.....#", "........", "....#..."]))
+  expect survey.route()?.tight_jumps == 0
+}
+
+test "a route walks on flat ground, and bounces from spring to spring" {
+  flat = Survey.new(outdoors(["S.........E", "###########"])).route() else panic("no route")
+  expect not flat.inputs.any(input => input.holds_jump)
+  expect Survey.new(outdoors(["S................E", "#=......=......=.#"])).reaches_exit()
+}
+
+test "nothing is reachable from a start in the air" {
+  survey = Survey.new(outdoors(["S..", "..E", "###"]))
+  expect survey.route() is none and standing_at(survey, at(0, 1)) == :unreachable
+}
+
+// The plain way to search: go over all the links until nothing is added.
+fn closure(links: [Link], from: Place) -> Set<Place> {
+  var places = Set.of([from])
+  loop {
+    size = places.size
+    for link in links {
+      if places.has(:spot(link.from)) { places.add(link.to) }
+    }
+
+    if places.size == size { return places }
+  }
+}
+
+test "every spot stands as a plain search says, and the route replays" (
+  sketch: Sketch,
+  tuning: Tuning,
+) {
+  world = World { level: sketch.level(), physics: tuning.physics() }
+  survey = Survey.new(world)
+  (links, start) = (survey.network.links, Place.spot(world.level.start))
+  reached = closure(links, start)
+  reached_easily = closure(links.filter(link => link.window > 3), start)
+  for spot in survey.network.ledges.flat_map(ledge => ledge.spots()) {
+    onward = closure(links, :spot(spot))
+    expected: Standing = if not reached.has(:spot(spot)) {
+      :unreachable
+    } else if not onward.has(:exit) and not onward.has(start) {
+      :pit
+    } else if reached_easily.has(:spot(spot)) {
+      :reachable
+    } else {
+      :tight
+    }
+
+    expect standing_at(survey, spot) == expected
+  }
+
+  expect survey.reaches_exit() == reached.has(:exit)
+  if survey.route() is some(found) {
+    expect world.replay(Hero.at(world.level.start), found.inputs).last()?.phase == :finished
+    expect (found.tight_jumps == 0) == reached_easily.has(:exit)
+  }
+}
