@@ -44,6 +44,17 @@ pub fn Level.tile(self, cell: Cell) -> Tile {
   @rows[cell.row][cell.column]
 }
 
+pub fn Level.pickups(self) -> List<Cell> {
+  var cells = List<Cell>()
+  for row, tiles in @rows {
+    for column, tile in tiles {
+      if tile is :pickup { cells.push(Cell { column, row }) }
+    }
+  }
+
+  cells
+}
+
 pub type Edit = paint(Cell, Tile) | move_start(Cell) | move_exit(Cell)
 
 pub table Refusal | message: Str {

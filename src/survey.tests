@@ -1,6 +1,3 @@
-import ./level { Cell }
-import ./network { Link }
-import ./physics { Hero }
 import ./samples { Sketch, Tuning, at, outdoors }
 
 fn standing_at(survey: Survey, cell: Cell) -> Standing? {
@@ -25,6 +22,8 @@ test "ledges are reachable, tight, pits or out of reach" {
   expect standing_at(survey, at(5, 5)) == :reachable and standing_at(survey, at(3, 1)) == :pit
   expect standing_at(survey, at(13, 5)) == :tight and standing_at(survey, at(0, 10)) == :unreachable
   expect survey.route()?.tight_jumps == 1
+  expect survey.needed_tight_links().map(link => (link.from, link.to))
+    == [(at(6, 5), :spot(at(12, 5)))]
 }
 
 test "with no route to the exit, a ledge is a pit only if there's no way back either" {
@@ -49,6 +48,49 @@ test "a route walks on flat ground, and bounces from spring to spring" {
 test "nothing is reachable from a start in the air" {
   survey = Survey.new(outdoors(["S..", "..E", "###"]))
   expect survey.route() is none and standing_at(survey, at(0, 1)) == :unreachable
+}
+
+fn verdicts(picture: [Text]) -> List<Verdict> {
+  survey = Survey.new(outdoors(picture))
+  survey.world().level.pickups().map(pickup => survey.verdict(pickup))
+}
+
+test "a pickup is safe on the way, a trap in a pit, and out of reach in the sky" {
+  expect verdicts([
+    ".....o.",
+    ".......",
+    ".......",
+    ".......",
+    ".......",
+    "So....E",
+    "###.###",
+    "###.###",
+    "###.###",
+    "###o###",
+    "#######",
+  ]) == [:trap, :safe, :unreachable]
+}
+
+test "a pickup that can only be taken on the way to one's death is a trap" {
+  expect verdicts(["S...E", "##.##", "##.##", "##o##"]) == [:trap]
+}
+
+test "a pickup behind the exit isn't safe, since the exit ends the level" {
+  expect verdicts(["#####", "S.E.o", "#####"]) == [:unreachable]
+}
+
+fn link_through(pickup: Cell, from: Cell, to: Place) -> Link {
+  Link { from, to, move: moves.all[0], inputs: [], pickups: [pickup], window: 4 }
+}
+
+test "a pickup isn't safe if the way to it and the way on are different links" {
+  links = [
+    link_through(at(9, 9), from: at(0, 1), to: :spot(at(1, 1))),
+    link_through(at(9, 9), from: at(2, 1), to: :exit),
+  ]
+
+  from_start = Tree.grow(links, :spot(at(0, 1)), :from_root)
+  expect find_safe_pickups(links, from_start, Tree.grow(links, :exit, :to_root)).is_empty()
 }
 
 // The plain way to search: go over all the links until nothing is added.
@@ -92,5 +134,27 @@ test "every spot stands as a plain search says, and the route replays" (
   if survey.route() is some(found) {
     expect world.replay(Hero.at(world.level.start), found.inputs).last()?.phase == :finished
     expect (found.tight_jumps == 0) == reached_easily.has(:exit)
+  }
+}
+
+test "a pickup is safe exactly if a plain search says so, and its route collects it" (
+  sketch: Sketch,
+  tuning: Tuning,
+) {
+  world = World { level: sketch.level(), physics: tuning.physics() }
+  survey = Survey.new(world)
+  links = survey.network.links
+  reached = closure(links, :spot(world.level.start))
+  for pickup in world.level.pickups() {
+    is_safe = links.any(link => {
+      link.pickups.has(pickup)
+        and reached.has(:spot(link.from))
+        and closure(links, link.to).has(:exit)
+    })
+
+    expect (survey.verdict(pickup) is :safe) == is_safe
+    found = survey.route_through(pickup) else continue
+    trail = world.replay(Hero.at(world.level.start), found.inputs)
+    expect trail.any(hero => hero.corners().has(pickup)) and trail.last()?.phase == :finished
   }
 }
