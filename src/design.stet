@@ -1,0 +1,57 @@
+// A level and its physics, with everything that's been found out about them. The editor holds these
+// only as a Design, so its findings can't be out of date.
+import ./level { Level }
+import ./losses { Losses, lists_what_is_lost }
+import ./physics { Physics, World }
+import ./survey { Survey }
+
+// The latest change to the physics. `before` is the level as it is now, under the earlier physics.
+pub data Change { before: Frozen<Survey>, losses: Losses }
+
+pub type Design { pub readonly survey: Frozen<Survey>, pub readonly change: Frozen<Change>? }
+  claim if @change is some(change) {
+    change.before.network.world.level == @survey.network.world.level
+      and lists_what_is_lost(
+        change.losses.links, change.before.network.links, @survey.network.links,
+      )
+  }
+
+pub fn Design.new(take world: World) -> Design {
+  claim result.survey.network.world == old world and result.change is none
+
+  Design { survey: Frozen.of(Survey.new(world)), change: none }
+}
+
+pub fn Design.world(self) -> read World { @survey.network.world }
+
+// The same level under other physics, with what that loses.
+pub fn Design.with_physics(self, physics: Physics) -> Design {
+  claim result.survey.network.world == World { level: @survey.network.world.level, physics }
+  claim result.change is some(change) and change.before.network.links == @survey.network.links
+
+  survey = Frozen.of(Survey.new(World { level: @world().level, physics }))
+  losses = Losses.between(@survey.value, survey.value)
+  Design { change: Frozen.of(Change { before: @survey, losses }), survey }
+}
+
+// All that it takes to make a Design again, which is far smaller than the Design.
+pub data Recipe { world: World, earlier_physics: Physics? = none }
+
+pub fn Design.recipe(self) -> Recipe {
+  Recipe { world: @world(), earlier_physics: @change.map(change => change.before.world().physics) }
+}
+
+pub fn Design.from_recipe(recipe: Recipe) -> Design {
+  claim result.survey.network.world == recipe.world
+
+  earlier = recipe.earlier_physics else return Design.new(recipe.world)
+  Design.new(World { level: recipe.world.level, physics: earlier })
+    .with_physics(recipe.world.physics)
+}
+
+// The losses are worked out again for the edited level, so they shrink as the designer mends it.
+pub fn Design.with_level(self, take level: Level) -> Design {
+  var recipe = @recipe()
+  recipe.world.level = level
+  Design.from_recipe(recipe)
+}

@@ -1,0 +1,66 @@
+import ./ledges
+import ./level { Cell }
+import ./moves { Place }
+import ./physics { standard }
+import ./samples { Sketch, Tuning, at, outdoors }
+
+fn losses_of(design: Design) -> Losses { design.change?.losses else panic("nothing changed") }
+
+// A step three tiles high, which the standard jump just makes.
+fn step_up() -> Design {
+  Design.new(outdoors(["..o..E", "..####", "..####", "S.####", "######"]))
+}
+
+const weak_jump = Physics { ..standard, jump: 450 }
+
+test "a weaker jump loses a step, with its ledge, its pickup and the exit" {
+  losses = losses_of(step_up().with_physics(weak_jump))
+  expect losses.out_of_reach.map(ledge => "{ledge}") == ["ledge 2-4,4"]
+  expect losses.pickups == [at(2, 4)] and losses.is_exit_lost and losses.new_pits.is_empty()
+  expect losses.links[..losses.severed_count].map(link => "{link.from} to {link.to}")
+    == ["0,1 to 2,4", "0,1 to 3,4", "1,1 to 2,4", "1,1 to 3,4"]
+}
+
+test "a weaker jump turns a hollow into a pit" {
+  hollow = Design.new(outdoors(["S...E", "##.##", "##.##", "##.##", "#####"]))
+  losses = losses_of(hollow.with_physics(weak_jump))
+  expect losses.new_pits.map(ledge => "{ledge}") == ["ledge 2,1"] and not losses.is_exit_lost
+}
+
+test "the same physics loses nothing" {
+  expect losses_of(step_up().with_physics(standard)).links.is_empty()
+}
+
+test "the losses follow the level as it's mended" {
+  broken = step_up().with_physics(weak_jump)
+  var level = copy broken.world().level
+  level.apply(:paint(at(1, 1), :platform))
+  losses = losses_of(broken.with_level(level))
+  expect losses.out_of_reach.is_empty() and not losses.is_exit_lost
+}
+
+// Every pair of places that some move joins, found without a Network.
+fn joined_pairs(world: World) -> Set<(Cell, Place)> {
+  var pairs = Set<(Cell, Place)>()
+  for spot in ledges.find(world.level).flat_map(ledge => ledge.spots()) {
+    for move in moves.all.filter(move => move.suits(world, spot)) {
+      tried = moves.attempt(world, spot, move)
+      end = tried.end else continue
+      if end != :spot(spot) or not tried.pickups.is_empty() { pairs.add((spot, end)) }
+    }
+  }
+
+  pairs
+}
+
+test "the lost links are the pairs of places that moves no longer join, each listed once" (
+  sketch: Sketch,
+  first: Tuning,
+  second: Tuning,
+) {
+  before = World { level: sketch.level(), physics: first.physics() }
+  changed = Design.new(before).with_physics(second.physics())
+  listed = losses_of(changed).links.map(link => (link.from, link.to))
+  expected = joined_pairs(before).difference(joined_pairs(changed.world()))
+  expect Set.of(listed) == expected and listed.size == expected.size
+}

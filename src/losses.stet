@@ -1,0 +1,82 @@
+// What a change in the physics takes away from a level.
+import ./ledges { Ledge }
+import ./level { Cell }
+import ./moves { Place }
+import ./network { Link, Network }
+import ./survey { Survey }
+
+pub data Losses {
+  // One link for each pair of places that no move joins any more.
+  links: List<Link>,
+  // The links at the front of that list that were between ledges that nothing joins any more. The
+  // rest can be made up for by taking off from, or landing on, another spot.
+  severed_count: Size,
+  out_of_reach: List<Ledge>,
+  new_pits: List<Ledge>,
+  // The pickups that were safe and no longer are.
+  pickups: List<Cell>,
+  is_exit_lost: Bool,
+}
+
+// One of these links goes from and to the same places as `link`.
+pub spec fn joins(links: [Link], link: Link) -> Bool {
+  any other in links { other.from == link.from and other.to == link.to }
+}
+
+// **Every lost link is listed,** and nothing else is.
+pub spec fn lists_what_is_lost(listed: [Link], before: [Link], after: [Link]) -> Bool {
+  (every link in before { joins(after, link) or joins(listed, link) })
+    and every link in listed { before.has(link) and not joins(after, link) }
+}
+
+// Compares two surveys of one level.
+pub fn Losses.between(before: Survey, after: Survey) -> Losses {
+  claim lists_what_is_lost(result.links, before.network.links, after.network.links)
+
+  crossings = Set.of(after.network.links.map(link => crossing(after.network, link)))
+  var links = lost_links(before.network.links, after.network.links)
+  links.sort_by(link => not is_severed(link, after.network, crossings))
+  ledges = after.network.ledges
+  Losses {
+    severed_count: links.count(link => is_severed(link, after.network, crossings)),
+    links,
+    out_of_reach: ledges.filter(ledge => {
+      after.standing(ledge) is :unreachable and before.standing(ledge) is not :unreachable
+    }),
+    new_pits: ledges.filter(ledge => {
+      after.standing(ledge) is :pit and before.standing(ledge) is not :pit
+    }),
+    pickups: after.world().level.pickups().filter(pickup => {
+      before.verdict(pickup) is :safe and after.verdict(pickup) is not :safe
+    }),
+    is_exit_lost: before.reaches_exit() and not after.reaches_exit(),
+  }
+}
+
+fn lost_links(before: [Link], after: [Link]) -> List<Link> {
+  claim lists_what_is_lost(result, before, after)
+
+  kept = Set.of(after.map(link => (link.from, link.to)))
+  var lost = List<Link>(), listed = Set<(Cell, Place)>()
+  for link in before {
+    ends = (link.from, link.to)
+    if not kept.has(ends) and not listed.has(ends) {
+      listed.add(ends)
+      lost.push(link)
+    }
+  }
+
+  lost
+}
+
+type Crossing = (Ledge?, Ledge?)
+
+fn is_severed(link: Link, network: Network, crossings: Set<Crossing>) -> Bool {
+  (from, to) = crossing(network, link)
+  from != to and not crossings.has((from, to))
+}
+
+// The ledges that a link goes from and to. The exit is on none.
+fn crossing(network: Network, link: Link) -> Crossing {
+  (network.ledge_at(link.from), if link.to is :spot(cell) { network.ledge_at(cell) } else { none })
+}
