@@ -8,6 +8,7 @@ import terminal
 import extra/term_ui as ui
 import ./app { App }
 import ./level { Level }
+import ./physics { World }
 import ./view
 
 // Edits a platform level.
@@ -33,7 +34,7 @@ fn run_on_screen(edit app: App) -> ui.Ending {
 
 fn main() -> u8 {
   _ = cli.read<Options>("jumpreach") catch e { return cli.report(e) }
-  var app = App.new(Level.blank())
+  var app = App.new(World { level: Level.blank(), physics: physics.standard })
   ending = run_on_screen(edit app) catch e {
     return io.report(1, "jumpreach: can't use the terminal: {e}")
   }

@@ -1,7 +1,8 @@
 // Draws the level. A tile is two columns wide and one row tall, which is about square.
 import extra/tui { Frame, Style }
 import ./app { App }
-import ./level { Cell, Level, Tile }
+import ./level { Cell, Level }
+import ./looks { Look }
 
 const tile_columns = 2
 
@@ -28,34 +29,32 @@ fn Camera.cell_at(self, column: Int, row: Int) -> Cell {
   Cell { column: (column - @left).floor_div(tile_columns), row: @bottom - row }
 }
 
-data Look { glyph: Str, style: Style = Style {} }
+fn look_of(app: App, cell: Cell) -> Look {
+  level = app.level()
+  if not level.has(cell) {
+    is_border = -1 <= cell.column <= level.width and 0 <= cell.row <= level.height()
+    return if is_border { looks.wall } else { looks.nothing }
+  }
 
-table tile_look(tile: Tile) -> Look {
-  :empty    => Look { glyph: "  " }
-  :platform => Look { glyph: "██", style: Style { color: :numbered(240) } }
-  :spring   => Look { glyph: "╥╥", style: Style { color: :cyan, bold: true } }
-  :spikes   => Look { glyph: "▲▲", style: Style { color: :white } }
-  :pickup   => Look { glyph: "()", style: Style { bold: true } }
+  if cell == level.start { return looks.start }
+  if cell == level.exit { return looks.exit }
+  match level.tile(cell) {
+    :empty => looks.nothing
+    :spikes => looks.spikes
+    :pickup => looks.pickup(app.survey().verdict(cell))
+    :platform => ground_look(app, cell)
+    :spring => Look { glyph: looks.spring_glyph, style: ground_look(app, cell).style }
+  }
 }
 
-const wall_look = Look { glyph: "░░", style: Style { color: :numbered(238) } }
-
-fn look_of(app: App, cell: Cell) -> Look {
-  level = app.level
-  if cell == level.start {
-    return Look { glyph: "St", style: Style { color: :cyan, bold: true } }
-  }
-
-  if cell == level.exit {
-    return Look { glyph: "Ex", style: Style { color: :cyan, bold: true } }
-  }
-
-  if not level.has(cell) and level.tile(cell).is_solid { return wall_look }
-  tile_look(level.tile(cell))
+// A solid tile shows the standing of the ledge on top of it.
+fn ground_look(app: App, cell: Cell) -> Look {
+  ledge = app.survey().network.ledge_at(cell.shifted(0, 1)) else return looks.rock
+  looks.ledge(app.survey().standing(ledge))
 }
 
 pub fn draw(edit frame: Frame, app: App) {
-  camera = Camera.new(frame, app.level, app.cursor)
+  camera = Camera.new(frame, app.level(), app.cursor)
   for row in 0..frame.rows {
     for column in 0..frame.columns {
       cell = camera.cell_at(column, row)
@@ -69,10 +68,10 @@ pub fn draw(edit frame: Frame, app: App) {
   draw_cursor(edit frame, camera, app)
 }
 
-// A full block looks blank in reverse video, so under the cursor it's shaded.
+// A full block looks blank in reverse video, so under the cursor it's hatched.
 fn draw_cursor(edit frame: Frame, camera: Camera, app: App) {
-  glyph = if app.level.tile(app.cursor) is :platform {
-    "▒▒"
+  glyph = if app.level().tile(app.cursor) is :platform {
+    "##"
   } else {
     look_of(app, app.cursor).glyph
   }

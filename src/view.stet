@@ -1,10 +1,11 @@
 // What the screen shows. This runs again after every key or timer, so the state changes only inside
 // a handler.
 import extra/term_ui as ui
-import extra/tui { Style }
 import ./app { App }
 import ./controls
+import ./looks
 import ./map_view
+import ./status_view
 
 pub fn show(edit app: App) {
   ui.intercept_keys(event => {
@@ -13,11 +14,8 @@ pub fn show(edit app: App) {
   })
 
   ui.canvas((edit frame) => map_view.draw(edit frame, app))
-  if app.notice.is_empty() {
-    ui.label("{app.cursor} {app.level.tile(app.cursor).title}")
-  } else {
-    ui.label(app.notice, style: Style { bold: true })
-  }
-
-  ui.label(controls.hint, style: Style { dim: true })
+  status_view.summary(app.survey())
+  status_view.cursor_line(app)
+  status_view.legend()
+  ui.label(controls.hint, style: looks.faint)
 }

@@ -1,11 +1,13 @@
 // A Session runs the view with no terminal.
 import extra/tui { Frame }
 import ./level { Cell, Level }
+import ./physics { World }
 
 type Screen { app: App, session: ui.Session }
 
 fn open(picture: [Text], size: (Int, Int) = (80, 24)) -> Screen {
-  Screen { app: App.new(Level.from_picture(picture)), session: ui.Session.new(size) }
+  world = World { level: Level.from_picture(picture), physics: physics.standard }
+  Screen { app: App.new(world), session: ui.Session.new(size) }
 }
 
 fn Screen.frame(edit self) -> Frame {
@@ -18,11 +20,11 @@ fn Screen.press(edit self, keys: Str) -> Text {
   @frame().text()
 }
 
-fn Screen.picture(self) -> List<Text> { @app.level.picture() }
+fn Screen.picture(self) -> List<Text> { @app.level().picture() }
 
 test "each number key places its tile at the cursor" {
   var screen = open(["......", "S....E"])
-  expect screen.press("l1l2l3l4").contains("St██╥╥▲▲()Ex")
+  expect screen.press("l1l2l3l4").contains("St▒▒╥╥▲▲??Ex")
   _ = screen.press("0k5l6")
   expect screen.picture() == ["....SE", ".#=^.."]
 }
@@ -38,4 +40,51 @@ test "the cursor stays in the level, which scrolls to show it" {
   expect not screen.press("hjk").contains("Ex") and screen.app.cursor == Cell { column: 0, row: 0 }
   _ = screen.press("L".repeat(30))
   expect ui.highlighted_text(screen.frame()).trim() == "Ex"
+}
+
+const course: List<Text> = [
+  "o...................",
+  "##..................",
+  "....................",
+  "....................",
+  "....................",
+  "S....o............E.",
+  "###.###.....########",
+  "###.###.....########",
+  "###.###.....########",
+  "###o###.....########",
+  "#######.....########",
+]
+
+// The color of the first run on the screen that has this text.
+fn Screen.color_of(edit self, text: Str) -> tui.Color? {
+  @frame().runs().flat_map(runs => runs).first_where(run => run.text.contains(text))?.style.color
+}
+
+test "ledges and pickups are colored, and summed up in words" {
+  var screen = open(course)
+  text = screen.press("")
+  expect text.contains("██████  ██████          ▓▓▓▓▓▓▓▓▓▓▓▓██▓▓")
+  expect text.contains("1 tight jump  5/6 ledges reached  1 pit  1/3 pickups safe")
+  expect screen.color_of("▒▒▒▒") == :numbered(244) and screen.color_of("▓▓▓▓") == :yellow
+  expect screen.color_of("▚▚") == :red and screen.color_of("()") == :green
+}
+
+test "the findings follow each edit" {
+  var screen = open(course)
+  expect not screen.press("LLj1").contains("tight jump")
+  expect screen.press("0").contains("1 tight jump")
+}
+
+test "the line under the map describes what's at the cursor" {
+  var screen = open(course)
+  expect screen.press("").contains("0,5 start. The ledge 0-2,5 is reachable")
+  expect screen.press("lllJ").contains("3,0 platform. The ledge 3,1 is a pit with no way out")
+  expect screen.press("k").contains("3,1 pickup: a trap, with no way on to the exit")
+}
+
+test "it says why there's no route" {
+  var screen = open(["S.#.E", "#####"])
+  expect screen.press("").contains("No route to the exit")
+  expect screen.press("j0").contains("The start has no ground")
 }

@@ -28,7 +28,7 @@ fn main() {
   :started(child) = exec.start(program, options) else panic("it didn't start")
   terminal = Exec.stream(child, :input) else panic("it has no terminal")
   var screen = tui.Pane.new(80, 24, 0)
-  wait_for(terminal, edit screen, "1,1 empty")
+  wait_for(terminal, edit screen, "1,1 start")
   terminal.add("l3".bytes)
   wait_for(terminal, edit screen, "2,1 spikes")
   terminal.add("q".bytes)

@@ -1,0 +1,86 @@
+// The lines below the map, which say in words what it shows.
+import extra/term_ui as ui
+import extra/tui { Run, Style }
+import ./app { App }
+import ./looks { Look }
+import ./physics { ticks_per_second }
+import ./survey { Survey }
+
+pub fn summary(survey: Survey) {
+  standings = survey.network.ledges.map(ledge => survey.standing(ledge))
+  reached = standings.count(standing => standing is not :unreachable)
+  pits = standings.count(standing => standing is :pit)
+  pickups = survey.world().level.pickups()
+  safe = pickups.count(pickup => survey.verdict(pickup) is :safe)
+  runs: List<Run> = [
+    exit_summary(survey),
+    Run { text: "  {reached}/{standings.size} ledges reached" },
+    Run { text: "  {pits.with_noun("pit", "pits")}", style: warning_if(pits > 0) },
+    Run { text: "  {safe}/{pickups.size} pickups safe", style: warning_if(safe < pickups.size) },
+  ]
+
+  ui.styled_text(runs, wraps: false)
+}
+
+fn warning_if(is_bad: Bool) -> Style {
+  if is_bad { looks.bad } else { Style {} }
+}
+
+fn exit_summary(survey: Survey) -> Run {
+  if survey.network.ledge_at(survey.world().level.start) is none {
+    return Run { text: "The start has no ground", style: looks.bad }
+  }
+
+  route = survey.route() else return Run { text: "No route to the exit", style: looks.bad }
+  text = "Exit in {seconds(route.inputs.size)}"
+  if route.tight_jumps == 0 { return Run { text, style: looks.good } }
+  Run {
+    text: "{text}, {route.tight_jumps.with_noun("tight jump", "tight jumps")}",
+    style: looks.risky,
+  }
+}
+
+pub fn seconds(ticks: Int) -> Text {
+  tenths = ticks * 10 / ticks_per_second
+  "{tenths / 10}.{tenths % 10} s"
+}
+
+pub fn cursor_line(app: App) {
+  if not app.notice.is_empty() { return ui.label(app.notice, style: looks.strong) }
+  ui.label("{app.cursor} {describe_cursor(app)}")
+}
+
+fn describe_cursor(app: App) -> Text {
+  (survey, level, cursor) = (app.survey(), app.level(), app.cursor)
+  tile = level.tile(cursor)
+  if tile is :pickup { return "pickup: {survey.verdict(cursor).title}" }
+  name = if cursor == level.start {
+    "start"
+  } else if cursor == level.exit {
+    "exit"
+  } else {
+    tile.title
+  }
+
+  spot = if tile.is_solid { cursor.shifted(0, 1) } else { cursor }
+  ledge = survey.network.ledge_at(spot) else return name
+  "{name}. The {ledge} is {survey.standing(ledge).title}"
+}
+
+pub fn legend() {
+  var runs = List<Run>()
+  for (look, title) in [
+    (looks.ledge(:reachable), "reachable"),
+    (looks.ledge(:tight), "tight"),
+    (looks.ledge(:pit), "pit"),
+    (looks.ledge(:unreachable), "out of reach"),
+    (looks.pickup(:safe), "safe"),
+    (looks.pickup(:trap), "trap"),
+    (looks.pickup(:unreachable), "out of reach"),
+  ] {
+    runs.push(Run { text: look.glyph, style: look.style })
+    runs.push(Run { text: " {title} ", style: looks.faint })
+  }
+
+  ui.styled_text(runs, wraps: false)
+}
