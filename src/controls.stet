@@ -13,6 +13,12 @@ const stride = 5
 pub fn press(edit app: App, key: Key, mods: Mods) -> Bool {
   if mods is not :plain | :shift { return false }
   app.notice.clear()
+  if key is :tab {
+    app.browse_links(if mods.has_shift { -1 } else { 1 })
+    return true
+  }
+
+  app.link_index = none
   if heading(key) is some((columns, rows)) {
     distance = if mods.has_shift or key is :char('A'..='Z') { stride } else { 1 }
     app.move_cursor(columns * distance, rows * distance)

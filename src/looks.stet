@@ -10,6 +10,7 @@ pub const good = Style { color: :green }
 pub const risky = Style { color: :yellow }
 pub const bad = Style { color: :red }
 pub const faint = Style { color: :numbered(244) }
+pub const possible = Style { color: :cyan }
 pub const strong = Style { bold: true }
 const landmark = Style { color: :cyan, bold: true }
 

@@ -69,6 +69,7 @@ fn lost_links(before: [Link], after: [Link]) -> List<Link> {
   lost
 }
 
+// The ledges that a link goes from and to.
 type Crossing = (Ledge?, Ledge?)
 
 fn is_severed(link: Link, network: Network, crossings: Set<Crossing>) -> Bool {
@@ -76,7 +77,6 @@ fn is_severed(link: Link, network: Network, crossings: Set<Crossing>) -> Bool {
   from != to and not crossings.has((from, to))
 }
 
-// The ledges that a link goes from and to. The exit is on none.
 fn crossing(network: Network, link: Link) -> Crossing {
-  (network.ledge_at(link.from), if link.to is :spot(cell) { network.ledge_at(cell) } else { none })
+  (network.ledge_at(link.from), network.ledge_under(link.to))
 }

@@ -1,6 +1,8 @@
 // Draws the level. A tile is two columns wide and one row tall, which is about square.
 import extra/tui { Frame, Style }
 import ./app { App }
+import ./arcs { Arc }
+import ./dots { Mark, Position }
 import ./level { Cell, Level }
 import ./looks { Look }
 
@@ -65,7 +67,20 @@ pub fn draw(edit frame: Frame, app: App) {
     }
   }
 
+  draw_arcs(edit frame, camera, app, arcs.to_draw(app))
   draw_cursor(edit frame, camera, app)
+}
+
+// Arcs pass behind everything else.
+fn draw_arcs(edit frame: Frame, camera: Camera, app: App, shown: [Arc]) {
+  var marks = Map<Position, Mark>()
+  for arc in shown { dots.plot(edit marks, arc.trail, arc.style) }
+  for position, mark in marks {
+    cell = Cell { column: position.column.floor_div(tile_columns), row: position.row }
+    if look_of(app, cell) == looks.nothing {
+      frame.put(camera.left + position.column, camera.row_of(cell), mark.text(), mark.style)
+    }
+  }
 }
 
 // A full block looks blank in reverse video, so under the cursor it's hatched.

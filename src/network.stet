@@ -137,6 +137,11 @@ fn share_ledge(ledge_by_spot: Map<Cell, Ledge>, a: Place, b: Place) -> Bool {
 // The ledge that this cell is a standing spot of.
 pub fn Network.ledge_at(self, cell: Cell) -> Ledge? { @ledge_by_spot.get(cell) }
 
+// The exit is on no ledge.
+pub fn Network.ledge_under(self, place: Place) -> Ledge? {
+  if place is :spot(cell) { @ledge_at(cell) } else { none }
+}
+
 pub fn Network.links_from(self, cell: Cell) -> [Link] {
   range = @links_by_spot.get(cell) else return @links[..0]
   @links[range.first..range.end]

@@ -3,6 +3,7 @@ import extra/term_ui as ui
 import extra/tui { Run, Style }
 import ./app { App }
 import ./looks { Look }
+import ./network { Link }
 import ./physics { ticks_per_second }
 import ./survey { Survey }
 
@@ -47,7 +48,21 @@ pub fn seconds(ticks: Int) -> Text {
 
 pub fn cursor_line(app: App) {
   if not app.notice.is_empty() { return ui.label(app.notice, style: looks.strong) }
+  if app.chosen_link() is some(link) { return ui.label(describe_link(link)) }
   ui.label("{app.cursor} {describe_cursor(app)}")
+}
+
+fn describe_link(link: Link) -> Text {
+  var text = "{link.from} → {link.to}: {link.move}"
+  if not link.pickups.is_empty() {
+    text += ", takes {link.pickups.size.with_noun("pickup", "pickups")}"
+  }
+
+  if link.is_tight() {
+    text += ", tight: a window of {link.window.with_noun("tick", "ticks")}"
+  }
+
+  text
 }
 
 fn describe_cursor(app: App) -> Text {

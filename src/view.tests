@@ -64,7 +64,7 @@ fn Screen.color_of(edit self, text: Str) -> tui.Color? {
 test "ledges and pickups are colored, and summed up in words" {
   var screen = open(course)
   text = screen.press("")
-  expect text.contains("██████  ██████          ▓▓▓▓▓▓▓▓▓▓▓▓██▓▓")
+  expect text.contains("██████ ⡇██████          ▓▓▓▓▓▓▓▓▓▓▓▓██▓▓")
   expect text.contains("1 tight jump  5/6 ledges reached  1 pit  1/3 pickups safe")
   expect screen.color_of("▒▒▒▒") == :numbered(244) and screen.color_of("▓▓▓▓") == :yellow
   expect screen.color_of("▚▚") == :red and screen.color_of("()") == :green
@@ -87,4 +87,42 @@ test "it says why there's no route" {
   var screen = open(["S.#.E", "#####"])
   expect screen.press("").contains("No route to the exit")
   expect screen.press("j0").contains("The start has no ground")
+}
+
+// The colors of the arcs on the screen.
+fn Screen.arc_colors(edit self) -> Set<tui.Color> {
+  runs = @frame().runs().flat_map(row => row)
+  Set.of(
+    runs
+      .filter(run => run.text.char_list().any(char => char is '⠁'..='⣿'))
+      .map(run => run.style.color)
+  )
+}
+
+test "arcs are drawn for guidance, for links, and for the tight jumps that the level needs" {
+  var screen = open(course)
+  expect screen.arc_colors() == Set.of([tui.Color.numbered(244), :cyan, :yellow])
+}
+
+test "the arcs stay with the last spot while the cursor is in the air" {
+  var screen = open(course)
+  _ = screen.press("llkkl")
+  expect screen.app.anchor == Cell { column: 2, row: 5 }
+  _ = screen.press("ljj")
+  expect screen.app.anchor == screen.app.cursor
+}
+
+test "Tab goes through the spot's links one at a time, and another key leaves them" {
+  var screen = open(course)
+  expect screen.press("Ll\t").contains("6,5 → 5,5: walk left, takes 1 pickup")
+  expect screen.arc_colors().size <= 1
+  while not screen.press("\t").contains("→ 12,5") {}
+  expect screen.press("").contains("tight: a window of 3 ticks")
+  expect screen.arc_colors() == Set.of([tui.Color.yellow])
+  expect not screen.press("\x1b[Z").contains("→ 12,5") and not screen.press("k").contains("→")
+}
+
+test "Tab says so if there's no link" {
+  var screen = open(["S#E", "###"])
+  expect screen.press("\t").contains("No move from 0,1 gets anywhere")
 }

@@ -1,0 +1,59 @@
+// Chooses the arcs that are drawn over the level. Each is a replay of a move's buttons, so the line
+// on the screen is the path that the hero takes.
+import extra/tui { Style }
+import ./app { App }
+import ./ledges { Ledge }
+import ./level { Cell }
+import ./looks
+import ./moves { Move, Side }
+import ./network { Link, Network }
+import ./physics { Hero, Input, World }
+import ./survey { Survey }
+
+pub data Arc { trail: List<Hero>, style: Style }
+
+fn Arc.new(world: World, from: Cell, inputs: [Input], style: Style) -> Arc {
+  Arc { trail: world.replay(Hero.at(from), inputs), style }
+}
+
+// Later arcs are drawn over earlier ones.
+pub fn to_draw(app: App) -> List<Arc> {
+  survey = app.survey()
+  if app.chosen_link() is some(link) { return [link_arc(survey, link)] }
+
+  var arcs = List<Arc>()
+  if survey.network.ledge_at(app.anchor) is not none {
+    arcs.append(longest_arcs(survey.world(), app.anchor))
+    for link in best_links(survey.network, app.anchor) { arcs.push(link_arc(survey, link)) }
+  }
+
+  arcs + survey.needed_tight_links().map(link => link_arc(survey, link))
+}
+
+fn link_arc(survey: Survey, link: Link) -> Arc {
+  style = if link.is_tight() { looks.risky } else { looks.possible }
+  Arc.new(survey.world(), link.from, link.inputs, style)
+}
+
+// The longest jump to each side, whether or not it lands, as a guide to where a platform could go.
+fn longest_arcs(world: World, from: Cell) -> List<Arc> {
+  Side.all.map(side => {
+    leap = Move { kind: :leap, side }
+    move = if leap.suits(world, from) { leap } else { Move { kind: :bounce, side } }
+    Arc.new(world, from, moves.attempt(world, from, move).inputs, looks.faint)
+  })
+}
+
+// The easiest link to each other ledge, and to the exit. All of a spot's links at once would be a
+// tangle.
+fn best_links(network: Network, from: Cell) -> List<Link> {
+  var best = Map<Ledge?, Link>()
+  for link in network.links_from(from) {
+    target = network.ledge_under(link.to)
+    if target == network.ledge_at(from) { continue }
+    if best.get(target) is some(rival) and rival.window >= link.window { continue }
+    best[target] = link
+  }
+
+  best.values()
+}

@@ -1,0 +1,42 @@
+// Plots paths in Braille characters, which have two dots across and four down. A tile is two
+// characters wide, so it has four dots each way.
+import extra/tui { Style }
+import ./physics { Hero, hero_height, tile_size }
+
+const dot_size = tile_size / 4
+
+// A character's place in the level, counted from the bottom left.
+pub data Position { column: Int, row: Int }
+
+pub data Mark { bits: u8, style: Style }
+
+pub fn Mark.text(self) -> Text {
+  "{Char.of(0x2800 + u32(@bits)) else panic("every Braille pattern is a character")}"
+}
+
+// The bit for each dot, by its height and then its side.
+const bits: [[u8; 2]; 4] = [[0x40, 0x80], [0x04, 0x20], [0x02, 0x10], [0x01, 0x08]]
+
+// Adds the line that the middle of the hero's body follows. A character has only one color, so it
+// replaces any dots of another.
+pub fn plot(edit marks: Map<Position, Mark>, trail: [Hero], style: Style) {
+  for tick in 1..trail.size {
+    (from, to) = (trail[tick - 1], trail[tick])
+
+    // The hero moves less than four dots in a tick, so four points leave no gap.
+    for quarter in 1..=4 {
+      across = (from.x + (to.x - from.x) * quarter / 4).floor_div(dot_size)
+      up = (from.y + (to.y - from.y) * quarter / 4 + hero_height / 2).floor_div(dot_size)
+      position = Position { column: across.floor_div(2), row: up.floor_div(4) }
+      edit mark = marks.get_or_insert(position, Mark { bits: 0, style })
+      if mark.style != style { mark = Mark { bits: 0, style } }
+      mark.bits |= bits[up.floor_mod(4)][across.floor_mod(2)]
+    }
+  }
+}
+
+test "a fast rise is an unbroken line" {
+  var marks = Map<Position, Mark>()
+  plot(edit marks, [Hero { x: 0, y: -600 }, Hero { x: 0, y: 399 }], Style {})
+  expect marks[Position { column: 0, row: 0 }].text() == "⡇"
+}
