@@ -21,13 +21,21 @@ pub fn press(edit app: App, key: Key, mods: Mods) -> Bool {
   app.link_index = none
   if heading(key) is some((columns, rows)) {
     distance = if mods.has_shift or key is :char('A'..='Z') { stride } else { 1 }
-    app.move_cursor(columns * distance, rows * distance)
+    app.move_cursor(columns, rows, distance)
   } else if tile_for(key) is some(tile) {
-    app.edit_level(:paint(app.cursor, tile))
+    app.paint(tile)
   } else {
     match key {
-      :char('5') => app.edit_level(:move_start(app.cursor))
-      :char('6') => app.edit_level(:move_exit(app.cursor))
+      :char('5') => app.edit_level([:move_start(app.cursor)])
+      :char('6') => app.edit_level([:move_exit(app.cursor)])
+      :char('>') => app.edit_level([:add_column])
+      :char('<') => app.edit_level([:remove_column])
+      :char('+') => app.edit_level([:add_row])
+      :char('-') => app.edit_level([:remove_row])
+      :char(' ') => app.toggle_pen()
+      :escape => app.is_pen_down = false
+      :char('u') => app.undo()
+      :char('U') => app.redo()
       :char('q') => ui.quit()
       else => {}
     }

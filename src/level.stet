@@ -55,7 +55,15 @@ pub fn Level.pickups(self) -> List<Cell> {
   cells
 }
 
-pub type Edit = paint(Cell, Tile) | move_start(Cell) | move_exit(Cell)
+// The level grows and shrinks at its right and at its top, so no cell's position changes.
+pub type Edit =
+  | paint(Cell, Tile)
+  | move_start(Cell)
+  | move_exit(Cell)
+  | add_column
+  | remove_column
+  | add_row
+  | remove_row
 
 pub table Refusal | message: Str {
   outside         | "That's outside the level."
@@ -74,6 +82,22 @@ pub fn Level.apply(edit self, change: Edit) {
     :move_exit(cell) => if cell != @exit {
       @put(cell, :empty)
       @exit = cell
+    }
+    :add_column => {
+      for edit tiles in @rows { tiles.push(:empty) }
+      @width += 1
+    }
+    :remove_column => {
+      if @start.column == @width - 1 { fail Refusal.start_in_way }
+      if @exit.column == @width - 1 { fail Refusal.exit_in_way }
+      @width -= 1
+      for edit tiles in @rows { tiles.truncate(@width) }
+    }
+    :add_row => @rows.push(List.filled(@width, Tile.empty))
+    :remove_row => {
+      if @start.row == @rows.size - 1 { fail Refusal.start_in_way }
+      if @exit.row == @rows.size - 1 { fail Refusal.exit_in_way }
+      _ = @rows.pop()
     }
   }
 }

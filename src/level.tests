@@ -32,6 +32,18 @@ test "the start and the exit clear the tile they move to, and can't be covered" 
   expect level.picture() == ["^.S.E", "#=#^#"]
 }
 
+test "a level grows and shrinks at its right and its top, but never loses the start or the exit" {
+  var level = small()
+  level.apply(:add_column)
+  level.apply(:add_row)
+  expect level.picture() == ["......", "S.o.E.", "#=#^#."]
+  level.apply(:remove_column)
+  level.apply(:remove_row)
+  expect level.apply(:remove_column) fails :exit_in_way
+  expect level.apply(:remove_row) fails :start_in_way
+  expect level == small()
+}
+
 test "after any edits, a level reads back from its picture" (changes: List<Edit>) {
   var level = small()
   for change in changes {

@@ -49,7 +49,8 @@ pub fn seconds(ticks: Int) -> Text {
 pub fn cursor_line(app: App) {
   if not app.notice.is_empty() { return ui.label(app.notice, style: looks.strong) }
   if app.chosen_link() is some(link) { return ui.label(describe_link(link)) }
-  ui.label("{app.cursor} {describe_cursor(app)}")
+  pen = if app.is_pen_down { "[pen down: {app.brush.title}] " } else { "" }
+  ui.label("{pen}{app.cursor} {describe_cursor(app)}")
 }
 
 fn describe_link(link: Link) -> Text {

@@ -126,3 +126,27 @@ test "Tab says so if there's no link" {
   var screen = open(["S#E", "###"])
   expect screen.press("\t").contains("No move from 0,1 gets anywhere")
 }
+
+test "with the pen down, the cursor paints each tile that it passes, but not the exit" {
+  var screen = open(["S...E...."])
+  expect screen.press("l3 L").contains("The exit is there")
+  expect screen.press("0l").contains("[pen down: empty]")
+  expect not screen.press(" h").contains("pen down")
+  expect screen.picture() == ["S^^^E^..."]
+}
+
+test "undo and redo go through the edits, and a new edit ends the redoing" {
+  var screen = open(["S...E"])
+  _ = screen.press("l11l3uuU")
+  expect screen.picture() == ["S#..E"]
+  expect screen.press("4U").contains("nothing to redo") and screen.picture() == ["S#o.E"]
+  expect screen.press("uuu").contains("nothing to undo") and screen.picture() == ["S...E"]
+}
+
+test "the cursor comes back inside a level that shrinks" {
+  var screen = open(["S.E"])
+  _ = screen.press(">+Lk1")
+  expect screen.picture() == ["...#", "S.E."]
+  _ = screen.press(each("<-", "uuu"))
+  expect screen.picture() == ["S.E"] and screen.app.cursor == Cell { column: 2, row: 0 }
+}
