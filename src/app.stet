@@ -1,12 +1,17 @@
 // The editor's state, and what the user can do to it. This module knows nothing about the screen.
 import ./design { Design, Recipe }
 import ./level { Cell, Edit, Level, Tile }
+import ./losses { Finding }
 import ./network { Link }
 import ./physics { World }
 import ./survey { Survey }
+import ./tuner { Tuner }
+
+pub type Mode = editing | tuning(Tuner)
 
 pub data App {
   design: Design,
+  mode: Mode = :editing,
   // The versions to undo and redo, each with the nearest last.
   earlier: List<Frozen<Recipe>> = [],
   later: List<Frozen<Recipe>> = [],
@@ -54,8 +59,7 @@ pub fn App.move_cursor(edit self, columns: Int, rows: Int, distance: Int) {
 pub fn App.browse_links(edit self, step: Int) {
   count = @survey().network.links_from(@anchor).size
   if count == 0 { return @notice.add("No move from {@anchor} gets anywhere.") }
-  current = @link_index else (if step > 0 { -1 } else { 0 })
-  @link_index = (current + step).floor_mod(count)
+  @link_index = stepped(@link_index, step, count)
 }
 
 pub fn App.chosen_link(self) -> Link? { @survey().network.links_from(@anchor).get(try @link_index) }
@@ -103,4 +107,67 @@ pub fn App.redo(edit self) {
 fn App.restore(edit self, version: Recipe) {
   @design = Design.from_recipe(version)
   @put_cursor(@cursor)
+}
+
+pub fn App.start_tuning(edit self) { @mode = :tuning(Tuner { original: @design }) }
+
+pub fn App.choose_dial(edit self, step: Int) {
+  if edit @mode is :tuning(tuner) { tuner.choose_dial(step) }
+}
+
+pub fn App.turn_dial(edit self, amount: Int) {
+  :tuning(tuner) = edit @mode else return
+  physics = tuner.turned(@design.world().physics, amount)
+    else return @notice.add("The {tuner.dial.name} has to be from 1 to 999.")
+
+  tuner.finding = none
+  @design = tuner.preview(physics)
+}
+
+pub fn App.keep_tuning(edit self) {
+  :tuning(tuner) = @mode else return
+  if tuner.original.world().physics != @design.world().physics {
+    @remember(tuner.original.recipe())
+  }
+
+  @mode = :editing
+}
+
+pub fn App.cancel_tuning(edit self) {
+  if @mode is :tuning(tuner) { @design = tuner.original }
+  @mode = :editing
+}
+
+// Moves through the list of losses, and takes the cursor to each.
+pub fn App.browse_losses(edit self, step: Int) {
+  count = if @design.change is some(change) { change.losses.finding_count() } else { 0 }
+  if count == 0 { return }
+  if edit @mode is :tuning(tuner) { tuner.finding = stepped(tuner.finding, step, count) }
+  finding = @chosen_finding() else return
+  @cursor = match finding {
+    :exit => @level().exit
+    :out_of_reach(ledge) | :new_pit(ledge) => ledge.first_spot()
+    :pickup(cell) => cell
+    :link(link, _) => link.from
+  }
+}
+
+pub fn App.chosen_finding(self) -> Finding? {
+  :tuning(tuner) = @mode else return none
+  change = try @design.change
+  change.losses.finding(try tuner.finding)
+}
+
+// Stops comparing with the physics before the latest change.
+pub fn App.dismiss_losses(edit self) {
+  if @design.change is none { return }
+  @remember(@design.recipe())
+  @design = Design.new(@design.world())
+}
+
+// Moves a selection through a list. A single step goes around its ends, and a longer one stops
+// there.
+fn stepped(selected: Size?, step: Int, count: Int) -> Size {
+  index = selected else return if step > 0 { 0 } else { count - 1 }
+  if step.abs() == 1 { (index + step).floor_mod(count) } else { (index + step).clamp(0, count - 1) }
 }

@@ -21,6 +21,15 @@ pub fn to_draw(app: App) -> List<Arc> {
   survey = app.survey()
   if app.chosen_link() is some(link) { return [link_arc(survey, link)] }
 
+  if app.chosen_finding() is some(:link(link, _)) and app.design.change is some(change) {
+    // The link as it was, over what the same move does now.
+    now = moves.attempt(survey.world(), link.from, link.move)
+    return [
+      Arc.new(survey.world(), link.from, now.inputs, looks.faint),
+      Arc.new(change.before.world(), link.from, link.inputs, looks.lost),
+    ]
+  }
+
   var arcs = List<Arc>()
   if survey.network.ledge_at(app.anchor) is not none {
     arcs.append(longest_arcs(survey.world(), app.anchor))

@@ -3,8 +3,17 @@ import extra/term_ui as ui
 import extra/tui { Key, Mods }
 import ./app { App }
 import ./level { Tile }
+import ./tuner { Dial }
 
-pub const hint = "1 platform 2 spring 3 spikes 4 pickup 5 start 6 exit 0 erase"
+pub fn hint(app: App) -> Str {
+  match app.mode {
+    :editing => "1 platform 2 spring 3 spikes 4 pickup 0 erase  g physics"
+    :tuning(_) => "↑↓ dial  ←→ turn  -+ by one  Tab PgUp PgDn losses  Enter keep  Esc cancel"
+  }
+}
+
+// How many lines of the list of losses Page Up and Page Down move.
+const page = 10
 
 // How many tiles the cursor moves while Shift is held.
 const stride = 5
@@ -13,9 +22,34 @@ const stride = 5
 pub fn press(edit app: App, key: Key, mods: Mods) -> Bool {
   if mods is not :plain | :shift { return false }
   app.notice.clear()
+  match app.mode {
+    :editing => press_editing(edit app, key, mods)
+    :tuning(tuner) => press_tuning(edit app, key, mods, tuner.dial)
+  }
+
+  true
+}
+
+fn press_tuning(edit app: App, key: Key, mods: Mods, dial: Dial) {
+  match key {
+    :up | :char('k') => app.choose_dial(-1)
+    :down | :char('j') => app.choose_dial(1)
+    :left | :char('h') => app.turn_dial(-dial.coarse_step)
+    :right | :char('l') => app.turn_dial(dial.coarse_step)
+    :char('-') => app.turn_dial(-1)
+    :char('+' | '=') => app.turn_dial(1)
+    :tab => app.browse_losses(if mods.has_shift { -1 } else { 1 })
+    :page_up => app.browse_losses(-page)
+    :page_down => app.browse_losses(page)
+    :enter => app.keep_tuning()
+    :escape => app.cancel_tuning()
+    else => {}
+  }
+}
+
+fn press_editing(edit app: App, key: Key, mods: Mods) {
   if key is :tab {
-    app.browse_links(if mods.has_shift { -1 } else { 1 })
-    return true
+    return app.browse_links(if mods.has_shift { -1 } else { 1 })
   }
 
   app.link_index = none
@@ -36,12 +70,12 @@ pub fn press(edit app: App, key: Key, mods: Mods) -> Bool {
       :escape => app.is_pen_down = false
       :char('u') => app.undo()
       :char('U') => app.redo()
+      :char('g') => app.start_tuning()
+      :char('c') => app.dismiss_losses()
       :char('q') => ui.quit()
       else => {}
     }
   }
-
-  true
 }
 
 fn heading(key: Key) -> (Int, Int)? {

@@ -11,6 +11,7 @@ pub const risky = Style { color: :yellow }
 pub const bad = Style { color: :red }
 pub const faint = Style { color: :numbered(244) }
 pub const possible = Style { color: :cyan }
+pub const lost = Style { color: :magenta }
 pub const strong = Style { bold: true }
 const landmark = Style { color: :cyan, bold: true }
 
@@ -20,6 +21,7 @@ pub const rock = Look { glyph: "██", style: Style { color: :numbered(239) } 
 pub const spikes = Look { glyph: "▲▲" }
 pub const start = Look { glyph: "St", style: landmark }
 pub const exit = Look { glyph: "Ex", style: landmark }
+pub const lost_ledge = Look { glyph: "××", style: Style { ..lost, reverse: true } }
 pub const spring_glyph = "╥╥"
 
 pub table ledge(standing: Standing) -> Look {

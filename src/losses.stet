@@ -80,3 +80,31 @@ fn is_severed(link: Link, network: Network, crossings: Set<Crossing>) -> Bool {
 fn crossing(network: Network, link: Link) -> Crossing {
   (network.ledge_at(link.from), network.ledge_under(link.to))
 }
+
+// One line in the list of losses.
+pub type Finding =
+  | exit
+  | out_of_reach(Ledge)
+  | new_pit(Ledge)
+  | pickup(Cell)
+  | link(link: Link, is_severed: Bool)
+
+pub fn Losses.finding_count(self) -> Int { @consequences().size + @links.size }
+
+// The list has the consequences first, and then every lost link.
+pub fn Losses.finding(self, index: Size) -> Finding {
+  require index < @finding_count()
+
+  consequences = @consequences()
+  if index < consequences.size { return consequences[index] }
+  link_index = index - consequences.size
+  :link(@links[link_index], link_index < @severed_count)
+}
+
+fn Losses.consequences(self) -> List<Finding> {
+  exit: List<Finding> = if @is_exit_lost { [:exit] } else { [] }
+  exit
+    + @out_of_reach.map(ledge => Finding.out_of_reach(ledge))
+    + @new_pits.map(ledge => Finding.new_pit(ledge))
+    + @pickups.map(cell => Finding.pickup(cell))
+}

@@ -52,7 +52,10 @@ fn look_of(app: App, cell: Cell) -> Look {
 // A solid tile shows the standing of the ledge on top of it.
 fn ground_look(app: App, cell: Cell) -> Look {
   ledge = app.survey().network.ledge_at(cell.shifted(0, 1)) else return looks.rock
-  looks.ledge(app.survey().standing(ledge))
+  standing = app.survey().standing(ledge)
+  was_reachable =
+    app.design.change is some(change) and change.before.standing(ledge) is not :unreachable
+  if standing is :unreachable and was_reachable { looks.lost_ledge } else { looks.ledge(standing) }
 }
 
 pub fn draw(edit frame: Frame, app: App) {

@@ -1,4 +1,4 @@
-// The lines below the map, which say in words what it shows.
+// The lines above and below the map, which say in words what it shows.
 import extra/term_ui as ui
 import extra/tui { Run, Style }
 import ./app { App }
@@ -6,6 +6,18 @@ import ./looks { Look }
 import ./network { Link }
 import ./physics { ticks_per_second }
 import ./survey { Survey }
+import ./tuner { Dial }
+import ./tuner_view
+
+pub fn header(app: App) {
+  dials = Dial.all.map(dial => "{dial.name} {dial.value(app.design.world().physics)}")
+  ui.row(gap: 2, () => {
+    ui.label(dials.join(" "), style: looks.faint, width: :fit)
+    if app.design.change is some(change) {
+      ui.label(tuner_view.headline(change.losses), style: looks.lost, width: :fit)
+    }
+  })
+}
 
 pub fn summary(survey: Survey) {
   standings = survey.network.ledges.map(ledge => survey.standing(ledge))

@@ -6,6 +6,7 @@ import ./controls
 import ./looks
 import ./map_view
 import ./status_view
+import ./tuner_view
 
 pub fn show(edit app: App) {
   ui.intercept_keys(event => {
@@ -13,9 +14,14 @@ pub fn show(edit app: App) {
     controls.press(edit app, key, mods)
   })
 
-  ui.canvas((edit frame) => map_view.draw(edit frame, app))
+  status_view.header(app)
+  ui.row(height: :fill, () => {
+    ui.canvas((edit frame) => map_view.draw(edit frame, app))
+    if app.mode is :tuning(tuner) { tuner_view.show(app.design, tuner) }
+  })
+
   status_view.summary(app.survey())
   status_view.cursor_line(app)
   status_view.legend()
-  ui.label(controls.hint, style: looks.faint)
+  ui.label(controls.hint(app), style: looks.faint)
 }

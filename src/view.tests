@@ -150,3 +150,64 @@ test "the cursor comes back inside a level that shrinks" {
   _ = screen.press(each("<-", "uuu"))
   expect screen.picture() == ["S.E"] and screen.app.cursor == Cell { column: 2, row: 0 }
 }
+
+// A step three tiles high, which the standard jump just makes.
+const step_up: List<Text> = ["......", "......", "..o..E", "..####", "..####", "S.####", "######"]
+
+const weaken_jump = "gjjhhhhh"
+
+test "turning a dial lists what's lost, and marks the ledge that's put out of reach" {
+  var screen = open(step_up)
+  text = screen.press(weaken_jump)
+  for line in [
+    "jump    450  (was 500)",
+    "the exit is out of reach",
+    "ledge 2-4,4 is out of reach",
+    "pickup 2,4 isn't safe",
+    "× 0,1→2,4 jump 2 right",
+    "××××××██",
+  ] {
+    expect text.contains(line)
+  }
+}
+
+test "every lost link can be scrolled to, and is drawn as it was" {
+  var screen = open(course, (80, 16))
+  _ = screen.press("gjhhhhhh")
+  losses = screen.app.design.change?.losses else panic("nothing changed")
+  expect losses.links.size > 16
+  var seen = List<Text>()
+  for _ in 0..losses.finding_count() {
+    _ = screen.press("\t")
+    seen.append(
+      ui.highlighted_text(screen.frame()).lines().map(line => Text() + line.trim_prefix("× "))
+    )
+  }
+
+  expect losses.links.all(link => seen.has("{link.from}→{link.to} {link.move}"))
+  _ = screen.press("\x1b[5~")
+  expect screen.app.chosen_finding() is some(:link(_, _)) and screen.arc_colors().has(:magenta)
+}
+
+test "Esc puts the physics back, and Enter keeps it as one step to undo" {
+  var screen = open(step_up)
+  _ = screen.press(weaken_jump + "\x1b")
+  expect screen.press("u").contains("nothing to undo") and screen.press("").contains("jump 500")
+  kept = screen.press(weaken_jump + "\r")
+  expect kept.contains("jump 450") and kept.contains("links lost") and not kept.contains("Physics")
+  expect screen.press("u").contains("jump 500") and not screen.press("").contains("lost")
+  expect screen.press("U") == kept
+  expect not screen.press("c").contains("lost") and screen.press("").contains("jump 450")
+}
+
+test "each change is compared with the physics just before it" {
+  var screen = open(step_up)
+  expect screen.press(weaken_jump + "\rg").contains("(was 500)")
+  expect screen.press("jj+").contains("451  (was 450)")
+}
+
+test "a dial stops at the end of its range" {
+  var screen = open(step_up)
+  expect screen.press("g" + "h".repeat(20)).contains("The gravity has to be from 1 to 999.")
+  expect screen.press("--").contains("gravity 1 ")
+}

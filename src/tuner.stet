@@ -1,0 +1,46 @@
+// A change to the physics that's being tried out. However many dials are turned, it's one change,
+// and is compared with the design that it began from.
+import ./design { Design }
+import ./physics { Physics, Rate }
+
+pub table Dial | coarse_step: Int {
+  gravity      | 2
+  speed        | 10
+  jump         | 10
+  spring       | 10
+}
+
+pub fn Dial.value(self, physics: Physics) -> Rate {
+  match self {
+    :gravity => physics.gravity
+    :speed => physics.speed
+    :jump => physics.jump
+    :spring => physics.spring
+  }
+}
+
+fn Dial.set(self, edit physics: Physics, value: Rate) {
+  match self {
+    :gravity => physics.gravity = value
+    :speed => physics.speed = value
+    :jump => physics.jump = value
+    :spring => physics.spring = value
+  }
+}
+
+// `finding` is the selected line in the list of losses.
+pub data Tuner { original: Design, dial: Dial = :gravity, finding: Size? = none }
+
+pub fn Tuner.choose_dial(edit self, step: Int) {
+  @dial = Dial.all[(Int(@dial) + step).floor_mod(Dial.all.size)]
+}
+
+// The physics with the chosen dial turned, or none if that would be out of range.
+pub fn Tuner.turned(self, take physics: Physics, amount: Int) -> Physics? {
+  @dial.set(edit physics, try Rate.of(@dial.value(physics) + amount))
+  physics
+}
+
+pub fn Tuner.preview(self, physics: Physics) -> Design {
+  if physics == @original.world().physics { @original } else { @original.with_physics(physics) }
+}
