@@ -4,10 +4,11 @@ import ./level { Cell, Edit, Level, Tile }
 import ./losses { Finding }
 import ./network { Link }
 import ./physics { World }
+import ./playback { Playback }
 import ./survey { Survey }
 import ./tuner { Tuner }
 
-pub type Mode = editing | tuning(Tuner)
+pub type Mode = editing | tuning(Tuner) | playing(Playback)
 
 pub data App {
   design: Design,
@@ -107,6 +108,24 @@ pub fn App.redo(edit self) {
 fn App.restore(edit self, version: Recipe) {
   @design = Design.from_recipe(version)
   @put_cursor(@cursor)
+}
+
+// Replays the chosen link, or the route through the pickup at the cursor, or the route to the exit.
+pub fn App.play(edit self) {
+  world = @design.world()
+  if @chosen_link() is some(link) {
+    @mode = :playing(Playback.new(world, link.from, link.inputs))
+    return
+  }
+
+  route = if world.level.tile(@cursor) is :pickup {
+    @survey().route_through(@cursor)
+      else return @notice.add("No route takes this pickup to the exit.")
+  } else {
+    @survey().route() else return @notice.add("There's no route to the exit.")
+  }
+
+  @mode = :playing(Playback.new(world, world.level.start, route.inputs))
 }
 
 pub fn App.start_tuning(edit self) { @mode = :tuning(Tuner { original: @design }) }

@@ -10,6 +10,9 @@ import ./network { Link, Network }
 import ./physics { Hero, Input, World }
 import ./survey { Survey }
 
+// How much of its path a hero who's being replayed leaves behind.
+const tail_ticks = 90
+
 pub data Arc { trail: List<Hero>, style: Style }
 
 fn Arc.new(world: World, from: Cell, inputs: [Input], style: Style) -> Arc {
@@ -19,6 +22,10 @@ fn Arc.new(world: World, from: Cell, inputs: [Input], style: Style) -> Arc {
 // Later arcs are drawn over earlier ones.
 pub fn to_draw(app: App) -> List<Arc> {
   survey = app.survey()
+  if app.mode is :playing(playback) {
+    return [Arc { trail: copy playback.path().last_items(tail_ticks), style: looks.possible }]
+  }
+
   if app.chosen_link() is some(link) { return [link_arc(survey, link)] }
 
   if app.chosen_finding() is some(:link(link, _)) and app.design.change is some(change) {

@@ -7,8 +7,9 @@ import ./tuner { Dial }
 
 pub fn hint(app: App) -> Str {
   match app.mode {
-    :editing => "1 platform 2 spring 3 spikes 4 pickup 0 erase  g physics"
+    :editing => "1 platform 2 spring 3 spikes 4 pickup 0 erase  g physics  p play"
     :tuning(_) => "↑↓ dial  ←→ turn  -+ by one  Tab PgUp PgDn losses  Enter keep  Esc cancel"
+    :playing(_) => "Space pause  ←→ one tick  Esc back"
   }
 }
 
@@ -25,9 +26,22 @@ pub fn press(edit app: App, key: Key, mods: Mods) -> Bool {
   match app.mode {
     :editing => press_editing(edit app, key, mods)
     :tuning(tuner) => press_tuning(edit app, key, mods, tuner.dial)
+    :playing(_) => press_playing(edit app, key)
   }
 
   true
+}
+
+fn press_playing(edit app: App, key: Key) {
+  :playing(playback) = edit app.mode else return
+  match key {
+    :char(' ') => playback.is_paused = not playback.is_paused
+    :left | :char('h') | :right | :char('l') => {
+      playback.is_paused = true
+      playback.seek(if key is :left | :char('h') { -1 } else { 1 })
+    }
+    else => app.mode = :editing
+  }
 }
 
 fn press_tuning(edit app: App, key: Key, mods: Mods, dial: Dial) {
@@ -52,6 +66,7 @@ fn press_editing(edit app: App, key: Key, mods: Mods) {
     return app.browse_links(if mods.has_shift { -1 } else { 1 })
   }
 
+  if key is :char('p') { return app.play() }
   app.link_index = none
   if heading(key) is some((columns, rows)) {
     distance = if mods.has_shift or key is :char('A'..='Z') { stride } else { 1 }

@@ -8,6 +8,14 @@ const dot_size = tile_size / 4
 // A character's place in the level, counted from the bottom left.
 pub data Position { column: Int, row: Int }
 
+// The character that the middle of the hero's body is in.
+pub fn position_of(hero: Hero) -> Position {
+  Position {
+    column: hero.x.floor_div(tile_size / 2),
+    row: (hero.y + hero_height / 2).floor_div(tile_size),
+  }
+}
+
 pub data Mark { bits: u8, style: Style }
 
 pub fn Mark.text(self) -> Text {

@@ -22,6 +22,7 @@ pub const spikes = Look { glyph: "▲▲" }
 pub const start = Look { glyph: "St", style: landmark }
 pub const exit = Look { glyph: "Ex", style: landmark }
 pub const lost_ledge = Look { glyph: "××", style: Style { ..lost, reverse: true } }
+pub const hero = Look { glyph: "@", style: Style { color: :yellow, bold: true, reverse: true } }
 pub const spring_glyph = "╥╥"
 
 pub table ledge(standing: Standing) -> Look {

@@ -5,6 +5,7 @@ import ./arcs { Arc }
 import ./dots { Mark, Position }
 import ./level { Cell, Level }
 import ./looks { Look }
+import ./physics { Hero }
 
 const tile_columns = 2
 
@@ -59,7 +60,8 @@ fn ground_look(app: App, cell: Cell) -> Look {
 }
 
 pub fn draw(edit frame: Frame, app: App) {
-  camera = Camera.new(frame, app.level(), app.cursor)
+  hero = if app.mode is :playing(playback) { some(playback.hero()) } else { none }
+  camera = Camera.new(frame, app.level(), hero.map(shown => shown.cell()) else app.cursor)
   for row in 0..frame.rows {
     for column in 0..frame.columns {
       cell = camera.cell_at(column, row)
@@ -71,7 +73,21 @@ pub fn draw(edit frame: Frame, app: App) {
   }
 
   draw_arcs(edit frame, camera, app, arcs.to_draw(app))
-  draw_cursor(edit frame, camera, app)
+  if hero is some(shown) {
+    draw_hero(edit frame, camera, shown)
+  } else {
+    draw_cursor(edit frame, camera, app)
+  }
+}
+
+fn draw_hero(edit frame: Frame, camera: Camera, hero: Hero) {
+  position = dots.position_of(hero)
+  frame.put(
+    camera.left + position.column,
+    camera.bottom - position.row,
+    looks.hero.glyph,
+    looks.hero.style,
+  )
 }
 
 // Arcs pass behind everything else.

@@ -61,8 +61,8 @@ pub fn Network.new(take world: World) -> Network {
   Network { world, ledges: all_ledges, links, fatal_grabs, ledge_by_spot, links_by_spot }
 }
 
-// Returns the links from one spot. Of several moves to the same place, the plainest is kept, unless
-// a later one collects more or is easier to time.
+// Returns the links from one spot. Of several moves to the same place, the plainest is kept. A
+// later one joins it if it collects more, and replaces it only if it's easier to time.
 fn explore(
   world: World,
   ledge_by_spot: Map<Cell, Ledge>,
@@ -94,7 +94,7 @@ fn explore(
     if links.any(kept => kept.is_as_good_as(link)) { continue }
     link.window = timing_window(world, ledge_by_spot, link)
     if links.any(kept => kept.is_as_good_as(link)) { continue }
-    links.retain(kept => not link.is_as_good_as(kept))
+    links.retain(kept => not (link.window > kept.window and link.is_as_good_as(kept)))
     links.push(link)
   }
 

@@ -25,6 +25,14 @@ test "the plainest move to each place is the one that's kept" {
   expect found.links_from(at(3, 1)).is_empty()
 }
 
+test "a walk isn't displaced by a leap to the same spot that also takes a pickup" {
+  corridor = level.Level.from_picture(["o.S.E", "#####"])
+  links = Network.new(World { level: corridor, physics: physics.standard })
+    .links_from(at(2, 1))
+    .filter(link => link.to == :spot(at(1, 1)))
+  expect links.map(link => (link.move.kind, link.pickups.size)) == [(:walk, 0), (:leap, 1)]
+}
+
 test "a move that comes back to its spot is a link only if it collects something" {
   found = Network.new(outdoors(["o....", ".....", "S...E", "#####"]))
   expect found.links_from(at(0, 1)).any(link => link.to == :spot(at(0, 1)))

@@ -5,6 +5,7 @@ import ./app { App }
 import ./looks { Look }
 import ./network { Link }
 import ./physics { ticks_per_second }
+import ./playback { Playback }
 import ./survey { Survey }
 import ./tuner { Dial }
 import ./tuner_view
@@ -60,9 +61,20 @@ pub fn seconds(ticks: Int) -> Text {
 
 pub fn cursor_line(app: App) {
   if not app.notice.is_empty() { return ui.label(app.notice, style: looks.strong) }
+  if app.mode is :playing(playback) { return ui.label(describe_playback(playback)) }
   if app.chosen_link() is some(link) { return ui.label(describe_link(link)) }
   pen = if app.is_pen_down { "[pen down: {app.brush.title}] " } else { "" }
   ui.label("{pen}{app.cursor} {describe_cursor(app)}")
+}
+
+fn describe_playback(playback: Playback) -> Text {
+  hero = playback.hero()
+  doing = match playback.input() {
+    some(input) => input.name.replace("_", " + ")
+    none => if hero.phase is :finished { "at the exit" } else { "landed" }
+  }
+
+  "Tick {playback.tick}/{playback.length()}  x {hero.x}  y {hero.y}  {doing}"
 }
 
 fn describe_link(link: Link) -> Text {

@@ -5,6 +5,7 @@ import ./app { App }
 import ./controls
 import ./looks
 import ./map_view
+import ./physics { ticks_per_second }
 import ./status_view
 import ./tuner_view
 
@@ -13,6 +14,10 @@ pub fn show(edit app: App) {
     :key(key, mods) = event else return false
     controls.press(edit app, key, mods)
   })
+
+  if edit app.mode is :playing(playback) and playback.is_running() {
+    if ui.every("tick", 1s / ticks_per_second) { playback.seek(1) }
+  }
 
   status_view.header(app)
   ui.row(height: :fill, () => {

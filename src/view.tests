@@ -211,3 +211,38 @@ test "a dial stops at the end of its range" {
   expect screen.press("g" + "h".repeat(20)).contains("The gravity has to be from 1 to 999.")
   expect screen.press("--").contains("gravity 1 ")
 }
+
+// Lets so many ticks go by, and returns the text on the screen.
+fn Screen.watch(edit self, ticks: Int) -> Text {
+  for _ in 0..ticks {
+    @session.advance(1s / ticks_per_second)
+    _ = @frame()
+  }
+
+  @frame().text()
+}
+
+test "p replays the route a tick at a time, and can be paused and stepped" {
+  var screen = open(["S..E", "####"])
+  expect screen.press("p").contains("Tick 0/")
+  expect screen.watch(2).contains("x 860  y 1000  right")
+  _ = screen.press(" ")
+  expect screen.watch(5).contains("Tick 2/") and screen.press("h").contains("Tick 1/")
+  _ = screen.press(" ")
+  expect screen.watch(30).contains("at the exit") and screen.press("").contains("@Ex")
+  expect screen.press("\x1b").contains("0,1 start")
+}
+
+test "on a pickup, p replays the route through it, and with a link chosen, that link" {
+  var screen = open(["o.S.E", "#####"])
+  _ = screen.press("hhp")
+  expect screen.watch(12).contains("x 500 ")
+  _ = screen.press("q\tp")
+  expect screen.watch(12).contains("x 1500  y 1000  landed")
+}
+
+test "p says so if there's nothing to replay" {
+  var screen = open(["So#E", "####"])
+  expect screen.press("p").contains("There's no route to the exit.")
+  expect screen.press("lp").contains("No route takes this pickup to the exit.")
+}
