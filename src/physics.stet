@@ -1,5 +1,6 @@
 // How the hero moves. Everything is a whole number: distances are in thousandths of a tile, and
 // time is in ticks.
+import json { Json }
 import ./level { Cell, Level }
 
 pub const tile_size = 1000
@@ -14,6 +15,7 @@ pub type Rate = Int where 1 <= it < tile_size
 
 // Gravity is taken from the upward speed at every tick. The others are distances per tick.
 pub data Physics { gravity: Rate, speed: Rate, jump: Rate, spring: Rate }
+pub Physics is Json
 
 pub const standard = Physics { gravity: 40, speed: 180, jump: 500, spring: 720 }
 
