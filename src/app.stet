@@ -1,16 +1,23 @@
 // The editor's state, and what the user can do to it. This module knows nothing about the screen.
 import ./design { Design, Recipe }
+import ./document { Document }
 import ./level { Cell, Edit, Level, Tile }
 import ./losses { Finding }
 import ./network { Link }
-import ./physics { World }
 import ./playback { Playback }
 import ./survey { Survey }
 import ./tuner { Tuner }
 
-pub type Mode = editing | tuning(Tuner) | playing(Playback)
+pub type Mode = editing | tuning(Tuner) | playing(Playback) | asking(Question)
+
+pub table Question | text: Str {
+  save_draft       | "There's no route to the exit. Save as a draft without one? (y/n)"
+  overwrite        | "The file has changed since you opened it. Overwrite it? (y/n)"
+  quit             | "Quit without saving? (y/n)"
+}
 
 pub data App {
+  document: Document,
   design: Design,
   mode: Mode = :editing,
   // The versions to undo and redo, each with the nearest last.
@@ -29,8 +36,15 @@ pub data App {
   notice: Text = "",
 }
 
-pub fn App.new(take world: World) -> App {
-  App { cursor: world.level.start, anchor: world.level.start, design: Design.new(world) }
+pub fn App.new(take document: Document) -> App {
+  start = document.world.level.start
+  notice = if document.route is :broken {
+    "The saved route no longer reaches the exit."
+  } else {
+    ""
+  }
+
+  App { design: Design.new(document.world.value), document, cursor: start, anchor: start, notice }
 }
 
 pub fn App.survey(self) -> read Survey { @design.survey.value }
@@ -182,6 +196,28 @@ pub fn App.dismiss_losses(edit self) {
   if @design.change is none { return }
   @remember(@design.recipe())
   @design = Design.new(@design.world())
+}
+
+pub fn App.has_unsaved_work(self) -> Bool { @design.world() != @document.world.value }
+
+pub fn App.ask_to_save(edit self) {
+  if @survey().reaches_exit() { @save() } else { @mode = :asking(:save_draft) }
+}
+
+pub fn App.save(edit self, overwrites: Bool = false) {
+  survey = @design.survey
+  {
+    if overwrites { @document.overwrite(survey.value) } else { @document.save(survey.value) }
+  } catch e {
+    if e.reason is :changed { @mode = :asking(:overwrite) } else { @notice = "Not saved: {e}" }
+    return
+  }
+
+  @notice = if survey.reaches_exit() {
+    "Saved, with a route to the exit."
+  } else {
+    "Saved as a draft."
+  }
 }
 
 // Moves a selection through a list. A single step goes around its ends, and a longer one stops

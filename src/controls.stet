@@ -1,15 +1,16 @@
 // What each key does.
 import extra/term_ui as ui
 import extra/tui { Key, Mods }
-import ./app { App }
+import ./app { App, Question }
 import ./level { Tile }
 import ./tuner { Dial }
 
 pub fn hint(app: App) -> Str {
   match app.mode {
-    :editing => "1 platform 2 spring 3 spikes 4 pickup 0 erase  g physics  p play"
+    :editing => "1 platform 2 spring 3 spikes 4 pickup 0 erase  g physics  p play  s save"
     :tuning(_) => "↑↓ dial  ←→ turn  -+ by one  Tab PgUp PgDn losses  Enter keep  Esc cancel"
     :playing(_) => "Space pause  ←→ one tick  Esc back"
+    :asking(_) => "y yes  any other key no"
   }
 }
 
@@ -27,9 +28,20 @@ pub fn press(edit app: App, key: Key, mods: Mods) -> Bool {
     :editing => press_editing(edit app, key, mods)
     :tuning(tuner) => press_tuning(edit app, key, mods, tuner.dial)
     :playing(_) => press_playing(edit app, key)
+    :asking(question) => answer(edit app, question, key is :char('y'))
   }
 
   true
+}
+
+fn answer(edit app: App, question: Question, is_yes: Bool) {
+  app.mode = :editing
+  if not is_yes { return }
+  match question {
+    :save_draft => app.save()
+    :overwrite => app.save(overwrites: true)
+    :quit => ui.quit()
+  }
 }
 
 fn press_playing(edit app: App, key: Key) {
@@ -87,7 +99,8 @@ fn press_editing(edit app: App, key: Key, mods: Mods) {
       :char('U') => app.redo()
       :char('g') => app.start_tuning()
       :char('c') => app.dismiss_losses()
-      :char('q') => ui.quit()
+      :char('s') => app.ask_to_save()
+      :char('q') => if app.has_unsaved_work() { app.mode = :asking(:quit) } else { ui.quit() }
       else => {}
     }
   }

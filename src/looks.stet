@@ -13,6 +13,7 @@ pub const faint = Style { color: :numbered(244) }
 pub const possible = Style { color: :cyan }
 pub const lost = Style { color: :magenta }
 pub const strong = Style { bold: true }
+pub const question = Style { color: :yellow, bold: true }
 const landmark = Style { color: :cyan, bold: true }
 
 pub const nothing = Look { glyph: "  " }

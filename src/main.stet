@@ -1,18 +1,20 @@
-// jumpreach
+// jumpreach FILE
 //
-// Edits a platform level on the terminal until the user quits.
+// Edits the platform level in FILE, which is made at the first save if it doesn't exist.
 import cli
 import io
 import screen_io { ScreenIo }
 import terminal
 import extra/term_ui as ui
 import ./app { App }
-import ./level { Level }
-import ./physics { World }
+import ./document { Document }
+import ./level_file
 import ./view
 
-// Edits a platform level.
-data Options is cli.Cli {}
+// Edits a platform level, and shows where the hero can get to.
+data Options { file: cli.File }
+
+Options is cli.Cli { file as "FILE" }
 
 // How long the program has to finish after a signal such as SIGTERM.
 const time_to_stop = 5s
@@ -32,15 +34,33 @@ fn run_on_screen(edit app: App) -> ui.Ending {
   ending
 }
 
+fn rescue_unsaved_work(app: App) {
+  if not app.has_unsaved_work() { return }
+  path = document.rescue(app.survey()) catch e {
+    Console.print(level_file.encode(app.survey()))
+    return Log.line("jumpreach: can't keep your unsaved level, so it's printed above: {e}")
+  }
+
+  Log.line("jumpreach: your unsaved level is in {path.display()}")
+}
+
 fn main() -> u8 {
-  _ = cli.read<Options>("jumpreach") catch e { return cli.report(e) }
-  var app = App.new(World { level: Level.blank(), physics: physics.standard })
+  options = cli.read<Options>("jumpreach") catch e { return cli.report(e) }
+  opened = Document.open(options.file.path()) catch e {
+    return match e {
+      io.Error(problem) => io.report(1, "jumpreach: {problem}")
+      level_file.Unreadable(bad) =>
+        io.report(1, "jumpreach: {options.file} isn't a level: {bad.reason}")
+    }
+  }
+
+  var app = App.new(opened)
   ending = run_on_screen(edit app) catch e {
+    rescue_unsaved_work(app)
     return io.report(1, "jumpreach: can't use the terminal: {e}")
   }
 
-  match ending {
-    :quit => 0
-    :interrupted => 130  // as a shell reports Ctrl-C
-  }
+  if ending is :quit { return 0 }
+  rescue_unsaved_work(app)
+  130  // as a shell reports Ctrl-C
 }

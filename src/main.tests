@@ -1,38 +1,152 @@
-// These tests run the real main on a fake terminal. Time is simulated, so waiting takes no time.
-import sockets { FakeSignals }
-import system { FakeEnv, FakeLog, FakeStdin, FakeStdout }
-import unix { FakeTerminal }
+// These tests run the real main on a simulated machine, with a terminal, a disk and signals.
+import tasks
+import extra/tui
+import server/scenarios {
+  HostProcess, becomes_true, main_host, read_file, run_command, start_command, write_file,
+}
+import ./level_file { Loaded }
 
-with Env = FakeEnv.new(),
-  Log = FakeLog.new(),
-  Signals = FakeSignals.new(),
-  Stdin = FakeStdin { input: [], stays_open: true },
-  Stdout, Console = FakeStdout.new(),
-  Terminal = FakeTerminal.new()
+const floor = `{"physics": {"gravity": 40, "speed": 180, "jump": 500, "spring": 720}, "rows": ["S...E", "#####"]}`
 
-test "q quits, and the terminal is put back" {
-  // If the q were lost, the program would rightly keep running.
-  run_as_written()
-  Stdin.after(1s, "l")
-  Stdin.after(2s, "q")
-  expect main() == 0 and Terminal.mode is :normal
-  expect Stdout.out.contains("platform")
+fn with_floor(scene: fn()) {
+  scenarios.run(main, autostart: false, files: [("level.json", floor)], scene)
 }
 
-test "Ctrl-C isn't a success" {
-  run_as_written()
-  Stdin.after(1s, "\x03")
-  expect main() == 130
+fn screen(editor: HostProcess) -> Text {
+  var pane = tui.Pane.new(80, 24, 0)
+  _ = pane.push(editor.terminal_output().bytes)
+  pane.frame(0).text()
 }
 
-test "the terminal is put back after SIGTERM" {
-  run_as_written()  // If the signal were lost, the program would rightly keep running.
-  Signals.after(1s, :term)
-  _ = main()
-  expect Terminal.mode is :normal and Signals.exit_signal == :term
+// Types the keys, and waits for the screen to show the text.
+fn press(editor: HostProcess, keys: Str, expected: Str) {
+  editor.type_text(keys)
+  expect becomes_true(2s, () => screen(editor).contains(expected))
 }
 
-test "it says so if there's no terminal" {
-  Terminal.attached = false
-  expect main() == 1 and Log.lines.any(line => line.contains("can't use the terminal"))
+fn start(arguments: Str = "level.json") -> HostProcess {
+  editor = start_command(arguments, has_terminal: true)
+  press(editor, "", "ledges reached")
+  editor
+}
+
+fn has_put_terminal_back(editor: HostProcess) -> Bool {
+  editor.terminal_output().contains("\x1b[?1049l")
+}
+
+fn quit(editor: HostProcess, keys: Str = "q") {
+  editor.type_text(keys)
+  expect editor.wait_for_exit(1s) == 0 and has_put_terminal_back(editor)
+}
+
+fn saved(name: Str = "level.json") -> Loaded {
+  level_file.decode(read_file(name) else panic("there's no such file"))
+}
+
+fn saved_row(name: Str = "level.json") -> Text { saved(name).world.level.picture()[0] }
+
+test "a new level is saved with its physics and a route, and opens again" with scenarios {
+  with_floor(() => {
+    editor = start("new.json")
+    press(editor, "L3gl\r", "new.json*")
+    expect read_file("new.json") is none
+    press(editor, "s", "Saved, with a route")
+    quit(editor)
+    expect saved("new.json").route == :replays and saved("new.json").world.physics.gravity == 42
+    press(start("new.json"), "L", "6,1 spikes")
+  })
+}
+
+test "a level with no route is saved only as a draft, and only after a yes" with scenarios {
+  with_floor(() => {
+    editor = start()
+    press(editor, "l1s", "as a draft")
+    press(editor, "n", "1,1 platform")
+    expect read_file("level.json") == floor
+    press(editor, "sy", "Saved as a draft")
+    expect saved().route == :missing and saved_row() == "S#..E"
+  })
+}
+
+test "quitting with unsaved work asks first" with scenarios {
+  with_floor(() => {
+    editor = start()
+    press(editor, "l4q", "Quit without saving?")
+    press(editor, "n", "1,1 pickup")
+    quit(editor, "qy")
+    quit(start(), "l4uq")
+    expect read_file("level.json") == floor
+  })
+}
+
+test "of two editors that save at once, one has to ask before it overwrites the other"
+    with scenarios {
+  with_floor(() => {
+    (designer, tuner) = (start(), start())
+    press(designer, "l4", "level.json*")
+    press(tuner, "gl\r", "level.json*")
+    designer.type_text("s")
+    tuner.type_text("s")
+    expect becomes_true(
+      2s,
+      () => [screen(designer), screen(tuner)].count(text => text.contains("Overwrite")) == 1,
+    )
+    is_designer_late = screen(designer).contains("Overwrite")
+    expect saved_row() == if is_designer_late { "S...E" } else { "So..E" }
+    press(if is_designer_late { designer } else { tuner }, "y", "Saved")
+    expect saved_row() == if is_designer_late { "So..E" } else { "S...E" }
+  })
+}
+
+test "a save that fails says so, and leaves the file and the work" with scenarios {
+  with_floor(() => {
+    editor = start()
+    main_host().edit_disk(disk => disk.free_bytes = 0)
+    press(editor, "l4s", "Not saved")
+    expect screen(editor).contains("level.json*") and read_file("level.json") == floor
+    editor.type_text("\x03")
+    expect editor.wait_for_exit(1s) == 130 and editor.terminal_output().contains(`"So..E"`)
+  })
+}
+
+test "unsaved work is kept in another file after Ctrl-C or a signal" with scenarios {
+  with_floor(() => {
+    editor = start()
+    press(editor, "l4", "level.json*")
+    if each(true, false) { editor.type_text("\x03") } else { editor.signal(:hup) }
+    _ = editor.wait_for_exit(10s)
+    expect has_put_terminal_back(editor)
+    var rescued = List<Text>()
+    main_host()
+      .edit_disk(disk => rescued = disk.files.keys().filter(name => name.contains("unsaved/")))
+    expect rescued.map(name => saved_row(name)) == ["So..E"] and read_file("level.json") == floor
+  })
+}
+
+test "after a kill during a save, the file is the old level or the new one" with scenarios {
+  with_floor(() => {
+    editor = start()
+    press(editor, "l4", "level.json*")
+    editor.type_text("s")
+    _ = tasks.sleep(500us * each(0..20))
+    editor.signal(:kill)
+    expect read_file("level.json") == floor or saved_row() == "So..E"
+  })
+}
+
+test "a saved route that no longer works is reported" with scenarios {
+  with_floor(() => {
+    write_file("level.json", floor.replace(`"rows"`, `"route": "rr", "rows"`))
+    press(start(), "", "The saved route no longer")
+  })
+}
+
+test "a file that isn't a level is refused, and so is a run with no terminal" with scenarios {
+  with_floor(() => {
+    write_file("list.txt", "milk")
+    refused = run_command("list.txt")
+    expect refused.exit_code == 1 and refused.stderr.contains("isn't a level")
+    piped = run_command("level.json")
+    expect piped.exit_code == 1 and piped.stderr.contains("can't use the terminal")
+  })
 }

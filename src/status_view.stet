@@ -13,6 +13,8 @@ import ./tuner_view
 pub fn header(app: App) {
   dials = Dial.all.map(dial => "{dial.name} {dial.value(app.design.world().physics)}")
   ui.row(gap: 2, () => {
+    mark = if app.has_unsaved_work() { "*" } else { "" }
+    ui.label("{app.document.name()}{mark}", style: looks.strong, width: :at_most(22))
     ui.label(dials.join(" "), style: looks.faint, width: :fit)
     if app.design.change is some(change) {
       ui.label(tuner_view.headline(change.losses), style: looks.lost, width: :fit)
@@ -60,6 +62,7 @@ pub fn seconds(ticks: Int) -> Text {
 }
 
 pub fn cursor_line(app: App) {
+  if app.mode is :asking(question) { return ui.label(question.text, style: looks.question) }
   if not app.notice.is_empty() { return ui.label(app.notice, style: looks.strong) }
   if app.mode is :playing(playback) { return ui.label(describe_playback(playback)) }
   if app.chosen_link() is some(link) { return ui.label(describe_link(link)) }

@@ -1,13 +1,21 @@
 // A Session runs the view with no terminal.
+import io
+import system { FakeDisk }
 import extra/tui { Frame }
+import ./document { Document }
 import ./level { Cell, Level }
+import ./level_file
 import ./physics { World }
+import ./survey { Survey }
+
+with Fs, Disk, FileInfo, FileControl = FakeDisk.new()
 
 type Screen { app: App, session: ui.Session }
 
 fn open(picture: [Text], size: (Int, Int) = (80, 24)) -> Screen {
   world = World { level: Level.from_picture(picture), physics: physics.standard }
-  Screen { app: App.new(world), session: ui.Session.new(size) }
+  io.save("level.json", level_file.encode(Survey.new(world)))
+  Screen { app: App.new(Document.open("level.json")), session: ui.Session.new(size) }
 }
 
 fn Screen.frame(edit self) -> Frame {

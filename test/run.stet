@@ -25,12 +25,14 @@ fn main() {
     input_permit: exec.any_input(),
   }
 
-  :started(child) = exec.start(program, options) else panic("it didn't start")
+  :started(child) = exec.start("{program} level.json", options) else panic("it didn't start")
   terminal = Exec.stream(child, :input) else panic("it has no terminal")
   var screen = tui.Pane.new(80, 24, 0)
   wait_for(terminal, edit screen, "1,1 start")
   terminal.add("l3".bytes)
   wait_for(terminal, edit screen, "2,1 spikes")
+  terminal.add("s".bytes)
+  wait_for(terminal, edit screen, "Saved, with a route")
   terminal.add("q".bytes)
 
   // Read to the end, since it can't end while the terminal's buffer is full.

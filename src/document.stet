@@ -1,0 +1,58 @@
+// The file that's being edited.
+import file_changes { Snapshot }
+import io
+import ./level { Level }
+import ./level_file { Loaded, SavedRoute }
+import ./physics { World }
+import ./survey { Survey }
+
+// `on_disk` is what the file held when it was last read or written here, and `world` is the level
+// in it. A file that doesn't exist yet counts as a blank level.
+pub type Document {
+  path: Path,
+  on_disk: Frozen<Snapshot>,
+  pub readonly world: Frozen<World>,
+  pub readonly route: SavedRoute,
+}
+
+pub fn Document.open(take path: Path) -> Document {
+  on_disk = file_changes.snapshot(path)
+  loaded = if on_disk.bytes is some(bytes) {
+    level_file.decode(bytes)
+  } else {
+    Loaded { world: World { level: Level.blank(), physics: physics.standard }, route: :missing }
+  }
+
+  Document {
+    path,
+    on_disk: Frozen.of(on_disk),
+    world: Frozen.of(loaded.world),
+    route: loaded.route,
+  }
+}
+
+pub fn Document.name(self) -> Text { "{@path.display()}" }
+
+// Two people share a level, so this fails with `changed` if the other has written the file since.
+pub fn Document.save(edit self, survey: Survey) {
+  text = level_file.encode(survey)
+  @on_disk.replace_if_unchanged(@path, text)
+  @on_disk = Frozen.of(Snapshot { bytes: text.into_bytes() })
+  @world = Frozen.of(survey.world())
+  @route = if survey.reaches_exit() { :replays } else { :missing }
+}
+
+// Saves over whatever the file holds now.
+pub fn Document.overwrite(edit self, survey: Survey) {
+  var latest = Document { ..self, on_disk: Frozen.of(file_changes.snapshot(@path)) }
+  latest.save(survey)
+  self = latest
+}
+
+// Keeps work that the user had no chance to save, without touching the file that they opened.
+pub fn rescue(survey: Survey) -> Path {
+  io.make_folders("jumpreach-unsaved")
+  path: Path = "jumpreach-unsaved/{Clock.now().ms()}.json"
+  io.save_new(path, level_file.encode(survey))
+  path
+}
