@@ -8,7 +8,7 @@ import ./playback { Playback }
 import ./survey { Survey }
 import ./tuner { Tuner }
 
-pub type Mode = editing | tuning(Tuner) | playing(Playback) | asking(Question)
+pub type Mode = editing | tuning(Tuner) | playing(Playback) | asking(Question) | reading_help
 
 pub table Question | text: Str {
   save_draft       | "There's no route to the exit. Save as a draft without one? (y/n)"

@@ -7,10 +7,11 @@ import ./tuner { Dial }
 
 pub fn hint(app: App) -> Str {
   match app.mode {
-    :editing => "1 platform 2 spring 3 spikes 4 pickup 0 erase  g physics  p play  s save"
+    :editing => "1 platform 2 spring 3 spikes 4 pickup 0 erase  g physics  p play  s save  ? help"
     :tuning(_) => "↑↓ dial  ←→ turn  -+ by one  Tab PgUp PgDn losses  Enter keep  Esc cancel"
     :playing(_) => "Space pause  ←→ one tick  Esc back"
     :asking(_) => "y yes  any other key no"
+    :reading_help => "any key to go back"
   }
 }
 
@@ -29,6 +30,7 @@ pub fn press(edit app: App, key: Key, mods: Mods) -> Bool {
     :tuning(tuner) => press_tuning(edit app, key, mods, tuner.dial)
     :playing(_) => press_playing(edit app, key)
     :asking(question) => answer(edit app, question, key is :char('y'))
+    :reading_help => app.mode = :editing
   }
 
   true
@@ -99,6 +101,7 @@ fn press_editing(edit app: App, key: Key, mods: Mods) {
       :char('U') => app.redo()
       :char('g') => app.start_tuning()
       :char('c') => app.dismiss_losses()
+      :char('?') => app.mode = :reading_help
       :char('s') => app.ask_to_save()
       :char('q') => if app.has_unsaved_work() { app.mode = :asking(:quit) } else { ui.quit() }
       else => {}

@@ -3,6 +3,7 @@
 import extra/term_ui as ui
 import ./app { App }
 import ./controls
+import ./help_view
 import ./looks
 import ./map_view
 import ./physics { ticks_per_second }
@@ -21,6 +22,7 @@ pub fn show(edit app: App) {
 
   status_view.header(app)
   ui.row(height: :fill, () => {
+    if app.mode is :reading_help { return help_view.show() }
     ui.canvas((edit frame) => map_view.draw(edit frame, app))
     if app.mode is :tuning(tuner) { tuner_view.show(app.design, tuner) }
   })

@@ -254,3 +254,37 @@ test "p says so if there's nothing to replay" {
   expect screen.press("p").contains("There's no route to the exit.")
   expect screen.press("lp").contains("No route takes this pickup to the exit.")
 }
+
+test "? shows all of the help on a standard terminal, until the next key" {
+  var screen = open(course)
+  expect screen.press("").contains("? help")
+  help = screen.press("?")
+  expect help.contains("move the cursor") and help.contains("put out of reach")
+  expect not help.contains("…") and not screen.press("1").contains("move the cursor")
+  expect screen.picture() == course
+}
+
+const every_key = [
+  "h", "j", "k", "l", "H", "J", "K", "L", "0", "1", "2", "3", "4", "5", "6", " ", "<", ">", "+",
+  "-", "u", "U", "g", "c", "p", "s", "y", "?", "\t", "\r", "\x1b", "\x1b[Z", "\x1b[5~", "\x1b[6~",
+]
+
+type Choices = List<u8> where it.size <= 60
+
+test "any keys on a screen of any size leave the cursor in the level, and can all be undone" (
+  choices: Choices,
+  columns: u8,
+  rows: u8,
+) {
+  var screen = open(step_up, (Int(columns) % 100, Int(rows) % 30))
+  original = screen.app.design.recipe()
+  for choice in choices {
+    _ = screen.press(every_key[choice % every_key.size])
+    _ = screen.watch(1)
+    expect screen.app.level().has(screen.app.cursor)
+  }
+
+  _ = screen.press("\x1b")
+  while not screen.app.earlier.is_empty() { _ = screen.press("u") }
+  expect screen.app.design.recipe() == original
+}
