@@ -2,6 +2,7 @@
 // on the screen is the path that the hero takes.
 import extra/tui { Style }
 import ./app { App }
+import ./dots { Line }
 import ./ledges { Ledge }
 import ./level { Cell }
 import ./looks
@@ -13,17 +14,24 @@ import ./survey { Survey }
 // How much of its path a hero who's being replayed leaves behind.
 const tail_ticks = 90
 
-pub data Arc { trail: List<Hero>, style: Style }
+// A line is solid only if the hero can follow it to a safe end, under the present physics.
+pub data Arc { trail: List<Hero>, line: Line, style: Style }
 
-fn Arc.new(world: World, from: Cell, inputs: [Input], style: Style) -> Arc {
-  Arc { trail: world.replay(Hero.at(from), inputs), style }
+fn Arc.dotted(world: World, from: Cell, inputs: [Input], style: Style) -> Arc {
+  Arc { trail: world.replay(Hero.at(from), inputs), line: :dotted, style }
 }
 
 // Later arcs are drawn over earlier ones.
 pub fn to_draw(app: App) -> List<Arc> {
   survey = app.survey()
   if app.mode is :playing(playback) {
-    return [Arc { trail: copy playback.path().last_items(tail_ticks), style: looks.possible }]
+    return [
+      Arc {
+        trail: copy playback.path().last_items(tail_ticks),
+        line: :solid,
+        style: looks.possible,
+      },
+    ]
   }
 
   if app.chosen_link() is some(link) { return [link_arc(survey, link)] }
@@ -32,8 +40,8 @@ pub fn to_draw(app: App) -> List<Arc> {
     // The link as it was, over what the same move does now.
     now = moves.attempt(survey.world(), link.from, link.move)
     return [
-      Arc.new(survey.world(), link.from, now.inputs, looks.faint),
-      Arc.new(change.before.world(), link.from, link.inputs, looks.lost),
+      Arc.dotted(survey.world(), link.from, now.inputs, looks.faint),
+      Arc.dotted(change.before.world(), link.from, link.inputs, looks.lost),
     ]
   }
 
@@ -48,7 +56,7 @@ pub fn to_draw(app: App) -> List<Arc> {
 
 fn link_arc(survey: Survey, link: Link) -> Arc {
   style = if link.is_tight() { looks.risky } else { looks.possible }
-  Arc.new(survey.world(), link.from, link.inputs, style)
+  Arc { trail: survey.world().replay(Hero.at(link.from), link.inputs), line: :solid, style }
 }
 
 // The longest jump to each side, whether or not it lands, as a guide to where a platform could go.
@@ -56,7 +64,7 @@ fn longest_arcs(world: World, from: Cell) -> List<Arc> {
   Side.all.map(side => {
     leap = Move { kind: :leap, side }
     move = if leap.suits(world, from) { leap } else { Move { kind: :bounce, side } }
-    Arc.new(world, from, moves.attempt(world, from, move).inputs, looks.faint)
+    Arc.dotted(world, from, moves.attempt(world, from, move).inputs, looks.faint)
   })
 }
 

@@ -25,26 +25,42 @@ pub fn Mark.text(self) -> Text {
 // The bit for each dot, by its height and then its side.
 const bits: [[u8; 2]; 4] = [[0x40, 0x80], [0x04, 0x20], [0x02, 0x10], [0x01, 0x08]]
 
+pub type Line = solid | dotted
+
 // Adds the line that the middle of the hero's body follows. A character has only one color, so it
 // replaces any dots of another.
-pub fn plot(edit marks: Map<Position, Mark>, trail: [Hero], style: Style) {
+pub fn plot(edit marks: Map<Position, Mark>, trail: [Hero], line: Line, style: Style) {
   for tick in 1..trail.size {
     (from, to) = (trail[tick - 1], trail[tick])
+    match line {
+      :dotted => if tick % 3 == 0 { plot_point(edit marks, to.x, to.y, style) }
 
-    // The hero moves less than four dots in a tick, so four points leave no gap.
-    for quarter in 1..=4 {
-      across = (from.x + (to.x - from.x) * quarter / 4).floor_div(dot_size)
-      up = (from.y + (to.y - from.y) * quarter / 4 + hero_height / 2).floor_div(dot_size)
-      position = Position { column: across.floor_div(2), row: up.floor_div(4) }
-      edit mark = marks.get_or_insert(position, Mark { bits: 0, style })
-      if mark.style != style { mark = Mark { bits: 0, style } }
-      mark.bits |= bits[up.floor_mod(4)][across.floor_mod(2)]
+      // The hero moves less than four dots in a tick, so four points leave no gap.
+      :solid => for quarter in 1..=4 {
+        x = from.x + (to.x - from.x) * quarter / 4
+        y = from.y + (to.y - from.y) * quarter / 4
+        plot_point(edit marks, x, y, style)
+      }
     }
   }
 }
 
+fn plot_point(edit marks: Map<Position, Mark>, x: Int, y: Int, style: Style) {
+  (across, up) = (x.floor_div(dot_size), (y + hero_height / 2).floor_div(dot_size))
+  position = Position { column: across.floor_div(2), row: up.floor_div(4) }
+  edit mark = marks.get_or_insert(position, Mark { bits: 0, style })
+  if mark.style != style { mark = Mark { bits: 0, style } }
+  mark.bits |= bits[up.floor_mod(4)][across.floor_mod(2)]
+}
+
 test "a fast rise is an unbroken line" {
   var marks = Map<Position, Mark>()
-  plot(edit marks, [Hero { x: 0, y: -600 }, Hero { x: 0, y: 399 }], Style {})
+  plot(edit marks, [Hero { x: 0, y: -600 }, Hero { x: 0, y: 399 }], :solid, Style {})
   expect marks[Position { column: 0, row: 0 }].text() == "⡇"
+}
+
+test "a dotted line has a dot for every third tick" {
+  var marks = Map<Position, Mark>()
+  plot(edit marks, List.filled_by(7, tick => Hero { x: 0, y: 170 * tick - 800 }), :dotted, Style {})
+  expect marks.size == 1 and marks[Position { column: 0, row: 0 }].text() == "⡂"
 }

@@ -21,7 +21,10 @@ const keys: List<(Text, Text)> = [
 const marks = [
   (Look { glyph: "⠔⠢", style: looks.possible }, "a jump that works"),
   (Look { glyph: "⠔⠢", style: looks.risky }, "a jump that works, with little room for error"),
-  (Look { glyph: "⠔⠢", style: looks.faint }, "a guide, which may not land anywhere"),
+  (
+    Look { glyph: "⠂⠂", style: looks.faint },
+    "dotted: a guide that may not land, or a link that's lost",
+  ),
   (looks.lost_ledge, "a ledge that the last change to the physics put out of reach"),
 ]
 

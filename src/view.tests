@@ -2,10 +2,12 @@
 import io
 import system { FakeDisk }
 import extra/tui { Frame }
+import ./arcs
 import ./document { Document }
 import ./level { Cell, Level }
 import ./level_file
 import ./physics { World }
+import ./samples { Sketch }
 import ./survey { Survey }
 
 with Fs, Disk, FileInfo, FileControl = FakeDisk.new()
@@ -287,4 +289,15 @@ test "any keys on a screen of any size leave the cursor in the level, and can al
   _ = screen.press("\x1b")
   while not screen.app.earlier.is_empty() { _ = screen.press("u") }
   expect screen.app.design.recipe() == original
+}
+
+test "every solid arc ends at rest or in the exit, from any spot" (sketch: Sketch) {
+  var screen = open(sketch.level().picture())
+  for spot in screen.app.survey().network.ledges.flat_map(ledge => ledge.spots()) {
+    screen.app.anchor = spot
+    for arc in arcs.to_draw(screen.app).filter(arc => arc.line is :solid) {
+      last = arc.trail[arc.trail.size - 1]
+      expect last.phase is :finished or last == physics.Hero.at(last.cell())
+    }
+  }
 }
