@@ -4,6 +4,7 @@ import ./document { Document }
 import ./level { Cell, Edit, Level, Tile }
 import ./losses { Finding }
 import ./network { Link }
+import ./physics { Physics }
 import ./playback { Playback }
 import ./survey { Survey }
 import ./tuner { Tuner }
@@ -143,6 +144,13 @@ pub fn App.play(edit self) {
 }
 
 pub fn App.start_tuning(edit self) { @mode = :tuning(Tuner { original: @design }) }
+
+// Opens the tuner with its dials already turned, unless this is the physics that's in use.
+pub fn App.propose_physics(edit self, physics: Physics) {
+  if physics == @design.world().physics { return }
+  @start_tuning()
+  @design = @design.with_physics(physics)
+}
 
 pub fn App.choose_dial(edit self, step: Int) {
   if edit @mode is :tuning(tuner) { tuner.choose_dial(step) }

@@ -9,12 +9,28 @@ import extra/term_ui as ui
 import ./app { App }
 import ./document { Document }
 import ./level_file
+import ./physics { Physics, Rate }
 import ./view
 
 // Edits a platform level, and shows where the hero can get to.
-data Options { file: cli.File }
+data Options {
+  file: cli.File,
+  gravity: Rate?,  // open with this gravity, and list what that loses
+  speed: Rate?,    // the same for the running speed
+  jump: Rate?,     // the same for the speed of a jump
+  spring: Rate?,   // the same for the speed of a spring
+}
 
 Options is cli.Cli { file as "FILE" }
+
+fn Options.applied_to(self, saved: Physics) -> Physics {
+  Physics {
+    gravity: @gravity else saved.gravity,
+    speed: @speed else saved.speed,
+    jump: @jump else saved.jump,
+    spring: @spring else saved.spring,
+  }
+}
 
 // How long the program has to finish after a signal such as SIGTERM.
 const time_to_stop = 5s
@@ -55,8 +71,9 @@ fn main() -> u8 {
   }
 
   var app = App.new(opened)
+  app.propose_physics(options.applied_to(app.design.world().physics))
   ending = run_on_screen(edit app) catch e {
-    rescue_unsaved_work(app)
+    if not app.earlier.is_empty() { rescue_unsaved_work(app) }
     return io.report(1, "jumpreach: can't use the terminal: {e}")
   }
 

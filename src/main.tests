@@ -150,3 +150,26 @@ test "a file that isn't a level is refused, and so is a run with no terminal" wi
     expect piped.exit_code == 1 and piped.stderr.contains("can't use the terminal")
   })
 }
+
+const quarry: [u8] = embed "../levels/quarry.json"
+
+test "the sample level has a route, which physics on the command line can take away"
+    with scenarios {
+  with_floor(() => {
+    write_file("quarry.json", quarry)
+    expect saved("quarry.json").route == :replays
+    editor = start("quarry.json --gravity 44")
+    press(editor, "", "gravity  44  (was 40)")
+    expect screen(editor).contains("the exit is out of reach")
+    press(editor, "\x1b", "Exit in 13.2 s")
+    quit(editor)
+  })
+}
+
+test "physics out of range is refused, and a run that never began leaves nothing behind"
+    with scenarios {
+  with_floor(() => {
+    expect run_command(each("level.json --jump 0", "level.json --speed 1000")).exit_code == 2
+    expect not run_command("level.json --jump 400").stderr.contains("unsaved")
+  })
+}
