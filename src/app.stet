@@ -68,6 +68,10 @@ pub fn App.move_cursor(edit self, columns: Int, rows: Int, distance: Int) {
   }
 
   if @is_pen_down { @edit_level(strokes) }
+  @anchor_at_cursor()
+}
+
+fn App.anchor_at_cursor(edit self) {
   if @survey().network.ledge_at(@cursor) is not none { @anchor = @cursor }
 }
 
@@ -191,6 +195,8 @@ pub fn App.browse_losses(edit self, step: Int) {
     :pickup(cell) => cell
     :link(link, _) => link.from
   }
+
+  @anchor_at_cursor()
 }
 
 pub fn App.chosen_finding(self) -> Finding? {

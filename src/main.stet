@@ -73,6 +73,7 @@ fn main() -> u8 {
   var app = App.new(opened)
   app.propose_physics(options.applied_to(app.design.world().physics))
   ending = run_on_screen(edit app) catch e {
+    // Physics from the command line isn't work to keep, if the editor never appeared.
     if not app.earlier.is_empty() { rescue_unsaved_work(app) }
     return io.report(1, "jumpreach: can't use the terminal: {e}")
   }

@@ -173,3 +173,7 @@ test "physics out of range is refused, and a run that never began leaves nothing
     expect not run_command("level.json --jump 400").stderr.contains("unsaved")
   })
 }
+
+test "the mark for unsaved work is shown after a name that's cut short" with scenarios {
+  with_floor(() => press(start("a-level-with-a-very-long-name.json"), "L3", "…*"))
+}

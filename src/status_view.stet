@@ -13,8 +13,11 @@ import ./tuner_view
 pub fn header(app: App) {
   dials = Dial.all.map(dial => "{dial.name} {dial.value(app.design.world().physics)}")
   ui.row(gap: 2, () => {
-    mark = if app.has_unsaved_work() { "*" } else { "" }
-    ui.label("{app.document.name()}{mark}", style: looks.strong, width: :at_most(22))
+    ui.row(width: :fit, style: looks.strong, () => {
+      ui.label(app.document.name(), width: :at_most(19))
+      if app.has_unsaved_work() { ui.label("*", width: :fit) }
+    })
+
     ui.label(dials.join(" "), style: looks.faint, width: :fit)
     if app.design.change is some(change) {
       ui.label(tuner_view.headline(change.losses), style: looks.lost, width: :fit)

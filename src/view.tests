@@ -301,3 +301,9 @@ test "every solid arc ends at rest or in the exit, from any spot" (sketch: Sketc
     }
   }
 }
+
+test "the cursor and the arcs stay at the loss that was looked at, ready to mend it" {
+  var screen = open(step_up)
+  _ = screen.press(weaken_jump + "\t\t\r")
+  expect screen.app.cursor == Cell { column: 2, row: 4 } and screen.app.anchor == screen.app.cursor
+}
