@@ -19,3 +19,28 @@
    under the physics saved with it.
 5. The hero never ends up inside a platform, or passes through one.
 6. My work isn't lost without my being asked, and neither is my teammate's.
+
+## Other rules
+- The moves, to each side, are a walk, a drop, a jump, a leap from the edge, a short hop, a climb
+  (straight up, then across), a hook (around a platform overhead), and from a spring a bounce or a
+  vault (straight up, then across). They aim for a column up to 12 away, or go as far as they can.
+- A move's window is how many timings in a row still get to the same ledge. A tight jump is always
+  drawn if the easiest way to some place, or on from it, needs it. Others are drawn from their spot.
+- A route has the fewest tight jumps, and after that prefers walking. It needn't collect any pickup.
+- A pit is a reachable ledge with no route to the exit and none back to the start.
+- A pickup is a trap if it can be taken but no route goes on to the exit, so in a level that can't be
+  finished, none is safe.
+- Nothing is reachable from a start that has no ground under it.
+- All that's done in one visit to the physics panel is one change, and is compared with the physics
+  from before that visit. Its losses stay, and follow edits to the level, until the next change or
+  `c`. They aren't saved.
+- Each level has its own physics. If a file was edited by hand so that its route no longer works, the
+  editor says so on opening it, but can't list lost links, since it doesn't know the earlier physics.
+- Each value in the physics is from 1 to 999, so that nothing moves a whole tile in a tick.
+- Positions are column, row, from 0,0 at the bottom left. A ledge's row is the one that the hero
+  stands in.
+- The start and the exit can't be painted over, or cut off by shrinking the level.
+- Saving asks before it overwrites a file that someone else has changed, and `q` asks before it drops
+  unsaved work. After Ctrl-C or a signal, that work goes to a new file in jumpreach-unsaved/, in the
+  working folder, or is printed if it can't.
+- A file with an unknown field isn't opened, since saving would drop that field.
