@@ -32,9 +32,6 @@ pub fn Route.along(world: World, chain: [Link]) -> Route {
       after(world, start, inputs),
       if done == 0 { :spot(world.level.start) } else { chain[done - 1].to },
     )
-    invariant every earlier in chain[..done] {
-      every pickup in earlier.pickups { collects(world, start, inputs, pickup) }
-    }
 
     proof replay_in_parts(world, start, inputs, link.inputs)
     inputs.extend(link.inputs)

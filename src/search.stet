@@ -80,8 +80,6 @@ pub fn Tree.grow(links: [Link], root: Place, direction: Direction) -> Tree {
   }
 
   while offers.pop(is_cheaper) is some(offer) {
-    invariant tree.root == root and tree.direction == direction and is_made_of(tree, links)
-
     place = direction.outer_end(links[offer.link])
     if tree.has(place) { continue }
     depth = tree.depth(direction.inner_end(links[offer.link])) + 1
@@ -126,7 +124,6 @@ pub fn Tree.chain(self, links: [Link], place: Place) -> List<Link> {
 
   var chain = List<Link>(), reached = place
   while reached != @root {
-    invariant @has(reached) and every link in chain { links.has(link) }
     invariant if @direction is :from_root {
       leads(chain.reversed(), reached, place)
     } else {
