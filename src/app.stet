@@ -1,5 +1,5 @@
 // The editor's state, and what the user can do to it. This module knows nothing about the screen.
-import ./design { Design, Recipe }
+import ./design { Design, Recipe, baseline, describes }
 import ./document { Document }
 import ./level { Cell, Edit, Level, Tile }
 import ./losses { Finding }
@@ -96,6 +96,9 @@ pub fn App.toggle_pen(edit self) {
 
 // Makes the edits that aren't refused, as one step to undo.
 pub fn App.edit_level(edit self, changes: [Edit]) {
+  claim @design.world().physics == (old @design).world().physics
+  claim baseline(@design) == baseline(old @design)
+
   var level = copy @level()
   for change in changes {
     level.apply(change) catch refusal { @notice = refusal.message }
@@ -113,12 +116,24 @@ fn App.remember(edit self, take version: Recipe) {
 }
 
 pub fn App.undo(edit self) {
+  claim if (old @earlier).last() is some(version) {
+    describes(version.value, @design)
+      and @later.last() is some(undone)
+      and describes(undone.value, old @design)
+  }
+
   version = @earlier.pop() else return @notice.add("There's nothing to undo.")
   @later.push(Frozen.of(@design.recipe()))
   @restore(version.value)
 }
 
 pub fn App.redo(edit self) {
+  claim if (old @later).last() is some(version) {
+    describes(version.value, @design)
+      and @earlier.last() is some(left)
+      and describes(left.value, old @design)
+  }
+
   version = @later.pop() else return @notice.add("There's nothing to redo.")
   @earlier.push(Frozen.of(@design.recipe()))
   @restore(version.value)
@@ -161,6 +176,12 @@ pub fn App.choose_dial(edit self, step: Int) {
 }
 
 pub fn App.turn_dial(edit self, amount: Int) {
+  // However many dials are turned, the comparison is with the design that the panel was opened on.
+  claim if old @mode is :tuning(panel) and @design.world() != (old @design).world() {
+    @design.world().physics == panel.original.world().physics
+      or baseline(@design) == panel.original.world().physics
+  }
+
   :tuning(tuner) = edit @mode else return
   physics = tuner.turned(@design.world().physics, amount)
     else return @notice.add("The {tuner.dial.name} has to be from 1 to 999.")

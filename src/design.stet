@@ -24,10 +24,16 @@ pub fn Design.new(take world: World) -> Design {
 
 pub fn Design.world(self) -> read World { @survey.network.world }
 
+// The physics that the losses are measured from, or none if there's no change to show.
+pub spec fn baseline(design: Design) -> Physics? {
+  if design.change is some(change) { change.before.network.world.physics } else { none }
+}
+
 // The same level under other physics, with what that loses.
 pub fn Design.with_physics(self, physics: Physics) -> Design {
   claim result.survey.network.world == World { level: @survey.network.world.level, physics }
   claim result.change is some(change) and change.before.network.links == @survey.network.links
+  claim baseline(result) == @survey.network.world.physics
 
   survey = Frozen.of(Survey.new(World { level: @world().level, physics }))
   losses = Losses.between(@survey.value, survey.value)
@@ -37,12 +43,18 @@ pub fn Design.with_physics(self, physics: Physics) -> Design {
 // All that it takes to make a Design again, which is far smaller than the Design.
 pub data Recipe { world: World, earlier_physics: Physics? = none }
 
+pub spec fn describes(recipe: Recipe, design: Design) -> Bool {
+  recipe.world == design.survey.network.world and recipe.earlier_physics == baseline(design)
+}
+
 pub fn Design.recipe(self) -> Recipe {
+  claim describes(result, self)
+
   Recipe { world: @world(), earlier_physics: @change.map(change => change.before.world().physics) }
 }
 
 pub fn Design.from_recipe(recipe: Recipe) -> Design {
-  claim result.survey.network.world == recipe.world
+  claim describes(recipe, result)
 
   earlier = recipe.earlier_physics else return Design.new(recipe.world)
   Design.new(World { level: recipe.world.level, physics: earlier })
@@ -51,6 +63,9 @@ pub fn Design.from_recipe(recipe: Recipe) -> Design {
 
 // The losses are worked out again for the edited level, so they shrink as the designer mends it.
 pub fn Design.with_level(self, take level: Level) -> Design {
+  claim result.survey.network.world == World { ..@survey.network.world, level: old level }
+  claim baseline(result) == baseline(self)
+
   var recipe = @recipe()
   recipe.world.level = level
   Design.from_recipe(recipe)

@@ -64,3 +64,14 @@ test "the lost links are the pairs of places that moves no longer join, each lis
   expected = joined_pairs(before).difference(joined_pairs(changed.world()))
   expect Set.of(listed) == expected and listed.size == expected.size
 }
+
+test "an edit keeps the comparison with the physics from before the change" {
+  // The standard jump makes the step, so only the weak one shows that this change loses nothing.
+  changed = step_up().with_physics(weak_jump).with_physics(Physics { ..weak_jump, spring: 700 })
+  var level = copy changed.world().level
+  level.apply(:paint(at(5, 1), :spikes))
+  for again in [changed.with_level(level), Design.from_recipe(changed.recipe())] {
+    expect again.change?.before.world().physics == weak_jump
+    expect losses_of(again).finding_count() == 0
+  }
+}

@@ -1,7 +1,7 @@
 // A change to the physics that's being tried out. However many dials are turned, it's one change,
 // and is compared with the design that it began from.
-import ./design { Design }
-import ./physics { Physics, Rate }
+import ./design { Design, baseline }
+import ./physics { Physics, Rate, World }
 
 pub table Dial | coarse_step: Int {
   gravity      | 2
@@ -42,5 +42,14 @@ pub fn Tuner.turned(self, take physics: Physics, amount: Int) -> Physics? {
 }
 
 pub fn Tuner.preview(self, physics: Physics) -> Design {
+  claim result.world() == World { ..@original.world(), physics }
+
+  // Turning the dials back is no change at all, so the change before this one shows again.
+  claim if physics == @original.world().physics {
+    baseline(result) == baseline(@original)
+  } else {
+    baseline(result) == @original.world().physics
+  }
+
   if physics == @original.world().physics { @original } else { @original.with_physics(physics) }
 }

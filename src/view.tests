@@ -216,6 +216,13 @@ test "each change is compared with the physics just before it" {
   expect screen.press("jj+").contains("451  (was 450)")
 }
 
+test "a second change keeps its own comparison through an edit, an undo and a redo" {
+  var screen = open(step_up)
+  _ = screen.press(weaken_jump + "\rgjj++\r")
+  expect screen.press(each("k4", "k4u", "k4uU", "uU", "cu", "g+-\r") + "g")
+    .contains("452  (was 450)")
+}
+
 test "a dial stops at the end of its range" {
   var screen = open(step_up)
   expect screen.press("g" + "h".repeat(20)).contains("The gravity has to be from 1 to 999.")
