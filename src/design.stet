@@ -1,7 +1,7 @@
 // A level and its physics, with everything that's been found out about them. The editor holds these
 // only as a Design, so its findings can't be out of date.
 import ./level { Level }
-import ./losses { Losses, lists_what_is_lost }
+import ./losses { Losses, lists_what_is_lost, lists_what_is_spoiled }
 import ./physics { Physics, World }
 import ./survey { Survey }
 
@@ -14,6 +14,7 @@ pub type Design { pub readonly survey: Frozen<Survey>, pub readonly change: Froz
       and lists_what_is_lost(
         change.losses.links, change.before.network.links, @survey.network.links,
       )
+      and lists_what_is_spoiled(change.losses, change.before.value, @survey.value)
   }
 
 pub fn Design.new(take world: World) -> Design {

@@ -1,5 +1,6 @@
 import ./ledges
 import ./level { Cell }
+import ./losses { Finding }
 import ./moves { Place }
 import ./physics { standard }
 import ./samples { Sketch, Tuning, at, outdoors }
@@ -25,6 +26,32 @@ test "a weaker jump turns a hollow into a pit" {
   hollow = Design.new(outdoors(["S...E", "##.##", "##.##", "##.##", "#####"]))
   losses = losses_of(hollow.with_physics(weak_jump))
   expect losses.new_pits.map(ledge => "{ledge}") == ["ledge 2,1"] and not losses.is_exit_lost
+}
+
+fn findings(losses: Losses) -> List<Finding> {
+  List.filled_by(losses.finding_count(), index => losses.finding(index))
+}
+
+test "a safe pickup is listed if it becomes a trap" {
+  hollow = Design.new(outdoors(["S...E", "##.##", "##.##", "##o##", "#####"]))
+  changed = hollow.with_physics(weak_jump)
+  expect changed.survey.verdict(at(2, 1)) == :trap
+  expect findings(losses_of(changed)).has(:pickup(at(2, 1)))
+}
+
+test "a ledge that's put out of reach is listed, even if it was tight or a pit" {
+  before = Design.new(outdoors([
+    "S...........E",
+    "#.....#.###.#",
+    "......#.###.#",
+    "......#.###.#",
+    "......#.###.#",
+    "......#######",
+  ]))
+
+  losses = losses_of(before.with_physics(Physics { ..standard, speed: 60 }))
+  expect losses.out_of_reach.map(ledge => "{ledge} was {before.survey.standing(ledge).name}")
+    == ["ledge 7,1 was pit", "ledge 11,1 was pit", "ledge 6,5 was tight", "ledge 8-10,5 was tight"]
 }
 
 test "the same physics loses nothing" {
@@ -63,6 +90,30 @@ test "the lost links are the pairs of places that moves no longer join, each lis
   listed = losses_of(changed).links.map(link => (link.from, link.to))
   expected = joined_pairs(before).difference(joined_pairs(changed.world()))
   expect Set.of(listed) == expected and listed.size == expected.size
+}
+
+test "the panel's list has every loss, and marks the links whose ledges nothing joins any more" (
+  sketch: Sketch,
+  first: Tuning,
+  second: Tuning,
+) {
+  changed = Design.new(World { level: sketch.level(), physics: first.physics() })
+    .with_physics(second.physics())
+  (losses, network) = (losses_of(changed), changed.survey.network)
+  var expected: List<Finding> = if losses.is_exit_lost { [:exit] } else { [] }
+  for ledge in losses.out_of_reach { expected.push(:out_of_reach(ledge)) }
+  for ledge in losses.new_pits { expected.push(:new_pit(ledge)) }
+  for cell in losses.pickups { expected.push(:pickup(cell)) }
+  for lost in losses.links {
+    (from, to) = (network.ledge_at(lost.from), network.ledge_under(lost.to))
+    is_still_joined = from == to or network.links.any(link => {
+      network.ledge_at(link.from) == from and network.ledge_under(link.to) == to
+    })
+
+    expected.push(:link(lost, not is_still_joined))
+  }
+
+  expect findings(losses) == expected
 }
 
 test "an edit keeps the comparison with the physics from before the change" {

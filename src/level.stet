@@ -45,6 +45,8 @@ pub fn Level.tile(self, cell: Cell) -> Tile {
 }
 
 pub fn Level.pickups(self) -> List<Cell> {
+  claim every cell: Cell { result.has(cell) == (@tile(cell) is :pickup) }
+
   var cells = List<Cell>()
   for row, tiles in @rows {
     for column, tile in tiles {

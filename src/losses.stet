@@ -29,9 +29,33 @@ pub spec fn lists_what_is_lost(listed: [Link], before: [Link], after: [Link]) ->
     and every link in listed { before.has(link) and not joins(after, link) }
 }
 
+// The losses name exactly the ledges, pickups and exit that the change has spoiled.
+pub spec fn lists_what_is_spoiled(losses: Losses, before: Survey, after: Survey) -> Bool {
+  (every ledge: Ledge {
+    losses.out_of_reach.has(ledge)
+      == (after.network.ledges.has(ledge)
+        and before.standing(ledge) is :reachable | :tight | :pit
+        and after.standing(ledge) is :unreachable)
+  })
+    and (every ledge: Ledge {
+      losses.new_pits.has(ledge)
+        == (after.network.ledges.has(ledge)
+          and before.standing(ledge) is :reachable | :tight | :unreachable
+          and after.standing(ledge) is :pit)
+    })
+    and (every cell: Cell {
+      losses.pickups.has(cell)
+        == (after.network.world.level.tile(cell) is :pickup
+          and before.verdict(cell) is :safe
+          and after.verdict(cell) is :trap | :unreachable)
+    })
+    and losses.is_exit_lost == (before.reaches_exit() and not after.reaches_exit())
+}
+
 // Compares two surveys of one level.
 pub fn Losses.between(before: Survey, after: Survey) -> Losses {
   claim lists_what_is_lost(result.links, before.network.links, after.network.links)
+  claim lists_what_is_spoiled(result, before, after)
 
   crossings = Set.of(after.network.links.map(link => crossing(after.network, link)))
   var links = lost_links(before.network.links, after.network.links)

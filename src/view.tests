@@ -181,6 +181,11 @@ test "turning a dial lists what's lost, and marks the ledge that's put out of re
   }
 }
 
+test "a new pit is listed" {
+  var screen = open(["......", "......", "S...E.", "##.###", "##.###", "##.###", "######"])
+  expect screen.press(weaken_jump).contains("ledge 2,1 is now a pit")
+}
+
 test "every lost link can be scrolled to, and is drawn as it was" {
   var screen = open(course, (80, 16))
   _ = screen.press("gjhhhhhh")
