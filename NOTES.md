@@ -24,8 +24,10 @@
 - The moves, to each side, are a walk, a drop, a jump, a leap from the edge, a short hop, a climb
   (straight up, then across), a hook (around a platform overhead), and from a spring a bounce or a
   vault (straight up, then across). They aim for a column up to 12 away, or go as far as they can.
-- A move's window is how many timings in a row still get to the same ledge. A tight jump is always
-  drawn if the easiest way to some place, or on from it, needs it. Others are drawn from their spot.
+- A move's window is how many timings in a row still get to the same ledge. A move along its own
+  ledge that takes no pickup is never tight, since the hero could walk.
+- A tight jump is always drawn if the easiest way to some place, or on from it, needs it. Others are
+  drawn from their spot.
 - A route has the fewest tight jumps, and after that prefers walking. It needn't collect any pickup.
 - A pit is a reachable ledge with no route to the exit and none back to the start.
 - A pickup is a trap if it can be taken but no route goes on to the exit, so in a level that can't be

@@ -11,6 +11,47 @@ test "a jump lands on the column that it aims for" {
   expect end_of(["S.......E", "#########"], :jump, reach) == :spot(at(reach, 1))
 }
 
+test "a move can aim for a lone tile up to 12 columns away, and no further" {
+  (kind, ground) = each((Kind.jump, "#"), (Kind.leap, "#"), (Kind.bounce, "="), (Kind.drop, "#"))
+  distance = each(2..=13)
+
+  // The hero is fast enough to overshoot, and the tile is far enough down for a drop to get there.
+  picture = [Text() + "S" + ".".repeat(28) + "E", ground + ".".repeat(29)]
+    + List.filled(11, ".".repeat(30))
+    + [".".repeat(distance) + "#" + ".".repeat(29 - distance)]
+  world = outdoors(picture, Physics { ..physics.standard, speed: 700 })
+  lands = all.any(move => {
+    move.kind == kind and attempt(world, world.level.start, move).end == :spot(at(distance, 1))
+  })
+
+  expect lands == (distance <= 12)
+}
+
+test "the fixed set has these moves to each side, and two that go straight up" {
+  side = each(Side.all)
+  aimed = "1 2 3 4 5 6 7 8 9 10 11 12 far"
+  listed = Kind.all.map(kind => {
+    aims = all.filter(move => move.kind == kind and move.side == side).map(move => {
+      if move.reach is some(tiles) { "{tiles}" } else { Text() + "far" }
+    })
+
+    "{kind.name} {aims.join(" ")}"
+  })
+
+  up = if side is :right { "0 " } else { "" }
+  expect listed == [
+    "walk 1",
+    "drop {aimed} 0",
+    "jump {up}{aimed}",
+    "leap {aimed}",
+    "hop 1 2 3 far",
+    "climb 1 2",
+    "hook 0",
+    "bounce {up}{aimed}",
+    "vault 1 2 3 far",
+  ]
+}
+
 test "a leap from the edge clears a gap that a standing jump doesn't" {
   gap = [Text() + "S.......E", "#.....###"]
   expect end_of(gap, :jump, none) is none and end_of(gap, :leap, none) == :spot(at(6, 1))
@@ -44,6 +85,25 @@ test "a move ends on a spring, and a bounce goes on from it" {
   expect end_of(["S..E", "#=##"], :walk, 1) == :spot(at(1, 1))
   tower = [Text() + "..E", ".##", ".##", ".##", ".##", ".##", "S##", "=##"]
   expect end_of(tower, :bounce, 1) == :spot(at(1, 7)) and end_of(tower, :bounce, none) == :exit
+}
+
+test "a vault gets onto a platform that a bounce bumps its head on" {
+  overhang = [Text() + "...E", ".#.#", "....", "....", "....", "S...", "=###"]
+  expect end_of(overhang, :bounce, 1) == :spot(at(1, 1))
+  expect end_of(overhang, :vault, 1) == :spot(at(1, 6))
+}
+
+test "a spring allows only its own moves, a walk needs a floor, and a drop needs an edge" {
+  world = outdoors(["#S...E", "###.=#"])
+  (from, side, expected) = each(
+    (at(1, 1), Side.left, "jump leap hop climb hook"),
+    (at(1, 1), Side.right, "walk jump leap hop climb hook"),
+    (at(2, 1), Side.right, "drop jump leap hop climb hook"),
+    (at(4, 1), Side.left, "bounce vault"),
+  )
+
+  kinds = Kind.all.filter(kind => Move { kind, side }.suits(world, from))
+  expect kinds.map(kind => kind.name).join(" ") == expected
 }
 
 test "pickups are collected in the air, but not beyond the exit" {

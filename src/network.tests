@@ -18,6 +18,69 @@ test "a wider gap or a slower hero leaves less room for error, and then none" {
   expect window_over(5, 160) is none
 }
 
+test "a mistimed jump that lands on some other ledge is still a miss" {
+  found = Network.new(outdoors([
+    "S.........E",
+    "##.....####",
+    "##.....####",
+    "##.....####",
+    "##.....####",
+    "###########",
+  ]))
+
+  crossings = found.links_from(at(1, 5)).filter(link => link.to == :spot(at(7, 5)))
+  expect crossings.map(link => link.window).max() == 3
+}
+
+// The window as NOTES.md defines it, from every timing that could count toward it.
+fn plain_window(world: World, from: Cell, move: Move) -> Int {
+  all_ledges = ledges.find(world.level)
+  on_time = moves.attempt(world, from, move)
+  goal: List<Place> = match on_time.end else panic("the move doesn't work") {
+    :exit => [:exit]
+    :spot(cell) => all_ledges
+      .filter(ledge => ledge.spots().has(cell))
+      .flat_map(ledge => ledge.spots().map(spot => Place.spot(spot)))
+  }
+
+  if goal.has(:spot(from)) and on_time.pickups.is_empty() { return 4 }
+  hits = List.filled_by(7, index => {
+    moves.attempt(world, from, move, slip: index - 3).end is some(end) and goal.has(end)
+  })
+
+  var widest = 0
+  for first in 0..=3 {
+    for last in 3..first + 4 {
+      if not hits[first..last + 1].has(false) { widest = max(widest, last - first + 1) }
+    }
+  }
+
+  widest
+}
+
+test "each link has its move's window, and no move to the same place has a wider one" (
+  sketch: Sketch,
+  tuning: Tuning,
+  choice: u8,
+) {
+  world = World { level: sketch.level(), physics: tuning.physics() }
+  found = Network.new(world)
+  spots = found.ledges.flat_map(ledge => ledge.spots())
+  if spots.is_empty() { return }
+  from = spots[choice % spots.size]
+  links = found.links_from(from)
+  for link in links {
+    expect link.window == plain_window(world, from, link.move)
+    expect link.is_tight() == (link.window <= 3)
+  }
+
+  for move in moves.all.filter(move => move.suits(world, from)) {
+    end = moves.attempt(world, from, move).end else continue
+    window = plain_window(world, from, move)
+    expect end == :spot(from) or links.any(link => link.to == end and link.window >= window)
+  }
+}
+
 test "the plainest move to each place is the one that's kept" {
   found = Network.new(outdoors(["S....E", "###.##"]))
   expect found.links_from(at(1, 1)).map(link => "{link.move} to {link.to}")
