@@ -65,33 +65,67 @@ spec fn is_within(tree: Tree, place: Place, depth: Int) -> Bool {
   place == tree.root or (tree.branches.get(place) is some(branch) and branch.depth < depth)
 }
 
+// No link leads on from the tree to a place that it lacks, so no chain of links is overlooked.
+pub spec fn is_fully_grown(tree: Tree, links: [Link]) -> Bool {
+  every link in links {
+    if tree.has(tree.direction.inner_end(link)) { tree.has(tree.direction.outer_end(link)) }
+  }
+}
+
 // Dijkstra's algorithm.
 pub fn Tree.grow(links: [Link], root: Place, direction: Direction) -> Tree {
   claim result.root == root and result.direction == direction and is_made_of(result, links)
+  claim is_fully_grown(result, links)
+
+  links_at = index_by_inner_end(links, direction)
+  var tree = Tree { root, direction, branches: Map() }, offers = Heap<Offer>()
+  tree.offer(links, links_at.get(root) else [], Cost {}, edit offers)
+  while offers.pop(is_cheaper) is some(offer) {
+    invariant every index, link in links {
+      if tree.has(direction.inner_end(link)) {
+        tree.has(direction.outer_end(link)) or is_offered(offers, index)
+      }
+    }
+
+    place = direction.outer_end(links[offer.link])
+    if tree.has(place) { continue }
+    depth = tree.depth(direction.inner_end(links[offer.link])) + 1
+    tree.branches[place] = Branch { link: offer.link, depth, cost: offer.cost }
+    tree.offer(links, links_at.get(place) else [], offer.cost, edit offers)
+  }
+
+  tree
+}
+
+fn index_by_inner_end(links: [Link], direction: Direction) -> Map<Place, List<Size>> {
+  claim every index, link in links {
+    result.get(direction.inner_end(link)) is some(indexes) and indexes.has(index)
+  }
 
   var links_at = Map<Place, List<Size>>()
   for index, link in links {
     links_at.get_or_insert(direction.inner_end(link), []).push(index)
   }
 
-  var tree = Tree { root, direction, branches: Map() }, offers = Heap<Offer>()
-  for index in links_at.get(root) else [] {
-    offers.push(Offer { link: index, cost: cost_of(links[index]) }, is_cheaper)
+  links_at
+}
+
+// Offers each of these links that leads somewhere new, from a place that costs this much.
+fn Tree.offer(self, links: [Link], indexes: [Size], cost: Cost, edit offers: Heap<Offer>) {
+  claim every offer in (old offers).items() { offers.items().has(offer) }
+  claim every index in indexes {
+    @has(@direction.outer_end(links[index])) or is_offered(offers, index)
   }
 
-  while offers.pop(is_cheaper) is some(offer) {
-    place = direction.outer_end(links[offer.link])
-    if tree.has(place) { continue }
-    depth = tree.depth(direction.inner_end(links[offer.link])) + 1
-    tree.branches[place] = Branch { link: offer.link, depth, cost: offer.cost }
-    for index in links_at.get(place) else [] {
-      if not tree.has(direction.outer_end(links[index])) {
-        offers.push(Offer { link: index, cost: offer.cost.plus(cost_of(links[index])) }, is_cheaper)
-      }
+  for index in indexes {
+    if not @has(@direction.outer_end(links[index])) {
+      offers.push(Offer { link: index, cost: cost.plus(cost_of(links[index])) }, is_cheaper)
     }
   }
+}
 
-  tree
+spec fn is_offered(offers: Heap<Offer>, index: Int) -> Bool {
+  any offer in offers.items() { offer.link == index }
 }
 
 data Offer { link: Size, cost: Cost }

@@ -5,7 +5,7 @@ import ./moves { Place }
 import ./network { Link, Network }
 import ./physics { Hero, World, collects }
 import ./route { Route, wins }
-import ./search { Cost, Tree, is_made_of }
+import ./search { Cost, Tree, is_fully_grown, is_made_of }
 
 pub type Survey {
   pub readonly network: Network,
@@ -20,10 +20,43 @@ pub type Survey {
   claim @from_start.root == :spot(@network.world.level.start)
     and @from_start.direction is :from_root
   claim @to_exit.root == :exit and @to_exit.direction is :to_root
-  claim is_made_of(@from_start, @network.links) and is_made_of(@to_exit, @network.links)
+  claim @to_start.root == :spot(@network.world.level.start) and @to_start.direction is :to_root
+  claim is_search_of(@from_start, @network.links)
+    and is_search_of(@to_start, @network.links)
+    and is_search_of(@to_exit, @network.links)
   claim every pickup, index in @safe_pickups {
     index < @network.links.size and secures(@network.links[index], pickup, @from_start, @to_exit)
   }
+  claim every link in @network.links {
+    every pickup in link.pickups {
+      if secures(link, pickup, @from_start, @to_exit) { @safe_pickups.has(pickup) }
+    }
+  }
+  claim every cell: Cell {
+    @touched_pickups.has(cell) == can_take(@network, @from_start, cell)
+  }
+
+// The tree has just the places that a chain of links joins to its root.
+spec fn is_search_of(tree: Tree, links: [Link]) -> Bool {
+  is_made_of(tree, links) and is_fully_grown(tree, links)
+}
+
+// A move from a spot that the hero can get to takes this pickup, whether or not the hero lives.
+spec fn can_take(network: Network, from_start: Tree, pickup: Cell) -> Bool {
+  is_taken_by_link(network.links, from_start, pickup)
+    or is_taken_fatally(network, from_start, pickup)
+}
+
+spec fn is_taken_by_link(links: [Link], from_start: Tree, pickup: Cell) -> Bool {
+  any link in links {
+    from_start.has(:spot(link.from)) and link.pickups.has(pickup)
+  }
+}
+
+spec fn is_taken_fatally(network: Network, from_start: Tree, pickup: Cell) -> Bool {
+  network.fatal_grabs.get(pickup) is some(spots)
+    and any spot in spots { from_start.has(:spot(spot)) }
+}
 
 // It has to be one link that does all three. A pickup isn't safe if one jump takes it on the way
 // into a pit, and another takes it on the way from a ledge that's out of reach.
@@ -53,9 +86,19 @@ fn find_safe_pickups(links: [Link], from_start: Tree, to_exit: Tree) -> Map<Cell
     index < links.size and secures(links[index], pickup, from_start, to_exit)
   }
 
+  claim every link in links {
+    every pickup in link.pickups {
+      if secures(link, pickup, from_start, to_exit) { result.has(pickup) }
+    }
+  }
+
   var chosen = Map<Cell, Size>(), costs = Map<Cell, Cost>()
   for index, link in links {
+    invariant every pickup, _ in costs { chosen.has(pickup) }
+
     for pickup in link.pickups {
+      invariant every known, _ in costs { chosen.has(known) }
+
       before = from_start.cost(:spot(link.from)) else break
       onward = to_exit.cost(link.to) else break
       cost = before.plus(search.cost_of(link)).plus(onward)
@@ -69,12 +112,24 @@ fn find_safe_pickups(links: [Link], from_start: Tree, to_exit: Tree) -> Map<Cell
 }
 
 fn find_touched_pickups(network: Network, from_start: Tree) -> Set<Cell> {
+  claim every cell: Cell { result.has(cell) == can_take(network, from_start, cell) }
+
   var touched = Set<Cell>()
-  for link in network.links {
+  for done, link in network.links {
+    invariant every cell: Cell {
+      touched.has(cell) == is_taken_by_link(network.links[..done], from_start, cell)
+    }
+
     if from_start.has(:spot(link.from)) { touched.extend(link.pickups) }
   }
 
   for pickup, spots in network.fatal_grabs {
+    invariant every cell: Cell {
+      touched.has(cell)
+        == (is_taken_by_link(network.links, from_start, cell)
+          or (not _rest.has(cell) and is_taken_fatally(network, from_start, cell)))
+    }
+
     if spots.any(spot => from_start.has(:spot(spot))) { touched.add(pickup) }
   }
 
@@ -118,6 +173,10 @@ pub table Verdict | title: Str {
 }
 
 pub fn Survey.verdict(self, pickup: Cell) -> Verdict {
+  claim (result is :safe)
+    == any link in @network.links { secures(link, pickup, @from_start, @to_exit) }
+  claim (result is :unreachable) == not can_take(@network, @from_start, pickup)
+
   if @safe_pickups.has(pickup) { return :safe }
   if @touched_pickups.has(pickup) { :trap } else { :unreachable }
 }

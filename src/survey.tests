@@ -75,6 +75,10 @@ test "a pickup that can only be taken on the way to one's death is a trap" {
   expect verdicts(["S...E", "##.##", "##.##", "##o##"]) == [:trap]
 }
 
+test "a pickup isn't a trap if the fatal fall that takes it starts out of reach" {
+  expect verdicts(["######", "SE....", "###.##", "###.##", "###o##"]) == [:unreachable]
+}
+
 test "a pickup behind the exit isn't safe, since the exit ends the level" {
   expect verdicts(["#####", "S.E.o", "#####"]) == [:unreachable]
 }
@@ -157,4 +161,80 @@ test "a pickup is safe exactly if a plain search says so, and its route collects
     trail = world.replay(Hero.at(world.level.start), found.inputs)
     expect trail.any(hero => hero.corners().has(pickup)) and trail.last()?.phase == :finished
   }
+}
+
+test "a pickup is out of reach exactly if no move from a reachable spot takes it" (
+  sketch: Sketch,
+  tuning: Tuning,
+) {
+  world = World { level: sketch.level(), physics: tuning.physics() }
+  survey = Survey.new(world)
+  reached = closure(survey.network.links, :spot(world.level.start))
+  var taken = Set<Cell>()
+  for spot in survey.network.ledges.flat_map(ledge => ledge.spots()) {
+    if not reached.has(:spot(spot)) { continue }
+    for move in moves.all.filter(move => move.suits(world, spot)) {
+      taken.extend(moves.attempt(world, spot, move).pickups)
+    }
+  }
+
+  for pickup in world.level.pickups() {
+    expect (survey.verdict(pickup) is :unreachable) == not taken.has(pickup)
+  }
+}
+
+// The fewest tight jumps that get to each place: go over all the links until nothing improves.
+fn fewest_tight_jumps(links: [Link], from: Place) -> Map<Place, Int> {
+  var fewest = Map.of_pairs([(from, 0)]), has_improved = true
+  while has_improved {
+    has_improved = false
+    for link in links {
+      count = (fewest.get(:spot(link.from)) else continue) + if link.window <= 3 { 1 } else { 0 }
+      if fewest.get(link.to) is some(best) and best <= count { continue }
+      fewest[link.to] = count
+      has_improved = true
+    }
+  }
+
+  fewest
+}
+
+test "routes have the fewest tight jumps, and those that are always drawn are enough for them" (
+  sketch: Sketch,
+  tuning: Tuning,
+) {
+  world = World { level: sketch.level(), physics: tuning.physics() }
+  survey = Survey.new(world)
+  (links, start) = (survey.network.links, Place.spot(world.level.start))
+  fewest = fewest_tight_jumps(links, start)
+  expect survey.route().map(found => Int(found.tight_jumps)) == fewest.get(:exit)
+
+  drawn = survey.needed_tight_links()
+  expect drawn.all(link => link.window <= 3 and fewest.has(:spot(link.from)))
+  shown = links.filter(link => link.window > 3) + drawn
+  expect fewest_tight_jumps(shown, start) == fewest
+  for ledge in survey.network.ledges {
+    place = Place.spot(ledge.first_spot())
+    if not fewest.has(place) { continue }
+    expect fewest_tight_jumps(shown, place).get(:exit)
+      == fewest_tight_jumps(links, place).get(:exit)
+  }
+
+  for pickup in world.level.pickups() {
+    best = fewest_tight_jumps_through(pickup, links, start)
+    expect survey.route_through(pickup).map(found => Int(found.tight_jumps)) == best
+    expect fewest_tight_jumps_through(pickup, shown, start) == best
+  }
+}
+
+fn fewest_tight_jumps_through(pickup: Cell, links: [Link], start: Place) -> Int? {
+  fewest = fewest_tight_jumps(links, start)
+  links
+    .filter(link => link.pickups.has(pickup))
+    .filter_map(link => {
+      before = try fewest.get(:spot(link.from))
+      onward = try fewest_tight_jumps(links, link.to).get(:exit)
+      some(before + onward + if link.window <= 3 { 1 } else { 0 })
+    })
+    .min()
 }
