@@ -43,7 +43,9 @@ spikes, `o` a pickup, `S` the start and `E` the exit. The route has a symbol for
 or `.` for left, right or neither, and `L`, `R` or `J` for the same with jump held.
 
 A game that follows these rules can replay it. A tile is 1,000 units, and a second 30 ticks. The hero
-is 600 wide and 900 tall, and begins at rest in the middle of the start. In each tick:
+is 600 wide and 900 tall, and begins at rest in the middle of the start. It's on the ground when its
+upward speed is 0 and a platform or a spring is right under it. The tile that holds it up is the one
+under its middle, or else the one under its toes. In each tick:
 
 1. Left or right moves it by `speed`, on the ground or in the air. If it's on the ground with no
    button held, it steps toward the middle of the tile that holds it up, by `speed` at most.

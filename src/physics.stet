@@ -123,7 +123,7 @@ fn World.push(self, hero: Hero, input: Input) -> Push {
   ground = @footing(hero) else {
     is_jumping = hero.phase is :jumping and input.holds_jump
     rise = if hero.phase is :jumping and not input.holds_jump { hero.rise / 2 } else { hero.rise }
-    return Push { run, rise: max(rise - @physics.gravity, -max_fall_speed), is_jumping }
+    return Push { run, rise: @physics.pulled_down(rise), is_jumping }
   }
 
   // An idle hero steps to the middle of its tile, and a spring draws it there before it fires. So
@@ -138,8 +138,11 @@ fn World.push(self, hero: Hero, input: Input) -> Push {
   }
 
   if input.holds_jump { return Push { run, rise: @physics.jump, is_jumping: true } }
-  Push { run: if input is :wait { to_middle } else { run }, rise: -@physics.gravity }
+  Push { run: if input is :wait { to_middle } else { run }, rise: @physics.pulled_down(0) }
 }
+
+// An upward speed, after a tick of gravity.
+fn Physics.pulled_down(self, rise: Int) -> Int { max(rise - @gravity, -max_fall_speed) }
 
 // Returns the new x, which stops against a wall.
 fn slide_sideways(level: Level, x: Int, y: Int, run: Stride) -> Int {

@@ -64,3 +64,9 @@ test "a fall reaches a top speed, and still lands" {
   expect trail.map(hero => hero.rise).min() == -900
   expect trail[90] == Hero.at(Cell { column: 0, row: 1 })
 }
+
+test "the first tick off an edge is no faster than the top speed, however strong gravity is" {
+  var world = world_of(["S..E", "#..#"])
+  world.physics.gravity = 999
+  expect trail_of(world, "rrrr")[4] == Hero { x: 1300, y: 100, rise: -900 }
+}

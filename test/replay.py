@@ -1,9 +1,5 @@
 #!/usr/bin/env python3
-"""Saves levels with the built program, $PROGRAM, and replays their routes in a second engine.
-
-That engine follows README.md's account of the physics. It moves the hero one unit at a time, and
-shares no arithmetic with the editor's.
-"""
+"""Saves levels with the built program, $PROGRAM, and replays their routes in the second engine."""
 import fcntl
 import json
 import os
@@ -15,63 +11,16 @@ import subprocess
 import termios
 import time
 
-TILE, HALF_WIDTH, HEIGHT = 1000, 300, 900
+from engine import play
+
 STANDARD = {"gravity": 40, "speed": 180, "jump": 500, "spring": 720}
 
 
 def reaches_exit(saved):
-    rows, physics = saved["rows"][::-1], saved["physics"]
-
-    def tile(column, row):
-        if column < 0 or column >= len(rows[0]) or row >= len(rows):
-            return "#"
-        return rows[row][column] if row >= 0 else "."
-
-    def touched(x, y):
-        columns = range((x - HALF_WIDTH) // TILE, (x + HALF_WIDTH - 1) // TILE + 1)
-        heights = range(y // TILE, (y + HEIGHT - 1) // TILE + 1)
-        return [(tile(column, row), row) for column in columns for row in heights]
-
-    def slide(x, y, dx, dy, distance):
-        for _ in range(distance):
-            if any(symbol in "#=" for symbol, _ in touched(x + dx, y + dy)):
-                break
-            x, y = x + dx, y + dy
-        return x, y
-
-    start_row = next(row for row, line in enumerate(rows) if "S" in line)
-    x, y = rows[start_row].index("S") * TILE + TILE // 2, start_row * TILE
-    rise, is_jumping = 0, False
-    for buttons in saved["route"]:
-        run = {"l": -1, "r": 1}.get(buttons.lower(), 0) * physics["speed"]
-        under = [at // TILE for at in (x, x - HALF_WIDTH, x + HALF_WIDTH - 1)]
-        ground = [column for column in under if tile(column, y // TILE - 1) in "#="]
-        if rise == 0 and y % TILE == 0 and ground:
-            to_middle = ground[0] * TILE + TILE // 2 - x
-            to_middle = max(-physics["speed"], min(physics["speed"], to_middle))
-            if tile(ground[0], y // TILE - 1) == "=":
-                run, rise = (to_middle, 0) if to_middle else (run, physics["spring"])
-            elif buttons.isupper():
-                rise, is_jumping = physics["jump"], True
-            else:
-                run, rise = to_middle if buttons == "." else run, -physics["gravity"]
-        else:
-            if is_jumping and not buttons.isupper():
-                rise, is_jumping = rise // 2, False
-            rise = max(rise - physics["gravity"], -900)
-
-        x, y = slide(x, y, 1 if run > 0 else -1, 0, abs(run))
-        wanted = y + rise
-        x, y = slide(x, y, 0, 1 if rise > 0 else -1, abs(rise))
-        rise = rise if y == wanted else 0
-        is_jumping = is_jumping and rise > 0
-
-        here = touched(x, y)
-        if y <= -HEIGHT or any(symbol == "^" and y < row * TILE + 500 for symbol, row in here):
-            return False
-        if any(symbol == "E" for symbol, _ in here):
-            return True
-    return False
+    rows = saved["rows"]
+    row = next(row for row, line in enumerate(rows[::-1]) if "S" in line)
+    start = {"column": rows[-1 - row].index("S"), "row": row}
+    return play(rows, saved["physics"], start, saved["route"])["ending"] == "finished"
 
 
 def scattered_level(seed, width, height):
