@@ -1,7 +1,9 @@
 // The fixed set of walks, drops and jumps. A move only chooses buttons, and the physics decides
 // what comes of them.
 import ./level { Cell }
-import ./physics { Hero, Input, World, after, collects, hero_half_width, middle_of, tile_size }
+import ./physics {
+  Hero, Input, World, after, collects, hero_half_width, middle_of, tile_size, touches,
+}
 
 // Where a move can end well: at rest on a standing spot, or in the exit.
 pub type Place = spot(Cell) | exit
@@ -105,26 +107,49 @@ pub fn Move.suits(self, world: World, from: Cell) -> Bool {
 // What came of a move. `end` is none if the hero died.
 pub data Attempt { inputs: List<Input>, pickups: List<Cell>, end: Place? }
 
+spec fn lists_what_is_collected(
+  pickups: [Cell],
+  world: World,
+  from: Cell,
+  inputs: [Input],
+) -> Bool {
+  every cell: Cell {
+    pickups.has(cell)
+      == (world.level.tile(cell) is :pickup and collects(world, Hero.at(from), inputs, cell))
+  }
+}
+
 // Plays a move from rest. `slip` mistimes it by so many ticks, as a player might: the takeoff and
 // the point where the steering stops are both that much later, or earlier if it's negative.
 pub fn attempt(world: World, from: Cell, move: Move, slip: Int = 0) -> Attempt {
   claim if result.end is some(place) { is_at(after(world, Hero.at(from), result.inputs), place) }
-  claim every pickup in result.pickups { collects(world, Hero.at(from), result.inputs, pickup) }
+  claim lists_what_is_collected(result.pickups, world, from, result.inputs)
 
   pilot = Pilot.new(world, from, move, slip)
   var hero = Hero.at(from), inputs = List<Input>(), pickups = List<Cell>()
   while pilot.input(world, hero, inputs.size) is some(input) {
     invariant hero == after(world, Hero.at(from), inputs)
-    invariant every pickup in pickups { collects(world, Hero.at(from), inputs, pickup) }
+    invariant lists_what_is_collected(pickups, world, from, inputs)
 
     hero = world.step(hero, input)
     inputs.push(input)
-    for cell in hero.corners() {
-      if world.level.tile(cell) is :pickup { pickups.push_unique(cell) }
-    }
+    take_pickups(world, hero, edit pickups)
   }
 
   Attempt { inputs, pickups, end: place_of(hero) }
+}
+
+// A hero takes nothing in the tick that it dies.
+fn take_pickups(world: World, hero: Hero, edit pickups: List<Cell>) {
+  claim every cell: Cell {
+    pickups.has(cell)
+      == ((old pickups).has(cell) or (world.level.tile(cell) is :pickup and touches(hero, cell)))
+  }
+
+  if hero.phase is :dead { return }
+  for cell in hero.corners() {
+    if world.level.tile(cell) is :pickup { pickups.push_unique(cell) }
+  }
 }
 
 fn place_of(hero: Hero) -> Place? {

@@ -53,6 +53,8 @@ fn tile_of(position: Int) -> Int { position.floor_div(tile_size) }
 
 // The cells that the hero overlaps. It's smaller than a tile, so they're those at its corners.
 pub fn Hero.corners(self) -> [Cell; 4] {
+  claim every cell: Cell { result.has(cell) == overlaps(@x, @y, cell) }
+
   (left, right) = (tile_of(@x - hero_half_width), tile_of(@x + hero_half_width - 1))
   (low, high) = (tile_of(@y), tile_of(@y + hero_height - 1))
   [
@@ -186,11 +188,16 @@ pub spec fn after(world: World, hero: Hero, inputs: [Input]) -> Hero {
   world.step(after(world, hero, inputs[..inputs.size - 1]), last)
 }
 
+// Part of a living hero is in this cell.
+pub spec fn touches(hero: Hero, cell: Cell) -> Bool {
+  overlaps(hero.x, hero.y, cell) and hero.phase is not :dead
+}
+
 // The hero touches this cell after one of these inputs.
 pub spec fn collects(world: World, hero: Hero, inputs: [Input], cell: Cell) -> Bool {
   if inputs.size == 0 { return false }
-  now = after(world, hero, inputs)
-  overlaps(now.x, now.y, cell) or collects(world, hero, inputs[..inputs.size - 1], cell)
+  touches(after(world, hero, inputs), cell)
+    or collects(world, hero, inputs[..inputs.size - 1], cell)
 }
 
 // Returns the hero before the first input, and after each one.

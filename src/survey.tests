@@ -75,6 +75,13 @@ test "a pickup that can only be taken on the way to one's death is a trap" {
   expect verdicts(["S...E", "##.##", "##.##", "##o##"]) == [:trap]
 }
 
+test "a pickup that's only touched in the tick that the hero dies isn't taken" {
+  // This jump is high enough for the hero's head to touch it, but too low to clear the spikes.
+  low_jump = physics.Physics { ..physics.standard, jump: 150 }
+  survey = Survey.new(outdoors(["..o.", "S.^E", "####"], low_jump))
+  expect survey.verdict(at(2, 2)) == :unreachable
+}
+
 test "a pickup isn't a trap if the fatal fall that takes it starts out of reach" {
   expect verdicts(["######", "SE....", "###.##", "###.##", "###o##"]) == [:unreachable]
 }

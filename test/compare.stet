@@ -1,5 +1,6 @@
 // Plays the same buttons in the editor's physics and in the second engine, engine.py, and compares
-// them tick by tick, whether the hero lives, dies or finishes.
+// them tick by tick, whether the hero lives, dies or finishes. For the editor's own moves, it also
+// compares the pickups that are taken.
 import exec
 import json { Json }
 import random
@@ -68,7 +69,8 @@ fn Trial.disagreement(self, run: Run) -> Str? {
   }
 
   if not ends_alike or run.path.size != @inputs.size { return "where the move ends" }
-  none
+  taken = run.pickups.map(tile => Cell { column: tile.column, row: tile.row })
+  if Set.of(tried.pickups) != Set.of(taken) { "the pickups" } else { none }
 }
 
 // A level so crowded that most moves meet something.
@@ -132,7 +134,9 @@ fn main() {
   }
 
   for ending in Ending.all {
-    count = runs.count(run => run.ending == ending)
-    if count < 50 { panic("only {count} runs end {ending.name}") }
+    count = runs.count(run => run.ending == ending and not run.pickups.is_empty())
+    if count < 20 {
+      panic("only {count} runs take a pickup and end {ending.name}")
+    }
   }
 }
