@@ -1,5 +1,6 @@
 // Where the hero can stand.
 import ./level { Cell, Level }
+import ./physics { is_in_open }
 
 // A row of standing spots that the hero can walk along, from column `first` to `last`. The top of
 // each spring is a ledge of its own.
@@ -14,22 +15,39 @@ pub Ledge is Shown {
 
 pub fn Ledge.first_spot(self) -> Cell { Cell { column: @first, row: @row } }
 
+pub spec fn covers(ledge: Ledge, cell: Cell) -> Bool {
+  cell.row == ledge.row and ledge.first <= cell.column <= ledge.last
+}
+
 pub fn Ledge.spots(self) -> List<Cell> {
+  claim every cell: Cell { result.has(cell) == covers(self, cell) }
+
   List.filled_by(@last - @first + 1, offset => Cell { column: @first + offset, row: @row })
 }
 
 // Nobody stands in the exit, since touching it ends the level.
-fn is_standing_spot(level: Level, cell: Cell) -> Bool {
-  level.tile(cell) is :empty | :pickup
+pub fn is_standing_spot(level: Level, cell: Cell) -> Bool {
+  claim if result { is_in_open(level, cell) }
+
+  level.has(cell)
+    and level.tile(cell) is :empty | :pickup
     and cell != level.exit
     and level.tile(cell.shifted(0, -1)).is_solid
 }
 
 // The level's ledges, from the bottom up and from left to right.
 pub fn find(level: Level) -> List<Ledge> {
+  claim every cell: Cell {
+    is_standing_spot(level, cell) == any ledge in result { covers(ledge, cell) }
+  }
+
   var ledges = List<Ledge>()
   for row in 0..level.height() {
+    invariant covers_spots_before(ledges, level, row, 0)
+
     for column in 0..level.width {
+      invariant covers_spots_before(ledges, level, row, column)
+
       cell = Cell { column, row }
       if not is_standing_spot(level, cell) { continue }
       is_spring = level.tile(cell.shifted(0, -1)) is :spring
@@ -45,6 +63,15 @@ pub fn find(level: Level) -> List<Ledge> {
   }
 
   ledges
+}
+
+// The ledges cover just the standing spots that are below this row, or to the left in it.
+spec fn covers_spots_before(ledges: [Ledge], level: Level, row: Int, column: Int) -> Bool {
+  (every ledge in ledges { ledge.first <= ledge.last }) and every cell: Cell {
+    (any ledge in ledges { covers(ledge, cell) })
+      == (is_standing_spot(level, cell)
+        and (cell.row < row or (cell.row == row and cell.column < column)))
+  }
 }
 
 test "gaps, walls, spikes, springs and the exit divide a floor into ledges" {

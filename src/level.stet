@@ -22,7 +22,6 @@ pub fn Cell.shifted(self, columns: Int, rows: Int) -> Cell {
   Cell { column: @column + columns, row: @row + rows }
 }
 
-// The start and the exit are two different cells, whose tiles are empty.
 pub type Level {
   rows: List<List<Tile>>,
   pub readonly width: Size,
@@ -30,6 +29,13 @@ pub type Level {
   pub readonly exit: Cell,
 }
   claim every tiles in @rows { tiles.size == @width }
+  claim is_empty_cell(@rows, @start) and is_empty_cell(@rows, @exit) and @start != @exit
+
+spec fn is_empty_cell(rows: [List<Tile>], cell: Cell) -> Bool {
+  0 <= cell.row < rows.size
+    and 0 <= cell.column < rows[cell.row].size
+    and rows[cell.row][cell.column] is :empty
+}
 
 pub fn Level.height(self) -> Size { @rows.size }
 
@@ -75,6 +81,8 @@ pub table Refusal | message: Str {
 
 // Makes the edit, or fails with a Refusal and changes nothing.
 pub fn Level.apply(edit self, change: Edit) {
+  claim if fails { self == old self }
+
   match change {
     :paint(cell, tile) => @put(cell, tile)
     :move_start(cell) => if cell != @start {
@@ -131,9 +139,15 @@ pub fn Level.from_picture(lines: [Text]) -> Level {
   width = top_line.char_count()
   var rows = List<List<Tile>>(), starts = List<Cell>(), exits = List<Cell>()
   for index, line in reverse lines {
+    invariant every cell in starts { is_empty_cell(rows, cell) and not exits.has(cell) }
+    invariant every cell in exits { is_empty_cell(rows, cell) }
+
     if line.char_count() != width { fail BadPicture.uneven_line(index + 1) }
     var tiles = List<Tile>()
     for symbol in line.chars {
+      invariant every cell in starts { is_empty_so_far(rows, tiles, cell) and not exits.has(cell) }
+      invariant every cell in exits { is_empty_so_far(rows, tiles, cell) }
+
       cell = Cell { column: tiles.size, row: rows.size }
       if symbol == start_symbol { starts.push(cell) }
       if symbol == exit_symbol { exits.push(cell) }
@@ -146,6 +160,12 @@ pub fn Level.from_picture(lines: [Text]) -> Level {
   [start] = starts else fail BadPicture.needs_one_start
   [exit] = exits else fail BadPicture.needs_one_exit
   Level { rows, width, start, exit }
+}
+
+// The cell is an empty one of these rows, or of the row that's being read.
+spec fn is_empty_so_far(rows: [List<Tile>], tiles: [Tile], cell: Cell) -> Bool {
+  is_empty_cell(rows, cell)
+    or (cell.row == rows.size and 0 <= cell.column < tiles.size and tiles[cell.column] is :empty)
 }
 
 fn tile_under(symbol: Char) -> Tile? {

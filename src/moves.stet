@@ -1,8 +1,10 @@
 // The fixed set of walks, drops and jumps. A move only chooses buttons, and the physics decides
 // what comes of them.
+import ./ledges { is_standing_spot }
 import ./level { Cell }
 import ./physics {
-  Hero, Input, World, after, collects, hero_half_width, middle_of, tile_size, touches,
+  Hero, Input, World, after, collects, hero_half_width, is_clear, is_in_play, middle_of, tile_size,
+  touches,
 }
 
 // Where a move can end well: at rest on a standing spot, or in the exit.
@@ -123,12 +125,20 @@ spec fn lists_what_is_collected(
 // the point where the steering stops are both that much later, or earlier if it's negative.
 pub fn attempt(world: World, from: Cell, move: Move, slip: Int = 0) -> Attempt {
   claim if result.end is some(place) { is_at(after(world, Hero.at(from), result.inputs), place) }
+  claim if is_standing_spot(world.level, from) and result.end is some(:spot(cell)) {
+    is_standing_spot(world.level, cell)
+  }
+
   claim lists_what_is_collected(result.pickups, world, from, result.inputs)
 
   pilot = Pilot.new(world, from, move, slip)
   var hero = Hero.at(from), inputs = List<Input>(), pickups = List<Cell>()
   while pilot.input(world, hero, inputs.size) is some(input) {
     invariant hero == after(world, Hero.at(from), inputs)
+    invariant if is_standing_spot(world.level, from) {
+      is_clear(world.level, hero.x, hero.y) and (hero.is_over() or is_in_play(world.level, hero))
+    }
+
     invariant lists_what_is_collected(pickups, world, from, inputs)
 
     hero = world.step(hero, input)

@@ -1,6 +1,6 @@
 // Tries every move from every standing spot, and keeps those that work as links.
-import ./ledges { Ledge }
-import ./level { Cell }
+import ./ledges { Ledge, is_standing_spot }
+import ./level { Cell, Level }
 import ./moves { Move, Place, is_at }
 import ./physics { Hero, Input, World, after, collects }
 
@@ -26,6 +26,12 @@ pub spec fn replays(world: World, link: Link) -> Bool {
     and every pickup in link.pickups { collects(world, Hero.at(link.from), link.inputs, pickup) }
 }
 
+// The link begins on a standing spot, and ends on one or in the exit.
+pub spec fn is_grounded(level: Level, link: Link) -> Bool {
+  is_standing_spot(level, link.from)
+    and if link.to is :spot(cell) { is_standing_spot(level, cell) } else { true }
+}
+
 // The links that leave a spot are those from `first` up to `end`.
 data LinkRange { first: Size, end: Size }
 
@@ -39,17 +45,16 @@ pub type Network {
   links_by_spot: Map<Cell, LinkRange>,
 }
   // **Every link works.**
-  claim every link in @links { replays(@world, link) }
+  claim every link in @links { replays(@world, link) and is_grounded(@world.level, link) }
+  claim every cell: Cell {
+    @ledge_by_spot.has(cell) == is_standing_spot(@world.level, cell)
+  }
 
 pub fn Network.new(take world: World) -> Network {
   claim result.world == old world
 
   all_ledges = ledges.find(world.level)
-  var ledge_by_spot = Map<Cell, Ledge>()
-  for ledge in all_ledges {
-    for spot in ledge.spots() { ledge_by_spot[spot] = ledge }
-  }
-
+  ledge_by_spot = index_by_spot(all_ledges)
   var links = List<Link>(), links_by_spot = Map<Cell, LinkRange>()
   var fatal_grabs = Map<Cell, List<Cell>>()
   for spot, _ in ledge_by_spot {
@@ -61,6 +66,19 @@ pub fn Network.new(take world: World) -> Network {
   Network { world, ledges: all_ledges, links, fatal_grabs, ledge_by_spot, links_by_spot }
 }
 
+fn index_by_spot(all_ledges: [Ledge]) -> Map<Cell, Ledge> {
+  claim every cell: Cell {
+    result.has(cell) == any ledge in all_ledges { ledges.covers(ledge, cell) }
+  }
+
+  var ledge_by_spot = Map<Cell, Ledge>()
+  for ledge in all_ledges {
+    for spot in ledge.spots() { ledge_by_spot[spot] = ledge }
+  }
+
+  ledge_by_spot
+}
+
 // Returns the links from one spot. Of several moves to the same place, the plainest is kept. A
 // later one joins it if it collects more, and replaces it only if it's easier to time.
 fn explore(
@@ -69,7 +87,9 @@ fn explore(
   from: Cell,
   edit fatal_grabs: Map<Cell, List<Cell>>,
 ) -> List<Link> {
-  claim every link in result { replays(world, link) }
+  proved require is_standing_spot(world.level, from)
+
+  claim every link in result { replays(world, link) and is_grounded(world.level, link) }
 
   var links = List<Link>()
   for move in moves.all {

@@ -79,7 +79,24 @@ pub spec fn is_clear(level: Level, x: Int, y: Int) -> Bool {
   }
 }
 
+// A hero at rest in this cell is clear of every wall.
+pub spec fn is_in_open(level: Level, cell: Cell) -> Bool {
+  is_clear(level, cell.column * tile_size + tile_size / 2, cell.row * tile_size)
+}
+
+pub proof fn start_is_in_open(level: Level) { claim is_in_open(level, level.start) }
+
 pub data World { level: Level, physics: Physics }
+
+// The hero isn't touching the exit, or the sharp half of any spikes.
+pub spec fn is_in_play(level: Level, hero: Hero) -> Bool {
+  every cell: Cell {
+    if overlaps(hero.x, hero.y, cell) {
+      cell != level.exit
+        and not (level.tile(cell) is :spikes and hero.y < cell.row * tile_size + spike_height)
+    }
+  }
+}
 
 // The solid tile that the hero stands on: the one under its middle, or else the one under its toes.
 pub fn World.footing(self, hero: Hero) -> Cell? {
@@ -96,6 +113,9 @@ pub fn World.footing(self, hero: Hero) -> Cell? {
 pub fn World.step(self, hero: Hero, input: Input) -> Hero {
   // Death and the exit are final.
   claim if hero.is_over() { result == hero }
+
+  // Nobody lives on in spikes, or stays in the exit.
+  claim result.is_over() or is_in_play(@level, result)
 
   // The hero goes sideways and then up or down, and is clear of every wall all along that path.
   claim if is_clear(@level, hero.x, hero.y) {
