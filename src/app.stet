@@ -3,9 +3,10 @@ import ./design { Design, Recipe, baseline, describes }
 import ./document { Document }
 import ./level { Cell, Edit, Level, Tile }
 import ./losses { Finding }
+import ./moves { is_at }
 import ./network { Link }
 import ./physics { Physics }
-import ./playback { Playback }
+import ./playback { Playback, final_hero }
 import ./survey { Survey }
 import ./tuner { Tuner }
 
@@ -146,6 +147,11 @@ fn App.restore(edit self, version: Recipe) {
 
 // Replays the chosen link, or the route through the pickup at the cursor, or the route to the exit.
 pub fn App.play(edit self) {
+  // A replay gets to the chosen link's end, or to the exit.
+  claim if old @mode is :editing and @mode is :playing(playback) {
+    final_hero(playback) is some(hero) and is_at(hero, (old self).chosen_link()?.to else :exit)
+  }
+
   world = @design.world()
   if @chosen_link() is some(link) {
     @mode = :playing(Playback.new(world, link.from, link.inputs))

@@ -6,9 +6,9 @@ import ./dots { Line }
 import ./ledges { Ledge }
 import ./level { Cell }
 import ./looks
-import ./moves { Move, Side }
+import ./moves { Move, Side, is_at }
 import ./network { Link, Network }
-import ./physics { Hero, Input, World }
+import ./physics { Hero, Input, World, after, is_in_open }
 import ./survey { Survey }
 
 // How much of its path a hero who's being replayed leaves behind.
@@ -18,11 +18,31 @@ const tail_ticks = 90
 pub data Arc { trail: List<Hero>, line: Line, style: Style }
 
 fn Arc.dotted(world: World, from: Cell, inputs: [Input], style: Style) -> Arc {
+  proved require is_in_open(world.level, from)
+
   Arc { trail: world.replay(Hero.at(from), inputs), line: :dotted, style }
+}
+
+// The arc is the hero's path under the link's buttons, and gets to the link's end.
+spec fn follows(arc: Arc, world: World, link: Link) -> Bool {
+  arc.trail.size == link.inputs.size + 1
+    and (every ticks in 0..=link.inputs.size {
+      arc.trail[ticks] == after(world, Hero.at(link.from), link.inputs[..ticks])
+    })
+    and is_at(arc.trail[link.inputs.size], link.to)
 }
 
 // Later arcs are drawn over earlier ones.
 pub fn to_draw(app: App) -> List<Arc> {
+  // **Every jump that's shown as possible works.**
+  claim if app.mode is not :playing(_) {
+    every arc in result {
+      arc.line is :dotted or any link in app.design.survey.network.links {
+        follows(arc, app.design.survey.network.world, link)
+      }
+    }
+  }
+
   survey = app.survey()
   if app.mode is :playing(playback) {
     return [
@@ -55,12 +75,18 @@ pub fn to_draw(app: App) -> List<Arc> {
 }
 
 fn link_arc(survey: Survey, link: Link) -> Arc {
+  proved require survey.network.links.has(link)
+
+  claim follows(result, survey.network.world, link)
+
   style = if link.is_tight() { looks.risky } else { looks.possible }
   Arc { trail: survey.world().replay(Hero.at(link.from), link.inputs), line: :solid, style }
 }
 
 // The longest jump to each side, whether or not it lands, as a guide to where a platform could go.
 fn longest_arcs(world: World, from: Cell) -> List<Arc> {
+  proved require is_in_open(world.level, from)
+
   Side.all.map(side => {
     leap = Move { kind: :leap, side }
     move = if leap.suits(world, from) { leap } else { Move { kind: :bounce, side } }
@@ -71,6 +97,8 @@ fn longest_arcs(world: World, from: Cell) -> List<Arc> {
 // The easiest link to each other ledge, and to the exit. All of a spot's links at once would be a
 // tangle.
 fn best_links(network: Network, from: Cell) -> List<Link> {
+  claim every link in result { network.links.has(link) }
+
   var best = Map<Ledge?, Link>()
   for link in network.links_from(from) {
     target = network.ledge_under(link.to)

@@ -119,6 +119,8 @@ pub fn Losses.finding_count(self) -> Int { @consequences().size + @links.size }
 pub fn Losses.finding(self, index: Size) -> Finding {
   require index < @finding_count()
 
+  claim if result is :link(link, _) { @links.has(link) }
+
   consequences = @consequences()
   if index < consequences.size { return consequences[index] }
   link_index = index - consequences.size

@@ -163,6 +163,8 @@ pub fn Network.ledge_under(self, place: Place) -> Ledge? {
 }
 
 pub fn Network.links_from(self, cell: Cell) -> [Link] {
+  claim every link in result { @links.has(link) }
+
   range = @links_by_spot.get(cell) else return @links[..0]
   @links[range.first..range.end]
 }

@@ -222,13 +222,13 @@ pub spec fn collects(world: World, hero: Hero, inputs: [Input], cell: Cell) -> B
 
 // Returns the hero before the first input, and after each one.
 pub fn World.replay(self, hero: Hero, inputs: [Input]) -> List<Hero> {
+  proved require is_clear(@level, hero.x, hero.y)
+
   claim result.size == inputs.size + 1
   claim every ticks in 0..=inputs.size { result[ticks] == after(self, hero, inputs[..ticks]) }
 
-  // A hero who begins in the open is never inside a wall, whatever is pressed.
-  claim if is_clear(@level, hero.x, hero.y) {
-    every later in result { is_clear(@level, later.x, later.y) }
-  }
+  // The hero is never inside a wall, whatever is pressed.
+  claim every later in result { is_clear(@level, later.x, later.y) }
 
   var trail: List<Hero> = [hero]
   for tick, input in inputs { trail.push(@step(trail[tick], input)) }

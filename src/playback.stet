@@ -1,6 +1,6 @@
 // A route or a link that's being replayed on the screen.
 import ./level { Cell }
-import ./physics { Hero, Input, World }
+import ./physics { Hero, Input, World, after, is_in_open }
 
 pub type Playback {
   inputs: Frozen<List<Input>>,
@@ -11,8 +11,14 @@ pub type Playback {
 
 // Only the buttons are given, and the physics works out the rest again.
 pub fn Playback.new(world: World, from: Cell, take inputs: List<Input>) -> Playback {
+  proved require is_in_open(world.level, from)
+
+  claim final_hero(result) == after(world, Hero.at(from), old inputs)
+
   Playback { trail: Frozen.of(world.replay(Hero.at(from), inputs)), inputs: Frozen.of(inputs) }
 }
+
+pub spec fn final_hero(playback: Playback) -> Hero? { playback.trail.value.last() }
 
 pub fn Playback.length(self) -> Size { @inputs.value.size }
 pub fn Playback.is_running(self) -> Bool { not @is_paused and @tick < @length() }

@@ -201,6 +201,8 @@ pub fn Survey.route_through(self, pickup: Cell) -> Route? {
 
 // The tight links on the easiest ways to each place and pickup, and from there to the exit.
 pub fn Survey.needed_tight_links(self) -> List<Link> {
+  claim every link in result { @network.links.has(link) }
+
   Set.of(@from_start.links() + @to_exit.links() + @safe_pickups.values())
     .keys()
     .filter(index => @network.links[index].is_tight())

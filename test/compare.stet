@@ -47,6 +47,8 @@ fn play_in_second_engine(trials: [Trial]) -> List<Run> {
 
 // What the engines disagree about, if anything.
 fn Trial.disagreement(self, run: Run) -> Str? {
+  require ledges.is_standing_spot(@world.level, @from)
+
   trail = @world.replay(Hero.at(@from), @inputs)
   ticks = trail.find_where(hero => hero.is_over()) else @inputs.size
   if trail[1..ticks + 1].map(hero => Point { x: hero.x, y: hero.y }) != run.path {
