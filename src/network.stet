@@ -1,7 +1,7 @@
 // Tries every move from every standing spot, and keeps those that work as links.
 import ./ledges { Ledge, is_standing_spot }
 import ./level { Cell, Level }
-import ./moves { Move, Place, is_at }
+import ./moves { Attempt, Move, Place, is_at }
 import ./physics { Hero, Input, World, after, collects }
 
 // A player who has this many ticks in which to start a move has room for error.
@@ -32,6 +32,22 @@ pub spec fn is_grounded(level: Level, link: Link) -> Bool {
     and if link.to is :spot(cell) { is_standing_spot(level, cell) } else { true }
 }
 
+// If this move gets anywhere or collects anything, one of these links does as much.
+spec fn accounts_for(links: [Link], world: World, from: Cell, move: Move) -> Bool {
+  tried = try_move(world, from, move) else return true
+  to = tried.end else return true
+  (to == :spot(from) and tried.pickups.is_empty())
+    or any link in links { does_as_much(link, from, to, tried.pickups) }
+}
+
+fn try_move(world: World, from: Cell, move: Move) -> Attempt? {
+  if move.suits(world, from) { moves.attempt(world, from, move) } else { none }
+}
+
+spec fn does_as_much(link: Link, from: Cell, to: Place, pickups: [Cell]) -> Bool {
+  link.from == from and link.to == to and every pickup in pickups { link.pickups.has(pickup) }
+}
+
 // The links that leave a spot are those from `first` up to `end`.
 data LinkRange { first: Size, end: Size }
 
@@ -49,6 +65,10 @@ pub type Network {
   claim every cell: Cell {
     @ledge_by_spot.has(cell) == is_standing_spot(@world.level, cell)
   }
+  // **No move that works is overlooked.**
+  claim every spot, _ in @ledge_by_spot {
+    every move in moves.all { accounts_for(@links, @world, spot, move) }
+  }
 
 pub fn Network.new(take world: World) -> Network {
   claim result.world == old world
@@ -58,6 +78,10 @@ pub fn Network.new(take world: World) -> Network {
   var links = List<Link>(), links_by_spot = Map<Cell, LinkRange>()
   var fatal_grabs = Map<Cell, List<Cell>>()
   for spot, _ in ledge_by_spot {
+    invariant every done, _ in ledge_by_spot {
+      _rest.has(done) or every move in moves.all { accounts_for(links, world, done, move) }
+    }
+
     first = links.size
     links.append(explore(world, ledge_by_spot, spot, edit fatal_grabs))
     links_by_spot[spot] = LinkRange { first, end: links.size }
@@ -90,11 +114,14 @@ fn explore(
   proved require is_standing_spot(world.level, from)
 
   claim every link in result { replays(world, link) and is_grounded(world.level, link) }
+  claim every move in moves.all { accounts_for(result, world, from, move) }
 
   var links = List<Link>()
-  for move in moves.all {
-    if not move.suits(world, from) { continue }
-    tried = moves.attempt(world, from, move)
+  for done, move in moves.all {
+    invariant every link in links { link.from == from }
+    invariant every earlier in moves.all[..done] { accounts_for(links, world, from, earlier) }
+
+    tried = try_move(world, from, move) else continue
     to = tried.end else {
       for pickup in tried.pickups { fatal_grabs.get_or_insert(pickup, []).push_unique(from) }
       continue
