@@ -2,6 +2,7 @@
 import extra/term_ui as ui
 import extra/tui { Key, Mods }
 import ./app { App, Question }
+import ./document { Document }
 import ./level { Tile }
 import ./tuner { Dial }
 
@@ -21,8 +22,19 @@ const page = 10
 // How many tiles the cursor moves while Shift is held.
 const stride = 5
 
+spec fn agrees_to(app: App, question: Question, key: Key) -> Bool {
+  app.mode is :asking(asked) and asked == question and key is :char('y')
+}
+
 // Returns false for a key that's left to the terminal library, such as Ctrl-Z.
 pub fn press(edit app: App, key: Key, mods: Mods) -> Bool {
+  // **Nobody's work is lost without a yes.**
+  claim before ui.quit() {
+    agrees_to(old app, :quit, key) or not (old app).has_unsaved_work()
+  }
+
+  claim before Document.overwrite(_, _) { agrees_to(old app, :overwrite, key) }
+
   if mods is not :plain | :shift { return false }
   app.notice.clear()
   match app.mode {

@@ -35,6 +35,19 @@ pub fn Document.name(self) -> Text { "{@path.display()}" }
 
 // Two people share a level, so this fails with `changed` if the other has written the file since.
 pub fn Document.save(edit self, survey: Survey) {
+  claim never uses files except [Snapshot.replace_if_unchanged]
+  claim before Snapshot.replace_if_unchanged(seen, _, bytes, _) {
+    seen == (old @on_disk).value
+      and any level_file.encode(_) returned encoded { encoded.bytes == bytes }
+  }
+
+  // Work only counts as saved once it's in the file.
+  claim if succeeds {
+    Snapshot.replace_if_unchanged returned _ and @world.value == survey.world()
+  }
+
+  claim if fails { @world.value == (old @world).value }
+
   text = level_file.encode(survey)
   @on_disk.replace_if_unchanged(@path, text)
   @on_disk = Frozen.of(Snapshot { bytes: text.into_bytes() })
@@ -51,8 +64,20 @@ pub fn Document.overwrite(edit self, survey: Survey) {
 
 // Keeps work that the user had no chance to save, without touching the file that they opened.
 pub fn rescue(survey: Survey) -> Path {
+  claim never uses files except [io.make_folders, io.save_new]
+
   io.make_folders("jumpreach-unsaved")
-  path: Path = "jumpreach-unsaved/{Clock.now().ms()}.json"
-  io.save_new(path, level_file.encode(survey))
-  path
+  text = level_file.encode(survey)
+
+  // Closing a window can stop several editors in the same millisecond, so the name may be taken.
+  var number = Clock.now().ms()
+  loop {
+    path: Path = "jumpreach-unsaved/{number}.json"
+    io.save_new(path, text) catch io.Error { reason: :exists, .. } {
+      number += 1
+      continue
+    }
+
+    return path
+  }
 }

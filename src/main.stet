@@ -2,15 +2,22 @@
 //
 // Edits the platform level in FILE, which is made at the first save if it doesn't exist.
 import cli
+import file_changes
 import io
 import screen_io { ScreenIo }
 import terminal
 import extra/term_ui as ui
 import ./app { App }
+import ./controls
 import ./document { Document }
 import ./level_file
 import ./physics { Physics, Rate }
 import ./view
+
+// Only a key can quit or overwrite, and any other write leaves alone what someone else has saved.
+claim never uses ui.quit except [controls.press]
+claim never uses Document.overwrite except [controls.press]
+claim never uses files except [file_changes.snapshot, Document.save, document.rescue]
 
 // Edits a platform level, and shows where the hero can get to.
 data Options {

@@ -2,7 +2,8 @@
 import tasks
 import extra/tui
 import server/scenarios {
-  HostProcess, becomes_true, main_host, read_file, run_command, start_command, write_file,
+  HostProcess, becomes_true, main_host, power_loss, read_file, run_command, start_command,
+  write_file,
 }
 import ./level_file { Loaded }
 
@@ -44,6 +45,12 @@ fn saved(name: Str = "level.json") -> Loaded {
 }
 
 fn saved_row(name: Str = "level.json") -> Text { saved(name).world.level.picture()[0] }
+
+fn rescued_rows() -> List<Text> {
+  var names = List<Text>()
+  main_host().edit_disk(disk => names = disk.files.keys().filter(name => name.contains("unsaved/")))
+  names.map(name => saved_row(name))
+}
 
 test "a new level is saved with its physics and a route, and opens again" with scenarios {
   with_floor(() => {
@@ -116,10 +123,67 @@ test "unsaved work is kept in another file after Ctrl-C or a signal" with scenar
     if each(true, false) { editor.type_text("\x03") } else { editor.signal(:hup) }
     _ = editor.wait_for_exit(10s)
     expect has_put_terminal_back(editor)
-    var rescued = List<Text>()
-    main_host()
-      .edit_disk(disk => rescued = disk.files.keys().filter(name => name.contains("unsaved/")))
-    expect rescued.map(name => saved_row(name)) == ["So..E"] and read_file("level.json") == floor
+    expect rescued_rows() == ["So..E"] and read_file("level.json") == floor
+  })
+}
+
+test "two editors that are stopped at the same moment both keep their work" with scenarios {
+  with_floor(() => {
+    (first, second) = (start(), start())
+    press(first, "l4", "level.json*")
+    press(second, "l3", "level.json*")
+    first.signal(:term)
+    second.signal(:term)
+    _ = first.wait_for_exit(10s)
+    _ = second.wait_for_exit(10s)
+    expect rescued_rows().sorted() == ["S^..E", "So..E"]
+  })
+}
+
+test "work is kept if the keyboard goes away, even if it's the undoing of a save" with scenarios {
+  with_floor(() => {
+    editor = start()
+    press(editor, "l4s", "Saved")
+    press(editor, "u", "level.json*")
+    editor.close_input()
+    expect editor.wait_for_exit(10s) is not none
+    expect rescued_rows() == ["S...E"] and saved_row() == "So..E"
+  })
+}
+
+test "Ctrl-C leaves no file behind if everything is saved" with scenarios {
+  with_floor(() => {
+    editor = start()
+    press(editor, "l4s", "Saved")
+    editor.type_text("\x03")
+    expect editor.wait_for_exit(1s) == 130 and rescued_rows().is_empty()
+  })
+}
+
+test "a teammate's file stays as it is until a yes, however often it's asked about" with scenarios {
+  with_floor(() => {
+    // The teammate changes the file, or makes one of the same name.
+    name = each("level.json", "new.json")
+    editor = start(name)
+    theirs = floor.replace("S...E", "S.o.E")
+    write_file("./{name}", theirs)
+    for refusal in ["n", "s", "\r"] {
+      press(editor, "s", "Overwrite it?")
+      press(editor, refusal, " start")
+      expect read_file("./{name}") == theirs
+    }
+  })
+}
+
+test "a level that's said to be saved survives a power loss, and saves again with no question"
+    with scenarios {
+  with_floor(() => {
+    editor = start()
+    press(editor, "l4s", "Saved")
+    press(editor, "l", "2,1 empty")
+    press(editor, "4s", "Saved")
+    power_loss()
+    expect saved_row() == "Soo.E" and saved().route == :replays
   })
 }
 
@@ -163,6 +227,14 @@ test "the sample level has a route, which physics on the command line can take a
     expect screen(editor).contains("the exit is out of reach")
     press(editor, "\x1b", "Exit in 13.2 s")
     quit(editor)
+  })
+}
+
+test "each option changes its own part of the physics" with scenarios {
+  with_floor(() => {
+    editor = start("level.json --gravity 41 --speed 182 --jump 503 --spring 724")
+    press(editor, "\rs", "Saved")
+    expect saved().world.physics == Physics { gravity: 41, speed: 182, jump: 503, spring: 724 }
   })
 }
 
