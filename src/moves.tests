@@ -61,6 +61,36 @@ test "a leap that's a tick late runs off the edge" {
   expect end_of(["S.......E", "#.....###"], :leap, none, slip: 1) is none
 }
 
+test "a slip shifts the takeoff and the landing by that many ticks of running" {
+  world = outdoors([".....S.....E", "############"])
+  move = Move { kind: each(Kind.jump, :leap, :hop, :climb), side: each(Side.all), reach: 2 }
+  slip = each(-2, -1, 1, 2)
+  shift = slip * world.physics.speed * move.side.direction
+  on_time = flight(world, move, 0)
+  expect not on_time.is_empty()
+  expect flight(world, move, slip) == on_time.map(hero => Hero { ..hero, x: hero.x + shift })
+}
+
+// The ticks of a move from the start in which the hero is above the floor.
+fn flight(world: World, move: Move, slip: Int) -> List<Hero> {
+  start = Hero.at(world.level.start)
+  inputs = attempt(world, world.level.start, move, slip).inputs
+  world.replay(start, inputs).filter(hero => hero.y > start.y)
+}
+
+test "at every speed, a leap takes off at the last tick it can, and a drop turns at the first" {
+  for speed in 1..1000 {
+    world = outdoors(["S...E", "#...#"], Physics { ..physics.standard, speed })
+
+    // The hero's toes leave the tile once it has run 800.
+    last_tick = 799 / speed
+    leap = attempt(world, at(0, 1), Move { kind: :leap, side: :right })
+    expect leap.inputs.find(:jump_right) == last_tick
+    drop = attempt(world, at(0, 1), Move { kind: :drop, side: :right, reach: 0 })
+    expect drop.inputs.find(:left) == last_tick + 1
+  }
+}
+
 test "a drop can go straight down, or back under its ledge" {
   ledge = [Text() + "S..E", "#..#", "....", "....", "####"]
   expect end_of(ledge, :drop, 1) == :spot(at(1, 1)) and end_of(ledge, :drop, 0) == :spot(at(0, 1))
