@@ -204,6 +204,33 @@ test "every lost link can be scrolled to, and is drawn as it was" {
   expect screen.app.chosen_finding() is some(:link(_, _)) and screen.arc_colors().has(:magenta)
 }
 
+test "a lost link is dotted along the path that it had, and marked if nothing stands in for it" {
+  var screen = open(course)
+  _ = screen.press("gjhhhhhh")
+  losses = screen.app.design.change?.losses else panic("nothing changed")
+  expect 0 < losses.severed_count < losses.links.size
+  for _ in 0..losses.finding_count() {
+    text = screen.press("\t")
+    some(:link(link, is_severed)) = screen.app.chosen_finding() else continue
+    expect text.contains("{if is_severed { "×" } else { " " }} {link.from}→{link.to} ")
+    drawn = arcs.to_draw(screen.app)
+    expect drawn.all(arc => arc.line is :dotted)
+    last = drawn.last()?.trail.last() else panic("nothing is drawn")
+    expect match link.to {
+      :spot(cell) => last == physics.Hero.at(cell)
+      :exit => last.phase is :finished
+    }
+  }
+}
+
+test "turning a dial drops the chosen loss, and an edit drops the chosen link" {
+  var screen = open(step_up)
+  expect screen.press(weaken_jump + "\t\t\t\tlll").contains("jump    480")
+  expect screen.app.chosen_finding() is none
+  expect screen.press("\x1b").contains("jump 500") and screen.press("\t").contains("→")
+  expect not screen.press("+").contains("→")
+}
+
 test "Esc puts the physics back, and Enter keeps it as one step to undo" {
   var screen = open(step_up)
   _ = screen.press(weaken_jump + "\x1b")
