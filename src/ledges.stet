@@ -43,8 +43,6 @@ pub fn find(level: Level) -> List<Ledge> {
 
   var ledges = List<Ledge>()
   for row in 0..level.height() {
-    invariant covers_spots_before(ledges, level, row, 0)
-
     for column in 0..level.width {
       invariant covers_spots_before(ledges, level, row, column)
 

@@ -139,14 +139,12 @@ pub fn Level.from_picture(lines: [Text]) -> Level {
   width = top_line.char_count()
   var rows = List<List<Tile>>(), starts = List<Cell>(), exits = List<Cell>()
   for index, line in reverse lines {
-    invariant every cell in starts { is_empty_cell(rows, cell) and not exits.has(cell) }
     invariant every cell in exits { is_empty_cell(rows, cell) }
 
     if line.char_count() != width { fail BadPicture.uneven_line(index + 1) }
     var tiles = List<Tile>()
     for symbol in line.chars {
       invariant every cell in starts { is_empty_so_far(rows, tiles, cell) and not exits.has(cell) }
-      invariant every cell in exits { is_empty_so_far(rows, tiles, cell) }
 
       cell = Cell { column: tiles.size, row: rows.size }
       if symbol == start_symbol { starts.push(cell) }

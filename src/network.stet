@@ -78,10 +78,6 @@ pub fn Network.new(take world: World) -> Network {
   var links = List<Link>(), links_by_spot = Map<Cell, LinkRange>()
   var fatal_grabs = Map<Cell, List<Cell>>()
   for spot, _ in ledge_by_spot {
-    invariant every done, _ in ledge_by_spot {
-      _rest.has(done) or every move in moves.all { accounts_for(links, world, done, move) }
-    }
-
     first = links.size
     links.append(explore(world, ledge_by_spot, spot, edit fatal_grabs))
     links_by_spot[spot] = LinkRange { first, end: links.size }

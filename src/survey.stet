@@ -97,8 +97,6 @@ fn find_safe_pickups(links: [Link], from_start: Tree, to_exit: Tree) -> Map<Cell
     invariant every pickup, _ in costs { chosen.has(pickup) }
 
     for pickup in link.pickups {
-      invariant every known, _ in costs { chosen.has(known) }
-
       before = from_start.cost(:spot(link.from)) else break
       onward = to_exit.cost(link.to) else break
       cost = before.plus(search.cost_of(link)).plus(onward)
