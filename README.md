@@ -59,17 +59,47 @@ under its middle, or else the one under its toes. In each tick:
    takes any pickup that it touches, and touching the exit ends the level.
 
 ## What's proved
-- Every link that's found works: its buttons, replayed from its spot, take the hero to its end and
-  collect its pickups.
-- The route to the exit replays from the start, as one unbroken run.
-- Every pickup that's called safe has such a run, which collects it and reaches the exit.
-- After a change in the physics, the list of lost links has every pair of places that was linked
-  before and isn't now, and no other.
-- A hero who begins in the open never enters or crosses a platform, a spring or a wall.
+Each line says where its proof stops. All of them take the editor's own physics as given.
 
+- **Links.** Every link works: its buttons, replayed from its spot, take the hero to its end and
+  collect its pickups. It begins on a standing spot, and ends on one or in the exit. Every move that
+  gets from a standing spot to another place has a link that does as much. Which moves are tried
+  there, and which buttons they press, is only tested.
+- **Arcs and replays.** While you edit or tune, every solid arc is a link's real path, and a replay
+  ends at its link's end or in the exit. Plotting them on the screen is only tested.
+- **Routes.** The route to the exit replays from the start, as one unbroken run. The searches from
+  the start, back to it and on to the exit overlook no link. That a route has the fewest tight jumps
+  is only tested.
+- **Pickups.** A move takes just the pickups that the hero touches alive. A pickup is safe exactly if
+  a link takes it on a way from the start to the exit, and then one run does both. One that a
+  reachable link takes is never called out of reach, and a trap is taken by such a link or noted for
+  a fatal move from a reachable spot. Noting those moves is only tested.
+- **Losses.** After a change in the physics, the lost links are every pair of places that was linked
+  before and isn't now, and no other. The ledges put out of reach, the new pits, the pickups that
+  are no longer safe and a lost exit are exactly those whose grade has changed that way. Grading a
+  ledge, and making the panel's lines, are only tested.
+- **What they're compared with.** Turning the dials compares with the physics that the panel was
+  opened on. An edit keeps that comparison, and undo and redo bring back the one that was stored.
+  That each step is stored for undo is only tested.
+- **Walls.** The start and every standing spot are in the open, and so is the beginning of every run
+  that's drawn or replayed. From there the hero never enters or crosses a platform, a spring or a
+  wall, whatever is pressed.
+- **Your work.** A key quits only if nothing is unsaved, or if it's a `y` to that question. Only a
+  `y` to the question about overwriting skips the check for a teammate's changes. The only other
+  writes are a save that makes that check, and a new file for rescued work. Telling whether there's
+  unsaved work, keeping track of what the file held, and rescuing it are only tested.
+
+## What's checked at run time
 Each save is checked as it's made, by reading its text back and replaying its route.
 
-The rest is only tested: that the physics follows the rules above (against a second engine, in
-test/replay.py), that no working move or route is overlooked (against plain searches), which ledges
-are reachable, tight or pits, what's drawn, the keys, undo and the handling of files. "Out of reach"
-means that none of the fixed moves gets there. A player may still find a way.
+## What's only tested
+Besides what's named above:
+
+- That the physics follows the rules in this file. A second engine, test/engine.py, replays saved
+  routes. It's also compared tick by tick on runs that live, die and finish, and on the pickups that
+  each move takes.
+- Timing windows, and which ledges are reachable, tight or pits, against plain searches.
+- Undo, the physics panel and saving, against a plain model.
+- What's drawn, the other keys, and files after a full disk, a kill or a power loss.
+
+"Out of reach" means that none of the fixed moves gets there. A player may still find a way.
