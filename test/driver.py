@@ -1,0 +1,66 @@
+"""Runs the built program, $PROGRAM, on a terminal of its own, and makes levels for it."""
+import fcntl
+import json
+import os
+import pty
+import random
+import select
+import struct
+import subprocess
+import termios
+
+STANDARD = {"gravity": 40, "speed": 180, "jump": 500, "spring": 720}
+
+
+def scattered_level(seed, width, height):
+    """Platforms, springs and spikes over a floor with gaps, and an exit at a random height."""
+    rng = random.Random(seed)
+    grid = [["."] * width for _ in range(height - 1)]
+    grid.append([rng.choice("####.=") for _ in range(width)])
+    for _ in range(width * height // 30):
+        column, row = rng.randrange(width), rng.randrange(height - 1)
+        symbol = rng.choice("######=^^o")
+        for offset in range(rng.randint(1, 4) if symbol == "#" else 1):
+            grid[row][min(column + offset, width - 1)] = symbol
+    grid[-1][0], grid[-2][0], grid[-rng.randint(2, 10)][-1] = "#", "S", "E"
+    return ["".join(line) for line in grid]
+
+
+class Editor:
+    """Has a level open, as level.json in `folder`, for the length of a `with` block."""
+
+    def __init__(self, rows, physics, folder="."):
+        with open(f"{folder}/level.json", "w") as file:
+            json.dump({"physics": physics, "rows": rows}, file)
+        keyboard, terminal = pty.openpty()
+        fcntl.ioctl(terminal, termios.TIOCSWINSZ, struct.pack("4H", 24, 80, 0, 0))
+        command = [os.environ["PROGRAM"], "level.json"]
+        self.process = subprocess.Popen(command, stdin=terminal, stdout=terminal, cwd=folder)
+        self.keyboard = open(keyboard, "r+b", buffering=0)
+        os.close(terminal)
+
+    def __enter__(self):
+        return self
+
+    def __exit__(self, *_):
+        self.process.kill()
+        self.keyboard.close()
+
+    def read(self):
+        assert select.select([self.keyboard], [], [], 120)[0], "the editor has stopped answering"
+        try:
+            return self.keyboard.read(1 << 16)
+        except OSError:
+            return b""  # On Linux, this is how a read says that the editor has closed the terminal.
+
+    def wait_for(self, text):
+        screen = b""
+        while text not in screen:
+            output = self.read()
+            assert output, f"the editor ended before it showed {text}"
+            screen += output
+
+    def wait_for_exit(self):
+        while not self.keyboard.closed and self.read():
+            pass
+        return self.process.wait(120)
