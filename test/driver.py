@@ -34,8 +34,15 @@ class Editor:
             json.dump({"physics": physics, "rows": rows}, file)
         keyboard, terminal = pty.openpty()
         fcntl.ioctl(terminal, termios.TIOCSWINSZ, struct.pack("4H", 24, 80, 0, 0))
-        command = [os.environ["PROGRAM"], "level.json"]
-        self.process = subprocess.Popen(command, stdin=terminal, stdout=terminal, cwd=folder)
+        self.process = subprocess.Popen(
+            [os.environ["PROGRAM"], "level.json"],
+            stdin=terminal,
+            stdout=terminal,
+            cwd=folder,
+            # As in a window, it's the controlling terminal, so closing it sends SIGHUP.
+            start_new_session=True,
+            preexec_fn=lambda: fcntl.ioctl(0, termios.TIOCSCTTY, 0),
+        )
         self.keyboard = open(keyboard, "r+b", buffering=0)
         os.close(terminal)
 
