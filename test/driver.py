@@ -8,6 +8,7 @@ import select
 import struct
 import subprocess
 import termios
+import time
 
 STANDARD = {"gravity": 40, "speed": 180, "jump": 500, "spring": 720}
 
@@ -68,6 +69,7 @@ class Editor:
             screen += output
 
     def wait_for_exit(self):
+        began = time.monotonic()
         while not self.keyboard.closed and self.read():
-            pass
+            assert time.monotonic() - began < 120, "the editor doesn't end"
         return self.process.wait(120)

@@ -27,12 +27,33 @@ def expect_rescue(rows, physics, keys, stop, ends_by):
     rescued = glob.glob(f"{folder}/jumpreach-unsaved/*")
     assert len(rescued) == 1, f"{ends_by.name} after {keys[:6]} left {rescued}"
     with open(rescued[0]) as file:
-        assert json.load(file)["rows"][-3] == "o" + rows[-3][1:]
+        kept = json.load(file)["rows"]
+
+    # The signal may come between a key that adds a column and the one that takes it away.
+    edited = rows[:-3] + ["o" + rows[-3][1:]] + rows[-2:]
+    assert kept == edited or (b">" in keys and kept == [row + "." for row in edited])
 
 
 def close_window(editor):
     editor.keyboard.close()
 
+
+def starve(editor):
+    """Sends SIGTERM, and then gives the editor no time to run for a while, as a busy machine may."""
+    editor.process.terminate()
+    time.sleep(0.01)
+    editor.process.send_signal(signal.SIGSTOP)
+    time.sleep(11)
+    editor.process.send_signal(signal.SIGCONT)
+
+
+# Each of these keys takes a survey, so together they'd take longer than the driver waits.
+rows = scattered_level(1, 150, 30)
+for held in [b"g" + b"+-" * 1500, b"><" * 1500, b">" + b"uU" * 1500]:
+    expect_rescue(rows, STANDARD, held, close_window, signal.SIGHUP)
+    for sent in [signal.SIGTERM, signal.SIGINT, signal.SIGHUP]:
+        expect_rescue(rows, STANDARD, held, lambda editor: editor.process.send_signal(sent), sent)
+expect_rescue(scattered_level(1, 300, 40), STANDARD, b"><" * 10, starve, signal.SIGTERM)
 
 # Turning the speed down to 1 makes for one very long survey.
 slow = {**STANDARD, "speed": 11}
