@@ -44,5 +44,8 @@
 - The start and the exit can't be painted over, or cut off by shrinking the level.
 - Saving asks before it overwrites a file that someone else has changed, and `q` asks before it drops
   unsaved work. After Ctrl-C or a signal, that work goes to a new file in jumpreach-unsaved/, in the
-  working folder, or is printed if it can't.
+  working folder, or is printed if it can't. It has the physics on the screen, even if the panel is
+  still open.
+- After a signal, keys that were typed ahead are dropped. The editor waits as long as it takes for
+  the survey in hand, and for a terminal that has stalled, so that it can rescue the work.
 - A file with an unknown field isn't opened, since saving would drop that field.

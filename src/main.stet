@@ -39,12 +39,10 @@ fn Options.applied_to(self, saved: Physics) -> Physics {
   }
 }
 
-// How long the program has to finish after a signal such as SIGTERM.
-const time_to_stop = 5s
-
 // Takes over the terminal, runs the view until it ends, and then puts the terminal back.
 fn run_on_screen(edit app: App) -> ui.Ending {
-  (ending, received) = terminal.full_screen(time_to_stop, screen => with ScreenIo = screen.io() {
+  // A signal sets no deadline, since work can't be rescued until the survey in hand is done.
+  (ending, received) = terminal.full_screen(forever, screen => with ScreenIo = screen.io() {
     ui.run(
       edit app,
       ui.Options { uses_mouse: false, uses_alt: false },

@@ -1,5 +1,6 @@
 // What the screen shows. This runs again after every key or timer, so the state changes only inside
 // a handler.
+import tasks
 import extra/term_ui as ui
 import ./app { App }
 import ./controls
@@ -13,6 +14,9 @@ import ./tuner_view
 pub fn show(edit app: App) {
   ui.intercept_keys(event => {
     :key(key, mods) = event else return false
+
+    // After a signal, keys that were typed ahead are dropped, since each could take another survey.
+    if not tasks.yield_now() { return true }
     controls.press(edit app, key, mods)
   })
 
