@@ -54,6 +54,13 @@ test "a ledge that's put out of reach is listed, even if it was tight or a pit" 
     == ["ledge 7,1 was pit", "ledge 11,1 was pit", "ledge 6,5 was tight", "ledge 8-10,5 was tight"]
 }
 
+test "a jump that no longer takes its pickup is lost, though it lands where it did" {
+  shaft = Design.new(outdoors(["o##", ".##", "o##", ".##", "S.E", "###"]))
+  losses = losses_of(shaft.with_physics(Physics { ..standard, jump: 470 }))
+  expect losses.pickups == [at(0, 5)]
+  expect losses.links.map(link => "{link.move} from {link.from}") == ["jump straight up from 0,1"]
+}
+
 test "the same physics loses nothing" {
   expect losses_of(step_up().with_physics(standard)).links.is_empty()
 }
