@@ -2,6 +2,7 @@ import ./ledges
 import ./level { Cell }
 import ./losses { Finding }
 import ./moves { Place }
+import ./network { Link }
 import ./physics { standard }
 import ./samples { Sketch, Tuning, at, outdoors }
 
@@ -87,16 +88,27 @@ fn joined_pairs(world: World) -> Set<(Cell, Place)> {
   pairs
 }
 
-test "the lost links are the pairs of places that moves no longer join, each listed once" (
+// Some move gets from the link's spot to its end with all of its pickups.
+fn can_be_done(world: World, link: Link) -> Bool {
+  moves.all.filter(move => move.suits(world, link.from)).any(move => {
+    tried = moves.attempt(world, link.from, move)
+    tried.end == link.to and Set.of(tried.pickups).has_all(Set.of(link.pickups))
+  })
+}
+
+test "the lost links are those that no move does any more, each listed once" (
   sketch: Sketch,
   first: Tuning,
   second: Tuning,
 ) {
-  before = World { level: sketch.level(), physics: first.physics() }
-  changed = Design.new(before).with_physics(second.physics())
-  listed = losses_of(changed).links.map(link => (link.from, link.to))
-  expected = joined_pairs(before).difference(joined_pairs(changed.world()))
-  expect Set.of(listed) == expected and listed.size == expected.size
+  before = Design.new(World { level: sketch.level(), physics: first.physics() })
+  changed = before.with_physics(second.physics())
+  listed = losses_of(changed).links
+  expected = before.survey.network.links.filter(link => not can_be_done(changed.world(), link))
+  expect expected.all(link => listed.has(link)) and listed.size == expected.size
+
+  parted = joined_pairs(before.world()).difference(joined_pairs(changed.world()))
+  expect Set.of(listed.map(link => (link.from, link.to))).has_all(parted)
 }
 
 test "the panel's list has every loss, and marks the links whose ledges nothing joins any more" (

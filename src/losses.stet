@@ -2,7 +2,7 @@
 import ./ledges { Ledge }
 import ./level { Cell }
 import ./moves { Place }
-import ./network { Link, Network }
+import ./network { Link, Network, does_as_much }
 import ./survey { Survey }
 
 pub data Losses {
@@ -18,15 +18,15 @@ pub data Losses {
   is_exit_lost: Bool,
 }
 
-// One of these links goes from and to the same places as `link`.
-pub spec fn joins(links: [Link], link: Link) -> Bool {
-  any other in links { other.from == link.from and other.to == link.to }
+// One of these links joins the same places as `link`, and takes all of its pickups.
+spec fn stands_in_for(links: [Link], link: Link) -> Bool {
+  any other in links { does_as_much(other, link.from, link.to, link.pickups) }
 }
 
 // **Every lost link is listed,** and nothing else is.
 pub spec fn lists_what_is_lost(listed: [Link], before: [Link], after: [Link]) -> Bool {
-  (every link in before { joins(after, link) or joins(listed, link) })
-    and every link in listed { before.has(link) and not joins(after, link) }
+  (every link in before { stands_in_for(after, link) or listed.has(link) })
+    and every link in listed { before.has(link) and not stands_in_for(after, link) }
 }
 
 // The losses name exactly the ledges, pickups and exit that the change has spoiled.

@@ -44,7 +44,7 @@ fn try_move(world: World, from: Cell, move: Move) -> Attempt? {
   if move.suits(world, from) { moves.attempt(world, from, move) } else { none }
 }
 
-spec fn does_as_much(link: Link, from: Cell, to: Place, pickups: [Cell]) -> Bool {
+pub spec fn does_as_much(link: Link, from: Cell, to: Place, pickups: [Cell]) -> Bool {
   link.from == from and link.to == to and every pickup in pickups { link.pickups.has(pickup) }
 }
 
