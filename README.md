@@ -74,10 +74,10 @@ Each line says where its proof stops. All of them take the editor's own physics 
   a link takes it on a way from the start to the exit, and then one run does both. One that a
   reachable link takes is never called out of reach, and a trap is taken by such a link or noted for
   a fatal move from a reachable spot. Noting those moves is only tested.
-- **Losses.** After a change in the physics, the lost links are every pair of places that was linked
-  before and isn't now, and no other. The ledges put out of reach, the new pits, the pickups that
-  are no longer safe and a lost exit are exactly those whose grade has changed that way. Grading a
-  ledge, and making the panel's lines, are only tested.
+- **Losses.** After a change in the physics, a link is listed as lost exactly if no link now joins
+  the same places and takes all of its pickups. The ledges put out of reach, the new pits, the
+  pickups that are no longer safe and a lost exit are exactly those whose grade has changed that
+  way. Grading a ledge, and making the panel's lines, are only tested.
 - **What they're compared with.** Turning the dials compares with the physics that the panel was
   opened on. An edit keeps that comparison, and undo and redo bring back the one that was stored.
   That each step is stored for undo is only tested.

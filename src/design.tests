@@ -59,7 +59,9 @@ test "a jump that no longer takes its pickup is lost, though it lands where it d
   shaft = Design.new(outdoors(["o##", ".##", "o##", ".##", "S.E", "###"]))
   losses = losses_of(shaft.with_physics(Physics { ..standard, jump: 470 }))
   expect losses.pickups == [at(0, 5)]
-  expect losses.links.map(link => "{link.move} from {link.from}") == ["jump straight up from 0,1"]
+  expect losses.links.map(link => "{link.move} from {link.from}")
+    == ["jump straight up from 0,1", "leap 1 left from 1,1"]
+  expect losses.links.all(link => link.pickups.has(at(0, 5)))
 }
 
 test "the same physics loses nothing" {

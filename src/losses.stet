@@ -1,15 +1,14 @@
 // What a change in the physics takes away from a level.
 import ./ledges { Ledge }
 import ./level { Cell }
-import ./moves { Place }
 import ./network { Link, Network, does_as_much }
 import ./survey { Survey }
 
 pub data Losses {
-  // One link for each pair of places that no move joins any more.
+  // The links whose end no move from their spot gets to any more, or not with all their pickups.
   links: List<Link>,
   // The links at the front of that list that were between ledges that nothing joins any more. The
-  // rest can be made up for by taking off from, or landing on, another spot.
+  // rest leave some other way to the same ledge.
   severed_count: Size,
   out_of_reach: List<Ledge>,
   new_pits: List<Ledge>,
@@ -58,7 +57,7 @@ pub fn Losses.between(before: Survey, after: Survey) -> Losses {
   claim lists_what_is_spoiled(result, before, after)
 
   crossings = Set.of(after.network.links.map(link => crossing(after.network, link)))
-  var links = lost_links(before.network.links, after.network.links)
+  var links = lost_links(before.network, after.network)
   links.sort_by(link => not is_severed(link, after.network, crossings))
   ledges = after.network.ledges
   Losses {
@@ -77,20 +76,10 @@ pub fn Losses.between(before: Survey, after: Survey) -> Losses {
   }
 }
 
-fn lost_links(before: [Link], after: [Link]) -> List<Link> {
-  claim lists_what_is_lost(result, before, after)
+fn lost_links(before: Network, after: Network) -> List<Link> {
+  claim lists_what_is_lost(result, before.links, after.links)
 
-  kept = Set.of(after.map(link => (link.from, link.to)))
-  var lost = List<Link>(), listed = Set<(Cell, Place)>()
-  for link in before {
-    ends = (link.from, link.to)
-    if not kept.has(ends) and not listed.has(ends) {
-      listed.add(ends)
-      lost.push(link)
-    }
-  }
-
-  lost
+  before.links.filter(link => not after.links_from(link.from).any(other => other.covers(link)))
 }
 
 // The ledges that a link goes from and to.

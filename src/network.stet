@@ -20,6 +20,11 @@ pub data Link {
 
 pub fn Link.is_tight(self) -> Bool { @window < comfortable_window }
 
+// Of two links from one spot, this one has the other's end and takes all of its pickups.
+pub fn Link.covers(self, other: Link) -> Bool {
+  @to == other.to and other.pickups.all(pickup => @pickups.has(pickup))
+}
+
 // Replayed from rest, the link's buttons take the hero to its end, and collect its pickups.
 pub spec fn replays(world: World, link: Link) -> Bool {
   is_at(after(world, Hero.at(link.from), link.inputs), link.to)
@@ -51,6 +56,16 @@ pub spec fn does_as_much(link: Link, from: Cell, to: Place, pickups: [Cell]) -> 
 // The links that leave a spot are those from `first` up to `end`.
 data LinkRange { first: Size, end: Size }
 
+spec fn is_index_of(ranges: Map<Cell, LinkRange>, links: [Link]) -> Bool {
+  (every index, link in links {
+    ranges.get(link.from) is some(range) and range.first <= index < range.end
+  })
+    and every spot, range in ranges {
+      range.end <= links.size
+        and every index in range.first..range.end { links[index].from == spot }
+    }
+}
+
 pub type Network {
   pub readonly world: World,
   pub readonly ledges: List<Ledge>,
@@ -65,6 +80,7 @@ pub type Network {
   claim every cell: Cell {
     @ledge_by_spot.has(cell) == is_standing_spot(@world.level, cell)
   }
+  claim is_index_of(@links_by_spot, @links)
   // **No move that works is overlooked.**
   claim every spot, _ in @ledge_by_spot {
     every move in moves.all { accounts_for(@links, @world, spot, move) }
@@ -78,6 +94,9 @@ pub fn Network.new(take world: World) -> Network {
   var links = List<Link>(), links_by_spot = Map<Cell, LinkRange>()
   var fatal_grabs = Map<Cell, List<Cell>>()
   for spot, _ in ledge_by_spot {
+    invariant is_index_of(links_by_spot, links)
+    invariant every done, _ in links_by_spot { not _rest.has(done) }
+
     first = links.size
     links.append(explore(world, ledge_by_spot, spot, edit fatal_grabs))
     links_by_spot[spot] = LinkRange { first, end: links.size }
@@ -110,6 +129,7 @@ fn explore(
   proved require is_standing_spot(world.level, from)
 
   claim every link in result { replays(world, link) and is_grounded(world.level, link) }
+  claim every link in result { link.from == from }
   claim every move in moves.all { accounts_for(result, world, from, move) }
 
   var links = List<Link>()
@@ -144,9 +164,7 @@ fn explore(
   links
 }
 
-fn Link.is_as_good_as(self, other: Link) -> Bool {
-  @to == other.to and @window >= other.window and other.pickups.all(pickup => @pickups.has(pickup))
-}
+fn Link.is_as_good_as(self, other: Link) -> Bool { @window >= other.window and @covers(other) }
 
 // Tries the move earlier and earlier until it misses, and then later and later.
 fn timing_window(world: World, ledge_by_spot: Map<Cell, Ledge>, link: Link) -> Int {
@@ -186,7 +204,10 @@ pub fn Network.ledge_under(self, place: Place) -> Ledge? {
 }
 
 pub fn Network.links_from(self, cell: Cell) -> [Link] {
-  claim every link in result { @links.has(link) }
+  claim every link in result { @links.has(link) and link.from == cell }
+  claim every link in @links {
+    if link.from == cell { result.has(link) }
+  }
 
   range = @links_by_spot.get(cell) else return @links[..0]
   @links[range.first..range.end]

@@ -181,6 +181,13 @@ test "turning a dial lists what's lost, and marks the ledge that's put out of re
   }
 }
 
+test "the line under the map says what a lost link took" {
+  var screen = open(["o##", ".##", "o##", ".##", "S.E", "###"])
+  text = screen.press("gjjhhh\t\t")
+  expect text.contains("2 links lost")
+  expect text.contains("Lost: 0,1 → 0,1: jump straight up, takes 2 pickups")
+}
+
 test "a new pit is listed" {
   var screen = open(["......", "......", "S...E.", "##.###", "##.###", "##.###", "######"])
   expect screen.press(weaken_jump).contains("ledge 2,1 is now a pit")
