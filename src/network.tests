@@ -32,6 +32,13 @@ test "a mistimed jump that lands on some other ledge is still a miss" {
   expect crossings.map(link => link.window).max() == 3
 }
 
+// With jump held for one, two or three ticks, the hero's head rises to 2060, 2410 or 2730. Held for
+// four, it gets to 3020, which is in the spikes.
+test "a hop is tight if jump has to be let go in time" {
+  found = Network.new(outdoors(["^^^^^^^^", "........", "........", "S^.....E", "########"]))
+  expect found.links_from(at(0, 1)).map(link => link.window).max() == 3
+}
+
 // The window as NOTES.md defines it, from every timing that could count toward it.
 fn plain_window(world: World, from: Cell, move: Move) -> Int {
   all_ledges = ledges.find(world.level)
