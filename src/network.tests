@@ -51,10 +51,66 @@ fn plain_window(world: World, from: Cell, move: Move) -> Int {
   }
 
   if goal.has(:spot(from)) and on_time.pickups.is_empty() { return 4 }
-  hits = List.filled_by(7, index => {
-    moves.attempt(world, from, move, slip: index - 3).end is some(end) and goal.has(end)
-  })
+  min(
+    widest_run(goal, slip => moves.attempt(world, from, move, slip).end),
+    widest_run(goal, lag => end_with_lag(world, from, move, lag)),
+  )
+}
 
+// Plays a move by hand, and lets go of a hop, or turns in the air, `lag` ticks late.
+fn end_with_lag(world: World, from: Cell, move: Move, lag: Int) -> Place? {
+  (kind, speed, start) = (move.kind, world.physics.speed, Hero.at(from))
+  on_time = moves.attempt(world, from, move)
+  run_up = match kind {
+    :drop => 799 / speed + 1
+    :hook => 799 / speed
+    else => 0
+  }
+
+  if on_time.inputs.size <= run_up { return on_time.end }
+  flight = world.replay(start, on_time.inputs)[run_up + 1..].map(hero => hero.rise)
+  turn = lag + match kind {
+    :hop => 1
+    :drop if move.reach == 0 => run_up
+    :climb | :hook | :vault =>
+      run_up + 1 + (flight.find_where(rise => rise <= 0) else flight.size - 1)
+    else => return on_time.end
+  }
+
+  // A hop can't be shorter than a tick, and a drop can't turn back before it has left the edge.
+  if lag < 0 and kind is :hop | :drop { return none }
+  var hero = start, tick = 0
+  while not hero.is_over() {
+    is_running = tick < (if kind is :drop { turn } else { run_up })
+    is_taking_off = tick == run_up and kind is not :drop
+    has_landed = not is_running and not is_taking_off and world.footing(hero) is not none
+    if has_landed and hero == Hero.at(hero.cell()) { return :spot(hero.cell()) }
+    reach = if tick < turn or is_taking_off {
+      kind.while_rising else move.reach
+    } else {
+      move.reach
+    }
+
+    var direction = move.side.direction
+    if not is_running and reach is some(tiles) {
+      gap = start.x + 1000 * tiles * direction - hero.x
+      direction = if 2 * gap.abs() > speed { gap.sign() } else { 0 }
+    }
+
+    holds_jump = if kind is :hop { tick < turn } else { kind is :climb | :hook and not is_running }
+    input = Input.all.first_where(
+      held => (held.direction, held.holds_jump) == (direction, holds_jump)
+    ) else panic("no such buttons")
+    hero = world.step(hero, if has_landed { :wait } else { input })
+    tick += 1
+  }
+
+  if hero.phase is :finished { :exit } else { none }
+}
+
+// The most timings in a row, up to four and with the right one among them, that get to the goal.
+fn widest_run(goal: [Place], end_when_late_by: fn(Int) -> Place?) -> Int {
+  hits = List.filled_by(7, index => end_when_late_by(index - 3) is some(end) and goal.has(end))
   var widest = 0
   for first in 0..=3 {
     for last in 3..first + 4 {
@@ -85,6 +141,26 @@ test "each link has its move's window, and no move to the same place has a wider
     end = moves.attempt(world, from, move).end else continue
     window = plain_window(world, from, move)
     expect end == :spot(from) or links.any(link => link.to == end and link.window >= window)
+  }
+}
+
+// Low spikes, overhangs and springs, where generated levels seldom have them.
+const cramped: List<Text> = [
+  "....==..........",
+  "........^....#..",
+  "...####.........",
+  "...........###..",
+  "^^^^^...........",
+  "..........#.....",
+  ".......##.....#.",
+  "S.^............E",
+  "####..###.=.=..#",
+]
+
+test "every link's window allows for each button that has to be timed" (tuning: Tuning) {
+  world = outdoors(cramped, tuning.physics())
+  for link in Network.new(world).links {
+    expect (link.move, link.window) == (link.move, plain_window(world, link.from, link.move))
   }
 }
 
