@@ -25,8 +25,9 @@
 - The moves, to each side, are a walk, a drop, a jump, a leap from the edge, a short hop, a climb
   (straight up, then across), a hook (around a platform overhead), and from a spring a bounce or a
   vault (straight up, then across). They aim for a column up to 12 away, or go as far as they can.
-- A move's window is how many timings in a row still get to the same ledge. A move along its own
-  ledge that takes no pickup is never tight, since the hero could walk.
+- A move's window is how many timings in a row still get to the same ledge. The takeoff is timed,
+  and apart from it, letting go of a hop or turning in the air. The harder of the two counts. A move
+  along its own ledge that takes no pickup is never tight, since the hero could walk.
 - A tight jump is always drawn if the easiest way to some place, or on from it, needs it. Others are
   drawn from their spot.
 - A route has the fewest tight jumps, and after that prefers walking. It needn't collect any pickup.

@@ -106,6 +106,13 @@ pub fn Move.suits(self, world: World, from: Cell) -> Bool {
   is_open and has_floor == (@kind is :walk)
 }
 
+// The ways in which the move's change of buttons in the air can lag: -1 for early and 1 for late. A
+// hop lets go, and a drop turns back, as soon as it can.
+pub fn Move.lag_directions(self) -> List<Int> {
+  if @kind is :hop or (@kind is :drop and @reach == 0) { return [1] }
+  if @kind.while_rising is none { [] } else { [-1, 1] }
+}
+
 // What came of a move. `end` is none if the hero died.
 pub data Attempt { inputs: List<Input>, pickups: List<Cell>, end: Place? }
 
@@ -122,8 +129,9 @@ spec fn lists_what_is_collected(
 }
 
 // Plays a move from rest. `slip` mistimes it by so many ticks, as a player might: the takeoff and
-// the point where the steering stops are both that much later, or earlier if it's negative.
-pub fn attempt(world: World, from: Cell, move: Move, slip: Int = 0) -> Attempt {
+// the point where the steering stops are both that much later, or earlier if it's negative. `lag`
+// does the same for letting go of a hop, or for a turn in the air.
+pub fn attempt(world: World, from: Cell, move: Move, slip: Int = 0, lag: Int = 0) -> Attempt {
   claim if result.end is some(place) { is_at(after(world, Hero.at(from), result.inputs), place) }
   claim if is_standing_spot(world.level, from) and result.end is some(:spot(cell)) {
     is_standing_spot(world.level, cell)
@@ -131,7 +139,8 @@ pub fn attempt(world: World, from: Cell, move: Move, slip: Int = 0) -> Attempt {
 
   claim lists_what_is_collected(result.pickups, world, from, result.inputs)
 
-  pilot = Pilot.new(world, from, move, slip)
+  var pilot = Pilot.new(world, from, move, slip)
+  if lag != 0 { pilot.delay(world, from, lag) }
   var hero = Hero.at(from), inputs = List<Input>(), pickups = List<Cell>()
   while pilot.input(world, hero, inputs.size) is some(input) {
     invariant hero == after(world, Hero.at(from), inputs)
@@ -168,8 +177,16 @@ fn place_of(hero: Hero) -> Place? {
 }
 
 // Presses the buttons for one move. A negative `run_up_ticks` backs away before the takeoff. The
-// aims are values of x.
-type Pilot { move: Move, run_up_ticks: Int, rising_aim: Int?, falling_aim: Int? }
+// aims are values of x. It turns from one to the other at the top of the flight, unless it has a
+// `turn_tick`.
+type Pilot {
+  move: Move,
+  run_up_ticks: Int,
+  rising_aim: Int?,
+  falling_aim: Int?,
+  tap_ticks: Int = 1,
+  turn_tick: Int? = none,
+}
 
 fn Pilot.new(world: World, from: Cell, move: Move, slip: Int) -> Pilot {
   speed = world.physics.speed
@@ -197,6 +214,26 @@ fn Pilot.new(world: World, from: Cell, move: Move, slip: Int) -> Pilot {
   }
 }
 
+fn Pilot.delay(edit self, world: World, from: Cell, lag: Int) {
+  match @move.kind.takeoff {
+    :tap => @tap_ticks += lag
+    :on_foot => @run_up_ticks += lag
+    :held | :spring => @turn_tick = @ticks_to_top(world, from) + lag
+  }
+}
+
+// How long the hero takes to stop rising, or to end the move if that's sooner.
+fn Pilot.ticks_to_top(self, world: World, from: Cell) -> Int {
+  var hero = Hero.at(from), tick = 0
+  while (tick <= @run_up_ticks.abs() or hero.rise > 0)
+      and @input(world, hero, tick) is some(input) {
+    hero = world.step(hero, input)
+    tick += 1
+  }
+
+  tick
+}
+
 // Returns none once the move is over. That always comes, since the run-up is counted, gravity ends
 // the flight, and the hero then only steps to the middle of its tile.
 fn Pilot.input(self, world: World, hero: Hero, tick: Int) -> Input? {
@@ -211,7 +248,8 @@ fn Pilot.input(self, world: World, hero: Hero, tick: Int) -> Input? {
     return if hero.x == middle_of(hero.cell().column) { none } else { :wait }
   }
 
-  aim = if is_taking_off or hero.rise > 0 { @rising_aim } else { @falling_aim }
+  is_before_turn = if @turn_tick is some(turn) { tick < turn } else { hero.rise > 0 }
+  aim = if is_taking_off or is_before_turn { @rising_aim } else { @falling_aim }
   direction = match aim {
     none => @move.side.direction
     some(x) => if (x - hero.x).abs() * 2 > world.physics.speed { (x - hero.x).sign() } else { 0 }
@@ -219,7 +257,7 @@ fn Pilot.input(self, world: World, hero: Hero, tick: Int) -> Input? {
 
   buttons(direction, match takeoff {
     :on_foot | :spring => false
-    :tap => is_taking_off
+    :tap => tick < @run_up_ticks.abs() + @tap_ticks
     :held => is_taking_off or hero.phase is :jumping
   })
 }

@@ -4,7 +4,7 @@ import ./level { Cell, Level }
 import ./moves { Attempt, Move, Place, is_at }
 import ./physics { Hero, Input, World, after, collects }
 
-// A player who has this many ticks in which to start a move has room for error.
+// A player who has this many ticks for each of a move's buttons has room for error.
 pub const comfortable_window = 4
 
 // A move that works. `window` is how many timings in a row get to the same ledge, counted no
@@ -166,21 +166,34 @@ fn explore(
 
 fn Link.is_as_good_as(self, other: Link) -> Bool { @window >= other.window and @covers(other) }
 
-// Tries the move earlier and earlier until it misses, and then later and later.
+// A move is as hard as the harder of its timings: its takeoff, and its change of buttons in the
+// air.
 fn timing_window(world: World, ledge_by_spot: Map<Cell, Ledge>, link: Link) -> Int {
   // There's nothing to time if the hero might as well walk.
   if link.pickups.is_empty() and share_ledge(ledge_by_spot, :spot(link.from), link.to) {
     return comfortable_window
   }
 
+  takeoff_window = count_timings([-1, 1], slip => arrives(world, ledge_by_spot, link, slip, 0))
+  directions = link.move.lag_directions()
+  if directions.is_empty() { return takeoff_window }
+  min(takeoff_window, count_timings(directions, lag => arrives(world, ledge_by_spot, link, 0, lag)))
+}
+
+// The link's move still gets to its ledge if it's mistimed by this much.
+fn arrives(world: World, ledge_by_spot: Map<Cell, Ledge>, link: Link, slip: Int, lag: Int) -> Bool {
+  end = moves.attempt(world, link.from, link.move, slip, lag).end else return false
+  share_ledge(ledge_by_spot, end, link.to)
+}
+
+// Counts the right timing, and those that work in each direction from it, up to the first miss.
+fn count_timings(directions: [Int], works: fn(Int) -> Bool) -> Int {
   var window = 1
-  for direction in [-1, 1] {
-    var slip = direction
-    while window < comfortable_window {
-      end = moves.attempt(world, link.from, link.move, slip).end else break
-      if not share_ledge(ledge_by_spot, end, link.to) { break }
+  for direction in directions {
+    var ticks = direction
+    while window < comfortable_window and works(ticks) {
       window += 1
-      slip += direction
+      ticks += direction
     }
   }
 
