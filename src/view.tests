@@ -122,6 +122,11 @@ test "the arcs stay with the last spot while the cursor is in the air" {
   expect screen.app.anchor == screen.app.cursor
 }
 
+test "the arcs move to the cursor when an edit leaves it standing" {
+  var screen = open(["......", "S.#..E", "######"])
+  expect screen.press("ll0\t").contains("2,1 → 1,1: walk left")
+}
+
 test "Tab goes through the spot's links one at a time, and another key leaves them" {
   var screen = open(course)
   expect screen.press("Ll\t").contains("6,5 → 5,5: walk left, takes 1 pickup")
