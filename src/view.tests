@@ -122,6 +122,18 @@ test "the arcs stay with the last spot while the cursor is in the air" {
   expect screen.app.anchor == screen.app.cursor
 }
 
+// If the cursor is on a standing spot, that's where the arcs start.
+fn Screen.has_arcs_at_cursor(self) -> Bool {
+  @app.survey().network.ledge_at(@app.cursor) is none or @app.anchor == @app.cursor
+}
+
+test "whatever makes the cursor's cell a standing spot, the arcs start there" {
+  var screen = open(["S.#E.", "#####"])
+  _ = screen.press(each("ll4", "ll5", "l1hlu", "ll0uhlU", ">L<", "+kL-"))
+  expect screen.app.survey().network.ledge_at(screen.app.cursor) is not none
+  expect screen.has_arcs_at_cursor()
+}
+
 test "the arcs move to the cursor when an edit leaves it standing" {
   var screen = open(["......", "S.#..E", "######"])
   expect screen.press("ll0\t").contains("2,1 → 1,1: walk left")
@@ -334,7 +346,7 @@ test "any keys on a screen of any size leave the cursor in the level, and can al
   for choice in choices {
     _ = screen.press(every_key[choice % every_key.size])
     _ = screen.watch(1)
-    expect screen.app.level().has(screen.app.cursor)
+    expect screen.app.level().has(screen.app.cursor) and screen.has_arcs_at_cursor()
   }
 
   _ = screen.press("\x1b")
