@@ -76,6 +76,12 @@ fn App.anchor_at_cursor(edit self) {
   if @survey().network.ledge_at(@cursor) is not none { @anchor = @cursor }
 }
 
+// A new level may have left the cursor outside it, or on a standing spot.
+fn App.settle_cursor(edit self) {
+  @put_cursor(@cursor)
+  @anchor_at_cursor()
+}
+
 // Goes to the anchor's next link, or with a `step` of -1, to its previous one.
 pub fn App.browse_links(edit self, step: Int) {
   count = @survey().network.links_from(@anchor).size
@@ -108,7 +114,7 @@ pub fn App.edit_level(edit self, changes: [Edit]) {
   if level == @level() { return }
   @remember(@design.recipe())
   @design = @design.with_level(level)
-  @put_cursor(@cursor)
+  @settle_cursor()
 }
 
 fn App.remember(edit self, take version: Recipe) {
@@ -142,7 +148,7 @@ pub fn App.redo(edit self) {
 
 fn App.restore(edit self, version: Recipe) {
   @design = Design.from_recipe(version)
-  @put_cursor(@cursor)
+  @settle_cursor()
 }
 
 // Replays the chosen link, or the route through the pickup at the cursor, or the route to the exit.
