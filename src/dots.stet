@@ -64,3 +64,9 @@ test "a dotted line has a dot for every third tick" {
   plot(edit marks, List.filled_by(7, tick => Hero { x: 0, y: 170 * tick - 800 }), :dotted, Style {})
   expect marks.size == 1 and marks[Position { column: 0, row: 0 }].text() == "⡂"
 }
+
+test "a slow rise that's dotted still has gaps" {
+  var marks = Map<Position, Mark>()
+  plot(edit marks, List.filled_by(17, tick => Hero { x: 0, y: 60 * tick - 450 }), :dotted, Style {})
+  expect marks.size == 1 and marks[Position { column: 0, row: 0 }].text() == "⡂"
+}
