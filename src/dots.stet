@@ -70,3 +70,28 @@ test "a slow rise that's dotted still has gaps" {
   plot(edit marks, List.filled_by(17, tick => Hero { x: 0, y: 60 * tick - 450 }), :dotted, Style {})
   expect marks.size == 1 and marks[Position { column: 0, row: 0 }].text() == "⡂"
 }
+
+test "no two dots of a dotted line touch, whatever its path" (steps: List<(i8, i8)>) {
+  var hero = Hero { x: 0, y: 0 }, trail = List<Hero>(), marks = Map<Position, Mark>()
+  for (run, rise) in steps {
+    hero = Hero { x: hero.x + run, y: hero.y + rise }
+    trail.push(hero)
+  }
+
+  plot(edit marks, trail, :dotted, Style {})
+  var lit = List<(Int, Int)>()
+  for position, mark in marks {
+    for height, pair in bits {
+      for side, bit in pair {
+        if (mark.bits & bit) != 0 {
+          lit.push((position.column * 2 + side, position.row * 4 + height))
+        }
+      }
+    }
+  }
+
+  expect lit.is_empty() == (trail.size <= 3)
+  for (x, y) in lit {
+    expect lit.count(other => (other.0 - x).abs() <= 1 and (other.1 - y).abs() <= 1) == 1
+  }
+}
