@@ -30,27 +30,46 @@ pub type Line = solid | dotted
 // Adds the line that the middle of the hero's body follows. A character has only one color, so it
 // replaces any dots of another.
 pub fn plot(edit marks: Map<Position, Mark>, trail: [Hero], line: Line, style: Style) {
+  var dotted = Set<Dot>()
   for tick in 1..trail.size {
     (from, to) = (trail[tick - 1], trail[tick])
     match line {
-      :dotted => if tick % 3 == 0 { plot_point(edit marks, to.x, to.y, style) }
+      // Dots that touched would look like a solid line.
+      :dotted => {
+        dot = Dot.at(to.x, to.y)
+        if tick % 3 != 0 or dot.touches_any(dotted) { continue }
+        dotted.add(dot)
+        plot_dot(edit marks, dot, style)
+      }
 
       // The hero moves less than four dots in a tick, so four points leave no gap.
       :solid => for quarter in 1..=4 {
         x = from.x + (to.x - from.x) * quarter / 4
         y = from.y + (to.y - from.y) * quarter / 4
-        plot_point(edit marks, x, y, style)
+        plot_dot(edit marks, Dot.at(x, y), style)
       }
     }
   }
 }
 
-fn plot_point(edit marks: Map<Position, Mark>, x: Int, y: Int, style: Style) {
-  (across, up) = (x.floor_div(dot_size), (y + hero_height / 2).floor_div(dot_size))
-  position = Position { column: across.floor_div(2), row: up.floor_div(4) }
+data Dot { across: Int, up: Int }
+
+fn Dot.at(x: Int, y: Int) -> Dot {
+  Dot { across: x.floor_div(dot_size), up: (y + hero_height / 2).floor_div(dot_size) }
+}
+
+fn Dot.touches_any(self, others: Set<Dot>) -> Bool {
+  [-1, 0, 1].any(right => [-1, 0, 1].any(up => others.has(Dot {
+    across: @across + right,
+    up: @up + up,
+  })))
+}
+
+fn plot_dot(edit marks: Map<Position, Mark>, dot: Dot, style: Style) {
+  position = Position { column: dot.across.floor_div(2), row: dot.up.floor_div(4) }
   edit mark = marks.get_or_insert(position, Mark { bits: 0, style })
   if mark.style != style { mark = Mark { bits: 0, style } }
-  mark.bits |= bits[up.floor_mod(4)][across.floor_mod(2)]
+  mark.bits |= bits[dot.up.floor_mod(4)][dot.across.floor_mod(2)]
 }
 
 test "a fast rise is an unbroken line" {
