@@ -39,6 +39,14 @@ test "a hop is tight if jump has to be let go in time" {
   expect found.links_from(at(0, 1)).map(link => link.window).max() == 3
 }
 
+test "a climb is tight if its turn has to be timed" {
+  world = outdoors(["..^...", "......", "..#...", "S....E", "#=...#"])
+  climb = Move { kind: :climb, side: :right, reach: 2 }
+  expect Network.new(world).links_from(at(0, 1)).first_where(link => link.move == climb)?.window
+    == 2
+  expect plain_window(world, at(0, 1), climb) == 2
+}
+
 // The window as NOTES.md defines it, from every timing that could count toward it.
 fn plain_window(world: World, from: Cell, move: Move) -> Int {
   all_ledges = ledges.find(world.level)
