@@ -67,9 +67,9 @@ Each line says where its proof stops. All of them take the editor's own physics 
   there, and which buttons they press, is only tested.
 - **Arcs and replays.** While you edit or tune, every solid arc is a link's real path, and a replay
   ends at its link's end or in the exit. Plotting them on the screen is only tested.
-- **Routes.** The route to the exit replays from the start, as one unbroken run. The searches from
-  the start, back to it and on to the exit overlook no link. That a route has the fewest tight jumps
-  is only tested.
+- **Routes.** The route to the exit replays from the start, as one unbroken run, and a run only
+  finishes by touching the exit. The searches from the start, back to it and on to the exit overlook
+  no link. That a route has the fewest tight jumps is only tested.
 - **Pickups.** A move takes just the pickups that the hero touches alive. A pickup is safe exactly if
   a link takes it on a way from the start to the exit, and then one run does both. One that a
   reachable link takes is never called out of reach, and a trap is taken by such a link or noted for
@@ -86,8 +86,10 @@ Each line says where its proof stops. All of them take the editor's own physics 
   wall, whatever is pressed.
 - **Your work.** A key quits only if nothing is unsaved, or if it's a `y` to that question. Only a
   `y` to the question about overwriting skips the check for a teammate's changes. The only other
-  writes are a save that makes that check, and a new file for rescued work. Telling whether there's
-  unsaved work, keeping track of what the file held, and rescuing it are only tested.
+  writes are a save that makes that check, and a new file for rescued work. A key saves the level
+  that's being edited, and saves one with no route only if it's a `y` about a draft or about
+  overwriting. Telling whether there's unsaved work, keeping track of what the file held, and
+  rescuing it are only tested.
 
 ## What's checked at run time
 Each save is checked as it's made, by reading its text back and replaying its route.

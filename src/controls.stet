@@ -35,6 +35,14 @@ pub fn press(edit app: App, key: Key, mods: Mods) -> Bool {
 
   claim before Document.overwrite(_, _) { agrees_to(old app, :overwrite, key) }
 
+  // What's saved is the level on the screen, and it lacks a route only after a yes.
+  claim before Document.save(_, survey) {
+    survey.world() == (old app).design.world()
+      and (survey.reaches_exit()
+        or agrees_to(old app, :save_draft, key)
+        or agrees_to(old app, :overwrite, key))
+  }
+
   if mods is not :plain | :shift { return false }
   app.notice.clear()
   match app.mode {

@@ -37,8 +37,9 @@ pub fn Document.name(self) -> Text { "{@path.display()}" }
 pub fn Document.save(edit self, survey: Survey) {
   claim never uses files except [Snapshot.replace_if_unchanged]
   claim before Snapshot.replace_if_unchanged(seen, _, bytes, _) {
-    seen == (old @on_disk).value
-      and any level_file.encode(_) returned encoded { encoded.bytes == bytes }
+    seen == (old @on_disk).value and any level_file.encode(written) returned encoded {
+      written.world() == survey.world() and encoded.bytes == bytes
+    }
   }
 
   // Work only counts as saved once it's in the file.

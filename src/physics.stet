@@ -114,6 +114,11 @@ pub fn World.step(self, hero: Hero, input: Input) -> Hero {
   // Death and the exit are final.
   claim if hero.is_over() { result == hero }
 
+  // The only way to finish is to touch the exit.
+  claim if result.phase is :finished and not hero.is_over() {
+    overlaps(result.x, result.y, @level.exit)
+  }
+
   // Nobody lives on in spikes, or stays in the exit.
   claim result.is_over() or is_in_play(@level, result)
 
