@@ -9,6 +9,20 @@
   that now lands a tile short is lost, even if its old buttons would run on to the same spot.
 - **How little is "little room for error"?** Here it's a timing window of three ticks, which is a
   tenth of a second, or less.
+- **What counts as a miss, when a jump is timed?** Here it's any end but the same ledge. So a jump
+  isn't tight if only its pickup is hard to catch, and it is if it may land on the next spring of a
+  row. The editor could time pickups too, and take a row of springs as one target.
+- **Should a teammate see the losses too?** Only the person who changes the physics in the editor
+  sees them. The other opens the saved level with no list, and so does anyone after a change by
+  hand. Saving the earlier physics would mend that, but adds a field to the file.
+- **What should happen when both have changed the file?** Whoever saves second can overwrite the
+  other's work or not save, and only Ctrl-C keeps a copy of their own. The editor could offer to save
+  under another name, or to join one's physics to the other's rows.
+- **May the hero start in the air?** Here moves only begin on standing spots, so nothing is reachable
+  from such a start, and the level is a draft even if the hero would land safely. The first fall
+  could count as a link.
+- **Should undo and redo list losses?** Undoing a stronger jump takes links away too. Here they bring
+  back the list that was showing at that step, and don't make a new one.
 
 ## Rules that must always hold
 1. Every jump that's shown as possible really works: its buttons, replayed under the same physics,
@@ -28,13 +42,12 @@
 - A move's window is how many timings in a row still get to the same ledge. The takeoff is timed,
   and apart from it, letting go of a hop or turning in the air. The harder of the two counts. A move
   along its own ledge that takes no pickup is never tight, since the hero could walk.
-- A tight jump is always drawn if the easiest way to some place, or on from it, needs it. Others are
-  drawn from their spot.
+- A tight jump is always drawn if the easiest way to some place, or from there to the exit, needs
+  it. Others, such as a way back to the start, are drawn from their spot.
 - A route has the fewest tight jumps, and after that prefers walking. It needn't collect any pickup.
 - A pit is a reachable ledge with no route to the exit and none back to the start.
 - A pickup is a trap if it can be taken but no route goes on to the exit, so in a level that can't be
   finished, none is safe.
-- Nothing is reachable from a start that has no ground under it.
 - All that's done in one visit to the physics panel is one change, and is compared with the physics
   from before that visit. Its losses stay, and follow edits to the level, until the next change or
   `c`. They aren't saved.

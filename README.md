@@ -103,5 +103,6 @@ Besides what's named above:
 - Timing windows, and which ledges are reachable, tight or pits, against plain searches.
 - Undo, the physics panel and saving, against a plain model.
 - What's drawn, the other keys, and files after a full disk, a kill or a power loss.
+- That work is rescued when a busy editor is stopped, by test/stop.py.
 
 "Out of reach" means that none of the fixed moves gets there. A player may still find a way.
