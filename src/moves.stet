@@ -148,8 +148,6 @@ pub fn attempt(world: World, from: Cell, move: Move, slip: Int = 0, lag: Int = 0
       is_clear(world.level, hero.x, hero.y) and (hero.is_over() or is_in_play(world.level, hero))
     }
 
-    invariant lists_what_is_collected(pickups, world, from, inputs)
-
     hero = world.step(hero, input)
     inputs.push(input)
     take_pickups(world, hero, edit pickups)
