@@ -230,6 +230,13 @@ test "the sample level has a route, which physics on the command line can take a
   })
 }
 
+test "links whose old buttons still work aren't counted as lost" with scenarios {
+  with_floor(() => {
+    write_file("quarry.json", quarry)
+    press(start("quarry.json --gravity 44"), "", "16 links lost")
+  })
+}
+
 test "each option changes its own part of the physics" with scenarios {
   with_floor(() => {
     editor = start("level.json --gravity 41 --speed 182 --jump 503 --spring 724")
