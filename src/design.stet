@@ -11,9 +11,7 @@ pub data Change { before: Frozen<Survey>, losses: Losses }
 pub type Design { pub readonly survey: Frozen<Survey>, pub readonly change: Frozen<Change>? }
   claim if @change is some(change) {
     change.before.network.world.level == @survey.network.world.level
-      and lists_what_is_lost(
-        change.losses.links, change.before.network.links, @survey.network.links,
-      )
+      and lists_what_is_lost(change.losses.links, change.before.network.links, @survey.network)
       and lists_what_is_spoiled(change.losses, change.before.value, @survey.value)
   }
 

@@ -3,7 +3,7 @@ import ./level { Cell }
 import ./losses { Finding }
 import ./moves { Place }
 import ./network { Link }
-import ./physics { standard }
+import ./physics { Hero, standard }
 import ./samples { Sketch, Tuning, at, outdoors }
 
 fn losses_of(design: Design) -> Losses { design.change?.losses else panic("nothing changed") }
@@ -98,7 +98,19 @@ fn can_be_done(world: World, link: Link) -> Bool {
   })
 }
 
-test "the lost links are those that no move does any more, each listed once" (
+// The link's own buttons take all of its pickups, and end at rest on its spot or in the exit.
+fn do_buttons_work(world: World, link: Link) -> Bool {
+  require ledges.is_standing_spot(world.level, link.from)
+
+  trail = world.replay(Hero.at(link.from), link.inputs)
+  last = trail[link.inputs.size]
+  link.pickups.all(pickup => trail[1..].any(hero => hero.corners().has(pickup))) and match link.to {
+    :spot(cell) => last == Hero { x: cell.column * 1000 + 500, y: cell.row * 1000 }
+    :exit => last.phase is :finished
+  }
+}
+
+test "a link is lost, and listed once, if no move does as much and its own buttons fail" (
   sketch: Sketch,
   first: Tuning,
   second: Tuning,
@@ -106,11 +118,12 @@ test "the lost links are those that no move does any more, each listed once" (
   before = Design.new(World { level: sketch.level(), physics: first.physics() })
   changed = before.with_physics(second.physics())
   listed = losses_of(changed).links
-  expected = before.survey.network.links.filter(link => not can_be_done(changed.world(), link))
+  unmatched = before.survey.network.links.filter(link => not can_be_done(changed.world(), link))
+  expected = unmatched.filter(link => not do_buttons_work(changed.world(), link))
   expect expected.all(link => listed.has(link)) and listed.size == expected.size
 
   parted = joined_pairs(before.world()).difference(joined_pairs(changed.world()))
-  expect Set.of(listed.map(link => (link.from, link.to))).has_all(parted)
+  expect Set.of(unmatched.map(link => (link.from, link.to))).has_all(parted)
 }
 
 test "the panel's list has every loss, and marks the links whose ledges nothing joins any more" (

@@ -1,7 +1,7 @@
 // What a change in the physics takes away from a level.
 import ./ledges { Ledge }
 import ./level { Cell }
-import ./network { Link, Network, does_as_much }
+import ./network { Link, Network, does_as_much, replays }
 import ./survey { Survey }
 
 pub data Losses {
@@ -22,10 +22,14 @@ spec fn stands_in_for(links: [Link], link: Link) -> Bool {
   any other in links { does_as_much(other, link.from, link.to, link.pickups) }
 }
 
-// **Every lost link is listed,** and nothing else is.
-pub spec fn lists_what_is_lost(listed: [Link], before: [Link], after: [Link]) -> Bool {
-  (every link in before { stands_in_for(after, link) or listed.has(link) })
-    and every link in listed { before.has(link) and not stands_in_for(after, link) }
+// **Every lost link is listed, and none that still works is.**
+pub spec fn lists_what_is_lost(listed: [Link], before: [Link], after: Network) -> Bool {
+  every link: Link {
+    listed.has(link)
+      == (before.has(link)
+        and not stands_in_for(after.links, link)
+        and not replays(after.world, link))
+  }
 }
 
 // The losses name exactly the ledges, pickups and exit that the change has spoiled.
@@ -53,7 +57,7 @@ pub spec fn lists_what_is_spoiled(losses: Losses, before: Survey, after: Survey)
 
 // Compares two surveys of one level.
 pub fn Losses.between(before: Survey, after: Survey) -> Losses {
-  claim lists_what_is_lost(result.links, before.network.links, after.network.links)
+  claim lists_what_is_lost(result.links, before.network.links, after.network)
   claim lists_what_is_spoiled(result, before, after)
 
   crossings = Set.of(after.network.links.map(link => crossing(after.network, link)))
@@ -77,7 +81,7 @@ pub fn Losses.between(before: Survey, after: Survey) -> Losses {
 }
 
 fn lost_links(before: Network, after: Network) -> List<Link> {
-  claim lists_what_is_lost(result, before.links, after.links)
+  claim lists_what_is_lost(result, before.links, after)
 
   before.links.filter(link => not after.links_from(link.from).any(other => other.covers(link)))
 }
