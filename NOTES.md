@@ -4,9 +4,6 @@
 - **May a level with no route to the exit be saved?** The spec says that levels are saved with a
   route, but refusing would lose half-built work. The editor asks first, and then saves a draft
   whose `route` is null.
-- **What is "the same link" under two sets of physics?** Here it's a standing spot, an end and the
-  pickups taken on the way. It's lost if no move of the fixed set does as much any more. So a jump
-  that now lands a tile short is lost, even if its old buttons would run on to the same spot.
 - **How little is "little room for error"?** Here it's a timing window of three ticks, which is a
   tenth of a second, or less.
 - **What counts as a miss, when a jump is timed?** Here it's any end but the same ledge. So a jump
@@ -29,7 +26,7 @@
    take the hero where the editor says.
 2. A pickup is called safe only if one run from the start collects it and then reaches the exit.
 3. When the physics changes, every link that was there before and is now gone is listed, and no
-   link that one of the moves still makes is.
+   link that still works is called lost.
 4. The route that's saved with a level takes the hero from the start to the exit, in that level and
    under the physics saved with it.
 5. The hero never ends up inside a platform, or passes through one.
@@ -48,6 +45,11 @@
 - A pit is a reachable ledge with no route to the exit and none back to the start.
 - A pickup is a trap if it can be taken but no route goes on to the exit, so in a level that can't be
   finished, none is safe.
+- A move matches an earlier link if it joins the same places and takes all of its pickups. A link
+  that no move matches is lost only if its own buttons fail under the new physics. They succeed if
+  they take all of its pickups, and leave the hero at rest in the middle of its end spot or, for a
+  link to the exit, touch the exit. Dying, ending in the air, or touching the exit on the way to a
+  spot is a failure.
 - All that's done in one visit to the physics panel is one change, and is compared with the physics
   from before that visit. Its losses stay, and follow edits to the level, until the next change or
   `c`. They aren't saved.

@@ -5,7 +5,7 @@ import ./network { Link, Network, does_as_much, replays }
 import ./survey { Survey }
 
 pub data Losses {
-  // The links whose end no move from their spot gets to any more, or not with all their pickups.
+  // The links that no move does as much as any more, and whose own buttons fail.
   links: List<Link>,
   // The links at the front of that list that were between ledges that nothing joins any more. The
   // rest leave some other way to the same ledge.
@@ -83,7 +83,9 @@ pub fn Losses.between(before: Survey, after: Survey) -> Losses {
 fn lost_links(before: Network, after: Network) -> List<Link> {
   claim lists_what_is_lost(result, before.links, after)
 
-  before.links.filter(link => not after.links_from(link.from).any(other => other.covers(link)))
+  before.links
+    .filter(link => not after.links_from(link.from).any(other => other.covers(link)))
+    .filter(link => not link.works_in(after.world))
 }
 
 // The ledges that a link goes from and to.

@@ -31,6 +31,26 @@ pub spec fn replays(world: World, link: Link) -> Bool {
     and every pickup in link.pickups { collects(world, Hero.at(link.from), link.inputs, pickup) }
 }
 
+// Plays the link's own buttons, which may have been chosen under other physics.
+pub fn Link.works_in(self, world: World) -> Bool {
+  claim result == replays(world, self)
+
+  var hero = Hero.at(@from), missed = copy @pickups
+  for tick, input in @inputs {
+    invariant hero == after(world, Hero.at(@from), @inputs[..tick])
+    invariant every cell: Cell {
+      missed.has(cell)
+        == (@pickups.has(cell) and not collects(world, Hero.at(@from), @inputs[..tick], cell))
+    }
+
+    hero = world.step(hero, input)
+    if hero.phase is not :dead { missed.retain(pickup => not hero.corners().has(pickup)) }
+  }
+
+  has_arrived = if @to is :spot(cell) { hero == Hero.at(cell) } else { hero.phase is :finished }
+  has_arrived and missed.is_empty()
+}
+
 // The link begins on a standing spot, and ends on one or in the exit.
 pub spec fn is_grounded(level: Level, link: Link) -> Bool {
   is_standing_spot(level, link.from)
