@@ -25,8 +25,9 @@
 1. Every jump that's shown as possible really works: its buttons, replayed under the same physics,
    take the hero where the editor says.
 2. A pickup is called safe only if one run from the start collects it and then reaches the exit.
-3. When the physics changes, every link that was there before and is now gone is listed, and no
-   link that still works is called lost.
+3. When the physics changes, every earlier link that no move now matches is listed once, as lost or
+   as still working. No link that still works is called lost, and every link that's said to still
+   work really replays, with its pickups.
 4. The route that's saved with a level takes the hero from the start to the exit, in that level and
    under the physics saved with it.
 5. The hero never ends up inside a platform, or passes through one.
@@ -50,6 +51,9 @@
   they take all of its pickups, and leave the hero at rest in the middle of its end spot or, for a
   link to the exit, touch the exit. Dying, ending in the air, or touching the exit on the way to a
   spot is a failure.
+- If the buttons succeed, the link is listed after the lost ones, faintly and with any ×, under a
+  heading that counts such links and stays in sight. It's never magenta. The map's colors, the
+  routes, and the ledges, pits, pickups and exit in the list come from the fixed moves alone.
 - All that's done in one visit to the physics panel is one change, and is compared with the physics
   from before that visit. Its losses stay, and follow edits to the level, until the next change or
   `c`. They aren't saved.

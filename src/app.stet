@@ -226,7 +226,7 @@ pub fn App.browse_losses(edit self, step: Int) {
     :exit => @level().exit
     :out_of_reach(ledge) | :new_pit(ledge) => ledge.first_spot()
     :pickup(cell) => cell
-    :link(link, _) => link.from
+    :lost_link(link, _) | :working_link(link, _) => link.from
   }
 
   @anchor_at_cursor()

@@ -56,7 +56,7 @@ pub fn to_draw(app: App) -> List<Arc> {
 
   if app.chosen_link() is some(link) { return [link_arc(survey, link)] }
 
-  if app.chosen_finding() is some(:link(link, _)) and app.design.change is some(change) {
+  if app.chosen_finding() is some(:lost_link(link, _)) and app.design.change is some(change) {
     // The link as it was, over what the same move does now.
     now = moves.attempt(survey.world(), link.from, link.move)
     return [

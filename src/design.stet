@@ -1,7 +1,7 @@
 // A level and its physics, with everything that's been found out about them. The editor holds these
 // only as a Design, so its findings can't be out of date.
 import ./level { Level }
-import ./losses { Losses, lists_what_is_lost, lists_what_is_spoiled }
+import ./losses { Losses, lists_what_is_spoiled, lists_what_is_unmatched }
 import ./physics { Physics, World }
 import ./survey { Survey }
 
@@ -11,7 +11,7 @@ pub data Change { before: Frozen<Survey>, losses: Losses }
 pub type Design { pub readonly survey: Frozen<Survey>, pub readonly change: Frozen<Change>? }
   claim if @change is some(change) {
     change.before.network.world.level == @survey.network.world.level
-      and lists_what_is_lost(change.losses.links, change.before.network.links, @survey.network)
+      and lists_what_is_unmatched(change.losses, change.before.network.links, @survey.network)
       and lists_what_is_spoiled(change.losses, change.before.value, @survey.value)
   }
 

@@ -1,10 +1,10 @@
 import ./ledges
-import ./level { Cell }
-import ./losses { Finding }
+import ./level { Cell, Level }
+import ./losses { Finding, Group }
 import ./moves { Place }
-import ./network { Link }
+import ./network { Link, Network }
 import ./physics { Hero, standard }
-import ./samples { Sketch, Tuning, at, outdoors }
+import ./samples { Sketch, Tuning, at, outdoors, quarry }
 
 fn losses_of(design: Design) -> Losses { design.change?.losses else panic("nothing changed") }
 
@@ -19,7 +19,7 @@ test "a weaker jump loses a step, with its ledge, its pickup and the exit" {
   losses = losses_of(step_up().with_physics(weak_jump))
   expect losses.out_of_reach.map(ledge => "{ledge}") == ["ledge 2-4,4"]
   expect losses.pickups == [at(2, 4)] and losses.is_exit_lost and losses.new_pits.is_empty()
-  expect losses.links[..losses.severed_count].map(link => "{link.from} to {link.to}")
+  expect losses.lost.links[..losses.lost.severed_count].map(link => "{link.from} to {link.to}")
     == ["0,1 to 2,4", "0,1 to 3,4", "1,1 to 2,4", "1,1 to 3,4"]
 }
 
@@ -59,13 +59,13 @@ test "a jump that no longer takes its pickup is lost, though it lands where it d
   shaft = Design.new(outdoors(["o##", ".##", "o##", ".##", "S.E", "###"]))
   losses = losses_of(shaft.with_physics(Physics { ..standard, jump: 470 }))
   expect losses.pickups == [at(0, 5)]
-  expect losses.links.map(link => "{link.move} from {link.from}")
+  expect losses.lost.links.map(link => "{link.move} from {link.from}")
     == ["jump straight up from 0,1", "leap 1 left from 1,1"]
-  expect losses.links.all(link => link.pickups.has(at(0, 5)))
+  expect losses.lost.links.all(link => link.pickups.has(at(0, 5)))
 }
 
 test "the same physics loses nothing" {
-  expect losses_of(step_up().with_physics(standard)).links.is_empty()
+  expect losses_of(step_up().with_physics(standard)).finding_count() == 0
 }
 
 test "the losses follow the level as it's mended" {
@@ -74,6 +74,62 @@ test "the losses follow the level as it's mended" {
   level.apply(:paint(at(1, 1), :platform))
   losses = losses_of(broken.with_level(level))
   expect losses.out_of_reach.is_empty() and not losses.is_exit_lost
+}
+
+fn losses_in(picture: [Text], physics: Physics) -> Losses {
+  world = World { level: Level.from_picture(picture), physics: standard }
+  losses_of(Design.new(world).with_physics(physics))
+}
+
+fn ends(group: Group) -> List<Text> { group.links.map(link => "{link.from}→{link.to}") }
+
+test "more gravity loses some of the quarry's links, and leaves others working" {
+  losses = losses_in(quarry(), Physics { ..standard, gravity: 44 })
+  expect losses.lost.links.size == 16 and losses.working.links.size == 14
+  expect ends(losses.lost).has("27,5→33,5") and ends(losses.working).has("2,5→8,5")
+
+  // These buttons now touch the exit on their way.
+  expect ends(losses.lost).has("11,13→9,13")
+
+  expect losses.is_exit_lost and losses.pickups.size == 3 and losses.new_pits.is_empty()
+  expect losses.out_of_reach.size == 8 and losses.out_of_reach.count(ledge => ledge.is_spring) == 1
+}
+
+test "a jump that lands short still works if its buttons run on, to a spot or into the exit" {
+  picture = List.filled(4, ".".repeat(8)) + ["S......E", "########"]
+  losses = losses_in(picture, Physics { ..standard, gravity: 50 })
+  expect losses.lost.links.is_empty()
+  expect ends(losses.working).sorted() == ["0,1→6,1", "1,1→exit", "6,1→0,1"]
+}
+
+test "a jump is lost if its buttons now fall out of the bottom" {
+  picture = List.filled(4, ".".repeat(9)) + ["S.......E", "#....####"]
+  losses = losses_in(picture, Physics { ..standard, gravity: 44 })
+  expect ends(losses.lost).has("6,1→0,1") and ends(losses.working).has("0,1→6,1")
+}
+
+test "a jump is lost if its buttons end on its spot but miss its pickup" {
+  losses = losses_in(quarry(), Physics { ..standard, jump: 580 })
+  expect losses.lost.links.size == 4 and losses.working.links.is_empty()
+  expect losses.lost.links.any(link => {
+    link.from == at(17, 13) and link.to == :spot(at(23, 5)) and link.pickups.has(at(18, 13))
+  })
+}
+
+test "an edit moves a link from one group to the other, or out of both" {
+  flat =
+    Design.new(outdoors(["S......E", "########"])).with_physics(Physics { ..standard, gravity: 50 })
+  expect ends(losses_of(flat).working).has("6,1→0,1")
+
+  // The jump now comes down on the tile before its end.
+  var level = copy flat.world().level
+  level.apply(:paint(at(1, 0), :empty))
+  holed = losses_of(flat.with_level(level))
+  expect ends(holed.lost).has("6,1→0,1") and not ends(holed.working).has("6,1→0,1")
+
+  level.apply(:paint(at(6, 0), :empty))
+  gone = losses_of(flat.with_level(level))
+  expect not (ends(gone.lost) + ends(gone.working)).has("6,1→0,1")
 }
 
 // Every pair of places that some move joins, found without a Network.
@@ -110,20 +166,30 @@ fn do_buttons_work(world: World, link: Link) -> Bool {
   }
 }
 
-test "a link is lost, and listed once, if no move does as much and its own buttons fail" (
+test "a link that no move matches is listed once, as still working exactly if its buttons do" (
   sketch: Sketch,
   first: Tuning,
   second: Tuning,
 ) {
   before = Design.new(World { level: sketch.level(), physics: first.physics() })
   changed = before.with_physics(second.physics())
-  listed = losses_of(changed).links
+  (lost, working) = (losses_of(changed).lost.links, losses_of(changed).working.links)
+  listed = lost + working
   unmatched = before.survey.network.links.filter(link => not can_be_done(changed.world(), link))
-  expected = unmatched.filter(link => not do_buttons_work(changed.world(), link))
-  expect expected.all(link => listed.has(link)) and listed.size == expected.size
+  expect unmatched.all(link => listed.count(other => other == link) == 1)
+  expect listed.size == unmatched.size
+  expect working.all(link => do_buttons_work(changed.world(), link))
+  expect not lost.any(link => do_buttons_work(changed.world(), link))
 
   parted = joined_pairs(before.world()).difference(joined_pairs(changed.world()))
-  expect Set.of(unmatched.map(link => (link.from, link.to))).has_all(parted)
+  expect Set.of(listed.map(link => (link.from, link.to))).has_all(parted)
+}
+
+fn is_joined(network: Network, earlier: Link) -> Bool {
+  (from, to) = (network.ledge_at(earlier.from), network.ledge_under(earlier.to))
+  from == to or network.links.any(link => {
+    network.ledge_at(link.from) == from and network.ledge_under(link.to) == to
+  })
 }
 
 test "the panel's list has every loss, and marks the links whose ledges nothing joins any more" (
@@ -138,13 +204,12 @@ test "the panel's list has every loss, and marks the links whose ledges nothing 
   for ledge in losses.out_of_reach { expected.push(:out_of_reach(ledge)) }
   for ledge in losses.new_pits { expected.push(:new_pit(ledge)) }
   for cell in losses.pickups { expected.push(:pickup(cell)) }
-  for lost in losses.links {
-    (from, to) = (network.ledge_at(lost.from), network.ledge_under(lost.to))
-    is_still_joined = from == to or network.links.any(link => {
-      network.ledge_at(link.from) == from and network.ledge_under(link.to) == to
-    })
+  for link in losses.lost.links {
+    expected.push(:lost_link(link, not is_joined(network, link)))
+  }
 
-    expected.push(:link(lost, not is_still_joined))
+  for link in losses.working.links {
+    expected.push(:working_link(link, not is_joined(network, link)))
   }
 
   expect findings(losses) == expected

@@ -4,12 +4,14 @@ import ./level { Cell }
 import ./network { Link, Network, does_as_much, replays }
 import ./survey { Survey }
 
+// The first `severed_count` of these links were between ledges that no move joins any more. The
+// rest leave some other way to the same ledge.
+pub data Group { links: List<Link>, severed_count: Size }
+
 pub data Losses {
-  // The links that no move does as much as any more, and whose own buttons fail.
-  links: List<Link>,
-  // The links at the front of that list that were between ledges that nothing joins any more. The
-  // rest leave some other way to the same ledge.
-  severed_count: Size,
+  // The links that no move matches any more, by whether their own buttons fail or still work.
+  lost: Group,
+  working: Group,
   out_of_reach: List<Ledge>,
   new_pits: List<Ledge>,
   // The pickups that were safe and no longer are.
@@ -22,13 +24,12 @@ spec fn stands_in_for(links: [Link], link: Link) -> Bool {
   any other in links { does_as_much(other, link.from, link.to, link.pickups) }
 }
 
-// **Every lost link is listed, and none that still works is.**
-pub spec fn lists_what_is_lost(listed: [Link], before: [Link], after: Network) -> Bool {
+// **Every link that no move matches is listed:** as still working if it replays, and else as lost.
+pub spec fn lists_what_is_unmatched(losses: Losses, before: [Link], after: Network) -> Bool {
   every link: Link {
-    listed.has(link)
-      == (before.has(link)
-        and not stands_in_for(after.links, link)
-        and not replays(after.world, link))
+    is_unmatched = before.has(link) and not stands_in_for(after.links, link)
+    losses.lost.links.has(link) == (is_unmatched and not replays(after.world, link))
+      and losses.working.links.has(link) == (is_unmatched and replays(after.world, link))
   }
 }
 
@@ -57,16 +58,19 @@ pub spec fn lists_what_is_spoiled(losses: Losses, before: Survey, after: Survey)
 
 // Compares two surveys of one level.
 pub fn Losses.between(before: Survey, after: Survey) -> Losses {
-  claim lists_what_is_lost(result.links, before.network.links, after.network)
+  claim lists_what_is_unmatched(result, before.network.links, after.network)
   claim lists_what_is_spoiled(result, before, after)
 
   crossings = Set.of(after.network.links.map(link => crossing(after.network, link)))
-  var links = lost_links(before.network, after.network)
-  links.sort_by(link => not is_severed(link, after.network, crossings))
+  var lost = List<Link>(), working = List<Link>()
+  for link in unmatched_links(before.network, after.network) {
+    if link.works_in(after.world()) { working.push(link) } else { lost.push(link) }
+  }
+
   ledges = after.network.ledges
   Losses {
-    severed_count: links.count(link => is_severed(link, after.network, crossings)),
-    links,
+    lost: Group.new(lost, after.network, crossings),
+    working: Group.new(working, after.network, crossings),
     out_of_reach: ledges.filter(ledge => {
       after.standing(ledge) is :unreachable and before.standing(ledge) is not :unreachable
     }),
@@ -80,12 +84,17 @@ pub fn Losses.between(before: Survey, after: Survey) -> Losses {
   }
 }
 
-fn lost_links(before: Network, after: Network) -> List<Link> {
-  claim lists_what_is_lost(result, before.links, after)
+fn unmatched_links(before: Network, after: Network) -> List<Link> {
+  claim every link: Link {
+    result.has(link) == (before.links.has(link) and not stands_in_for(after.links, link))
+  }
 
-  before.links
-    .filter(link => not after.links_from(link.from).any(other => other.covers(link)))
-    .filter(link => not link.works_in(after.world))
+  before.links.filter(link => not after.links_from(link.from).any(other => other.covers(link)))
+}
+
+fn Group.new(take links: List<Link>, network: Network, crossings: Set<Crossing>) -> Group {
+  links.sort_by(link => not is_severed(link, network, crossings))
+  Group { severed_count: links.count(link => is_severed(link, network, crossings)), links }
 }
 
 // The ledges that a link goes from and to.
@@ -106,20 +115,28 @@ pub type Finding =
   | out_of_reach(Ledge)
   | new_pit(Ledge)
   | pickup(Cell)
-  | link(link: Link, is_severed: Bool)
+  | lost_link(link: Link, is_severed: Bool)
+  | working_link(link: Link, is_severed: Bool)
 
-pub fn Losses.finding_count(self) -> Int { @consequences().size + @links.size }
+pub fn Losses.finding_count(self) -> Int { @first_working_index() + @working.links.size }
+pub fn Losses.first_working_index(self) -> Int { @consequences().size + @lost.links.size }
 
-// The list has the consequences first, and then every lost link.
+// The list has the consequences first, then every lost link, and then those that still work.
 pub fn Losses.finding(self, index: Size) -> Finding {
   require index < @finding_count()
 
-  claim if result is :link(link, _) { @links.has(link) }
+  claim if result is :lost_link(link, _) { @lost.links.has(link) }
+  claim if result is :working_link(link, _) { @working.links.has(link) }
 
   consequences = @consequences()
   if index < consequences.size { return consequences[index] }
-  link_index = index - consequences.size
-  :link(@links[link_index], link_index < @severed_count)
+  lost_index = index - consequences.size
+  if lost_index < @lost.links.size {
+    return :lost_link(@lost.links[lost_index], lost_index < @lost.severed_count)
+  }
+
+  working_index = lost_index - @lost.links.size
+  :working_link(@working.links[working_index], working_index < @working.severed_count)
 }
 
 fn Losses.consequences(self) -> List<Finding> {

@@ -1,5 +1,6 @@
 // Levels for the tests, drawn by hand or generated.
 import ./level { Cell, Level, Tile }
+import ./level_file
 import ./physics { Physics, World, standard }
 
 pub fn at(column: Int, row: Int) -> Cell { Cell { column, row } }
@@ -9,6 +10,11 @@ pub fn outdoors(picture: [Text], physics: Physics = standard) -> World {
   sky = List.filled(8, ".".repeat(picture[0].size))
   World { level: Level.from_picture(sky + picture), physics }
 }
+
+const quarry_file: [u8] = embed "../levels/quarry.json"
+
+// The picture of the sample level.
+pub fn quarry() -> List<Text> { level_file.decode(quarry_file).world.level.picture() }
 
 type Column = Int where 0 <= it < 14
 type Row = Int where 0 <= it < 8

@@ -69,7 +69,10 @@ pub fn cursor_line(app: App) {
   if not app.notice.is_empty() { return ui.label(app.notice, style: looks.strong) }
   if app.mode is :playing(playback) { return ui.label(describe_playback(playback)) }
   if app.chosen_link() is some(link) { return ui.label(describe_link(link)) }
-  if app.chosen_finding() is some(:link(link, _)) { return ui.label("Lost: {describe_link(link)}") }
+  if app.chosen_finding() is some(:lost_link(link, _)) {
+    return ui.label("Lost: {describe_link(link)}")
+  }
+
   pen = if app.is_pen_down { "[pen down: {app.brush.title}] " } else { "" }
   ui.label("{pen}{app.cursor} {describe_cursor(app)}")
 }

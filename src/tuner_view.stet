@@ -31,25 +31,42 @@ fn dial_text(design: Design, dial: Dial) -> Text {
 }
 
 fn losses_list(losses: Losses, selected: Size?) {
-  ui.label(headline(losses), style: if losses.links.is_empty() { looks.good } else { looks.strong })
-  if losses.severed_count > 0 {
+  style = if losses.lost.links.is_empty() { looks.good } else { looks.strong }
+  ui.label(headline(losses), style: style)
+  if losses.lost.severed_count + losses.working.severed_count > 0 {
     ui.label("× no other jump joins those ledges", style: looks.faint)
   }
 
   ui.with_size((_, rows) => {
+    // The second heading stops at the top or the bottom, so its count is always in sight.
+    has_heading = not losses.working.links.is_empty() and rows > 1
+    room = if has_heading { rows - 1 } else { rows }
     count = losses.finding_count()
-    first = ((selected else 0) - rows / 2).clamp(0, max(count - rows, 0))
-    for index in first..min(first + rows, count) {
-      finding = losses.finding(index)
-      style = if finding is :link(_, false) { Style {} } else { looks.lost }
-      ui.label(finding_text(finding), style: Style { ..style, reverse: selected == index })
+    first = ((selected else 0) - room / 2).clamp(0, max(count - room, 0))
+    end = min(first + room, count)
+    split = losses.first_working_index().clamp(first, end)
+    for index in first..split { finding_line(losses.finding(index), selected == index) }
+    if has_heading {
+      ui.label("Old buttons still work: {losses.working.links.size.with_noun("link", "links")}")
     }
+
+    for index in split..end { finding_line(losses.finding(index), selected == index) }
   })
 }
 
 pub fn headline(losses: Losses) -> Text {
-  if losses.links.is_empty() { return "No link is lost" }
-  "{losses.links.size.with_noun("link", "links")} lost"
+  if losses.lost.links.is_empty() { return "No link is lost" }
+  "{losses.lost.links.size.with_noun("link", "links")} lost"
+}
+
+fn finding_line(finding: Finding, is_selected: Bool) {
+  style = match finding {
+    :exit | :out_of_reach(_) | :new_pit(_) | :pickup(_) | :lost_link(_, true) => looks.lost
+    :lost_link(_, false) => Style {}
+    :working_link(_, _) => looks.faint
+  }
+
+  ui.label(finding_text(finding), style: Style { ..style, reverse: is_selected })
 }
 
 fn finding_text(finding: Finding) -> Text {
@@ -58,7 +75,7 @@ fn finding_text(finding: Finding) -> Text {
     :out_of_reach(ledge) => "{ledge} is out of reach"
     :new_pit(ledge) => "{ledge} is now a pit"
     :pickup(cell) => "pickup {cell} isn't safe"
-    :link(link, is_severed) =>
+    :lost_link(link, is_severed) | :working_link(link, is_severed) =>
       "{if is_severed { "×" } else { " " }} {link.from}→{link.to} {link.move}"
   }
 }

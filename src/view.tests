@@ -6,8 +6,9 @@ import ./arcs
 import ./document { Document }
 import ./level { Cell, Level }
 import ./level_file
+import ./network { Link }
 import ./physics { World }
-import ./samples { Sketch }
+import ./samples { Sketch, quarry }
 import ./survey { Survey }
 
 with Fs, Disk, FileInfo, FileControl = FakeDisk.new()
@@ -214,7 +215,7 @@ test "every lost link can be scrolled to, and is drawn as it was" {
   var screen = open(course, (80, 16))
   _ = screen.press("gjhhhhhh")
   losses = screen.app.design.change?.losses else panic("nothing changed")
-  expect losses.links.size > 16
+  expect losses.lost.links.size > 16
   var seen = List<Text>()
   for _ in 0..losses.finding_count() {
     _ = screen.press("\t")
@@ -223,19 +224,19 @@ test "every lost link can be scrolled to, and is drawn as it was" {
     )
   }
 
-  expect losses.links.all(link => seen.has("{link.from}→{link.to} {link.move}"))
+  expect losses.lost.links.all(link => seen.has("{link.from}→{link.to} {link.move}"))
   _ = screen.press("\x1b[5~")
-  expect screen.app.chosen_finding() is some(:link(_, _)) and screen.arc_colors().has(:magenta)
+  expect screen.app.chosen_finding() is some(:lost_link(_, _)) and screen.arc_colors().has(:magenta)
 }
 
 test "a lost link is dotted along the path that it had, and marked if nothing stands in for it" {
   var screen = open(course)
   _ = screen.press("gjhhhhhh")
   losses = screen.app.design.change?.losses else panic("nothing changed")
-  expect 0 < losses.severed_count < losses.links.size
+  expect 0 < losses.lost.severed_count < losses.lost.links.size
   for _ in 0..losses.finding_count() {
     text = screen.press("\t")
-    some(:link(link, is_severed)) = screen.app.chosen_finding() else continue
+    some(:lost_link(link, is_severed)) = screen.app.chosen_finding() else continue
     expect text.contains("{if is_severed { "×" } else { " " }} {link.from}→{link.to} ")
     drawn = arcs.to_draw(screen.app)
     expect drawn.all(arc => arc.line is :dotted)
@@ -245,6 +246,55 @@ test "a lost link is dotted along the path that it had, and marked if nothing st
       :exit => last.phase is :finished
     }
   }
+}
+
+// With less gravity, the climb under these spikes is made only by its old buttons.
+const thorns: List<Text> = ["..^^.", "...^.", "S...E", "#.###"]
+
+const page_down = "\x1b[6~"
+
+test "links that still work come last, under a heading that stays in sight, and are faint" {
+  var screen = open(quarry(), (80, each(16, 24, 70)))
+  expect screen.press("gll").contains("Old buttons still work: 14 links")
+  losses = screen.app.design.change?.losses else panic("nothing changed")
+  var seen = List<Link>()
+  for _ in 0..losses.finding_count() {
+    (above, below) = screen.press("\t").cut_text("Old buttons still work: 14 links")
+    expect below is not none
+    match screen.app.chosen_finding() {
+      some(:lost_link(link, _)) => expect above.contains(" {link.from}→{link.to} {link.move}")
+      some(:working_link(link, _)) => {
+        line = "{link.from}→{link.to} {link.move}"
+        expect below?.contains(" {line}") == true and screen.color_of(" {line}") == :numbered(244)
+        expect ui.highlighted_text(screen.frame()).contains(line) and screen.app.cursor == link.from
+        seen.push(link)
+      }
+      else => {}
+    }
+  }
+
+  expect seen == losses.working.links
+}
+
+test "the page keys reach the links that still work, even with one row for the list" {
+  var screen = open(quarry(), (80, each(15, 24)))
+  _ = screen.press("gll" + page_down.repeat(6))
+  some(:working_link(link, _)) = screen.app.chosen_finding() else panic("it isn't chosen")
+  expect ui.highlighted_text(screen.frame()).contains("{link.from}→{link.to} {link.move}")
+}
+
+test "there's no second heading if no link still works" {
+  var screen = open(quarry())
+  text = screen.press("gjj" + "l".repeat(8))
+  expect text.contains("│4 links lost") and not text.contains("still work")
+}
+
+test "a link that still works keeps its mark, but isn't counted as lost" {
+  var screen = open(thorns)
+  text = screen.press("ghhhh")
+  expect text.contains("× no other jump") and text.contains("Old buttons still work: 1 link ")
+  expect screen.color_of("× 0,1→2,1 climb 2 right") == :numbered(244)
+  expect not text.contains("link lost") and not text.contains("links lost")
 }
 
 test "turning a dial drops the chosen loss, and an edit drops the chosen link" {
