@@ -54,6 +54,8 @@
 - If the buttons succeed, the link is listed after the lost ones, faintly and with any ×, under a
   heading that counts such links and stays in sight. It's never magenta. The map's colors, the
   routes, and the ledges, pits, pickups and exit in the list come from the fixed moves alone.
+- A link that still works isn't timed again. So the chosen one is drawn solid but gray, along the
+  path that its buttons take now, and the status line doesn't say whether it's tight.
 - All that's done in one visit to the physics panel is one change, and is compared with the physics
   from before that visit. Its losses stay, and follow edits to the level, until the next change or
   `c`. They aren't saved.

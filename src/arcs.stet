@@ -7,7 +7,7 @@ import ./ledges { Ledge }
 import ./level { Cell }
 import ./looks
 import ./moves { Move, Side, is_at }
-import ./network { Link, Network }
+import ./network { Link, Network, replays }
 import ./physics { Hero, Input, World, after, is_in_open }
 import ./survey { Survey }
 
@@ -32,14 +32,26 @@ spec fn follows(arc: Arc, world: World, link: Link) -> Bool {
     and is_at(arc.trail[link.inputs.size], link.to)
 }
 
+fn Arc.solid(world: World, link: Link, style: Style) -> Arc {
+  proved require is_in_open(world.level, link.from) and replays(world, link)
+
+  claim follows(result, world, link)
+
+  Arc { trail: world.replay(Hero.at(link.from), link.inputs), line: :solid, style }
+}
+
 // Later arcs are drawn over earlier ones.
 pub fn to_draw(app: App) -> List<Arc> {
   // **Every jump that's shown as possible works.**
   claim if app.mode is not :playing(_) {
     every arc in result {
-      arc.line is :dotted or any link in app.design.survey.network.links {
-        follows(arc, app.design.survey.network.world, link)
-      }
+      arc.line is :dotted
+        or (any link in app.design.survey.network.links {
+          follows(arc, app.design.survey.network.world, link)
+        })
+        or (app.design.change is some(change) and any link in change.losses.working.links {
+          follows(arc, app.design.survey.network.world, link)
+        })
     }
   }
 
@@ -65,6 +77,11 @@ pub fn to_draw(app: App) -> List<Arc> {
     ]
   }
 
+  if app.chosen_finding() is some(:working_link(link, _)) {
+    // It hasn't been timed under this physics, so it isn't colored as easy or as tight.
+    return [Arc.solid(survey.world(), link, looks.faint)]
+  }
+
   var arcs = List<Arc>()
   if survey.network.ledge_at(app.anchor) is not none {
     arcs.append(longest_arcs(survey.world(), app.anchor))
@@ -79,8 +96,7 @@ fn link_arc(survey: Survey, link: Link) -> Arc {
 
   claim follows(result, survey.network.world, link)
 
-  style = if link.is_tight() { looks.risky } else { looks.possible }
-  Arc { trail: survey.world().replay(Hero.at(link.from), link.inputs), line: :solid, style }
+  Arc.solid(survey.world(), link, if link.is_tight() { looks.risky } else { looks.possible })
 }
 
 // The longest jump to each side, whether or not it lands, as a guide to where a platform could go.

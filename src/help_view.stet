@@ -19,7 +19,10 @@ const keys: List<(Text, Text)> = [
 ]
 
 const marks = [
-  (Look { glyph: "⠔⠢", style: looks.possible }, "a jump that works"),
+  (
+    Look { glyph: "⠔⠢", style: looks.possible },
+    "a jump that works, or in gray, old buttons that still do",
+  ),
   (Look { glyph: "⠔⠢", style: looks.risky }, "a jump that works, with little room for error"),
   (
     Look { glyph: "⠂⠂", style: looks.faint },

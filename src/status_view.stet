@@ -69,8 +69,11 @@ pub fn cursor_line(app: App) {
   if not app.notice.is_empty() { return ui.label(app.notice, style: looks.strong) }
   if app.mode is :playing(playback) { return ui.label(describe_playback(playback)) }
   if app.chosen_link() is some(link) { return ui.label(describe_link(link)) }
-  if app.chosen_finding() is some(:lost_link(link, _)) {
-    return ui.label("Lost: {describe_link(link)}")
+  match app.chosen_finding() {
+    some(:lost_link(link, _)) => return ui.label("Lost: {describe_link(link)}")
+    // Its window was measured under the earlier physics, so it's left out.
+    some(:working_link(link, _)) => return ui.label("Still works: {describe_move(link)}")
+    else => {}
   }
 
   pen = if app.is_pen_down { "[pen down: {app.brush.title}] " } else { "" }
@@ -87,17 +90,16 @@ fn describe_playback(playback: Playback) -> Text {
   "Tick {playback.tick}/{playback.length()}  x {hero.x}  y {hero.y}  {doing}"
 }
 
+fn describe_move(link: Link) -> Text {
+  text = "{link.from} → {link.to}: {link.move}"
+  if link.pickups.is_empty() { return text }
+  "{text}, takes {link.pickups.size.with_noun("pickup", "pickups")}"
+}
+
 fn describe_link(link: Link) -> Text {
-  var text = "{link.from} → {link.to}: {link.move}"
-  if not link.pickups.is_empty() {
-    text += ", takes {link.pickups.size.with_noun("pickup", "pickups")}"
-  }
-
-  if link.is_tight() {
-    text += ", tight: a window of {link.window.with_noun("tick", "ticks")}"
-  }
-
-  text
+  text = describe_move(link)
+  if not link.is_tight() { return text }
+  "{text}, tight: a window of {link.window.with_noun("tick", "ticks")}"
 }
 
 fn describe_cursor(app: App) -> Text {

@@ -297,6 +297,27 @@ test "a link that still works keeps its mark, but isn't counted as lost" {
   expect not text.contains("link lost") and not text.contains("links lost")
 }
 
+test "the chosen link is said to still work, and drawn along the path that its buttons take now" {
+  var screen = open(quarry())
+  _ = screen.press("gll")
+  losses = screen.app.design.change?.losses else panic("nothing changed")
+  var described = List<Text>()
+  for _ in 0..losses.finding_count() {
+    status = screen.press("\t").lines()[21].trim_end() + ""
+    some(:working_link(link, _)) = screen.app.chosen_finding() else continue
+    expect status.starts_with("Still works: {link.from} → {link.to}: {link.move}")
+    expect not status.contains("tight")
+    described.push(status)
+
+    var path: List<physics.Hero> = [physics.Hero.at(link.from)]
+    for tick, input in link.inputs { path.push(screen.app.design.world().step(path[tick], input)) }
+    expect arcs.to_draw(screen.app).map(arc => (arc.line, arc.trail)) == [(:solid, path)]
+    expect screen.arc_colors() == Set.of([tui.Color.numbered(244)])
+  }
+
+  expect described.size == 14 and described.has("Still works: 2,5 → 8,5: leap 6 right")
+}
+
 test "turning a dial drops the chosen loss, and an edit drops the chosen link" {
   var screen = open(step_up)
   expect screen.press(weaken_jump + "\t\t\t\tlll").contains("jump    480")
