@@ -56,6 +56,8 @@
   routes, and the ledges, pits, pickups and exit in the list come from the fixed moves alone.
 - A link that still works isn't timed again. So the chosen one is drawn solid but gray, along the
   path that its buttons take now, and the status line doesn't say whether it's tight.
+- If no link is lost but a ledge, a pit, a pickup or the exit is listed, the headline counts those
+  as "new problems", in the panel and on the top line, in place of "No link is lost".
 - All that's done in one visit to the physics panel is one change, and is compared with the physics
   from before that visit. Its losses stay, and follow edits to the level, until the next change or
   `c`. They aren't saved.

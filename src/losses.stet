@@ -119,7 +119,8 @@ pub type Finding =
   | working_link(link: Link, is_severed: Bool)
 
 pub fn Losses.finding_count(self) -> Int { @first_working_index() + @working.links.size }
-pub fn Losses.first_working_index(self) -> Int { @consequences().size + @lost.links.size }
+pub fn Losses.first_working_index(self) -> Int { @consequence_count() + @lost.links.size }
+pub fn Losses.consequence_count(self) -> Int { @consequences().size }
 
 // The list has the consequences first, then every lost link, and then those that still work.
 pub fn Losses.finding(self, index: Size) -> Finding {

@@ -31,8 +31,8 @@ fn dial_text(design: Design, dial: Dial) -> Text {
 }
 
 fn losses_list(losses: Losses, selected: Size?) {
-  style = if losses.lost.links.is_empty() { looks.good } else { looks.strong }
-  ui.label(headline(losses), style: style)
+  is_harmless = losses.lost.links.is_empty() and losses.consequence_count() == 0
+  ui.label(headline(losses), style: if is_harmless { looks.good } else { looks.strong })
   if losses.lost.severed_count + losses.working.severed_count > 0 {
     ui.label("× no other jump joins those ledges", style: looks.faint)
   }
@@ -54,9 +54,11 @@ fn losses_list(losses: Losses, selected: Size?) {
   })
 }
 
+// The top line of a standard terminal may have only 15 columns left for this.
 pub fn headline(losses: Losses) -> Text {
-  if losses.lost.links.is_empty() { return "No link is lost" }
-  "{losses.lost.links.size.with_noun("link", "links")} lost"
+  (lost, problems) = (losses.lost.links.size, losses.consequence_count())
+  if lost > 0 { return "{lost.with_noun("link", "links")} lost" }
+  if problems > 0 { problems.with_noun("new problem", "new problems") } else { "No link is lost" }
 }
 
 fn finding_line(finding: Finding, is_selected: Bool) {

@@ -8,7 +8,7 @@ import ./level { Cell, Level }
 import ./level_file
 import ./network { Link }
 import ./physics { World }
-import ./samples { Sketch, quarry }
+import ./samples { Sketch, Tuning, quarry }
 import ./survey { Survey }
 
 with Fs, Disk, FileInfo, FileControl = FakeDisk.new()
@@ -316,6 +316,37 @@ test "the chosen link is said to still work, and drawn along the path that its b
   }
 
   expect described.size == 14 and described.has("Still works: 2,5 → 8,5: leap 6 right")
+}
+
+test "both headlines say that no link is lost if the only links in the list still work" {
+  var screen = open(List.filled(4, ".".repeat(8)) + ["S......E", "########"])
+  text = screen.press("glllll")
+  expect text.contains("spring 720  No link is lost") and text.contains("│No link is lost")
+  expect text.contains("Old buttons still work: 3 links")
+}
+
+test "both headlines warn if something is put out of reach, though no link is lost" {
+  var screen = open(thorns)
+  text = screen.press("ghhhh")
+  expect text.contains("the exit is out of reach") and text.contains("ledge 2-3,1 is out of reach")
+  expect text.contains("spring 720  2 new problems") and text.contains("│2 new problems")
+  expect not text.contains("No link is lost")
+  runs = screen.frame().runs().flat_map(row => row)
+  expect not runs.any(run => run.text.contains("new problems") and run.style.color == :green)
+}
+
+test "the headline only reassures if there's nothing worse in the list than a link that works" (
+  sketch: Sketch,
+  tuning: Tuning,
+) {
+  var screen = open(sketch.level().picture())
+  screen.app.propose_physics(tuning.physics())
+  change = screen.app.design.change else return
+  is_harmless = List
+    .filled_by(change.losses.finding_count(), index => change.losses.finding(index))
+    .all(finding => finding is :working_link(_, _))
+  lines = screen.press("").lines().map(line => Text() + line)
+  expect lines.count(line => line.contains("No link is lost")) == if is_harmless { 2 } else { 0 }
 }
 
 test "turning a dial drops the chosen loss, and an edit drops the chosen link" {
