@@ -183,6 +183,7 @@ test "the cursor comes back inside a level that shrinks" {
 const step_up: List<Text> = ["......", "......", "..o..E", "..####", "..####", "S.####", "######"]
 
 const weaken_jump = "gjjhhhhh"
+const raise_jump = "gjjllllllll"
 
 test "turning a dial lists what's lost, and marks the ledge that's put out of reach" {
   var screen = open(step_up)
@@ -285,7 +286,7 @@ test "the page keys reach the links that still work, even with one row for the l
 
 test "there's no second heading if no link still works" {
   var screen = open(quarry())
-  text = screen.press("gjj" + "l".repeat(8))
+  text = screen.press(raise_jump)
   expect text.contains("│4 links lost") and not text.contains("still work")
 }
 
@@ -366,6 +367,43 @@ test "Esc puts the physics back, and Enter keeps it as one step to undo" {
   expect screen.press("u").contains("jump 500") and not screen.press("").contains("lost")
   expect screen.press("U") == kept
   expect not screen.press("c").contains("lost") and screen.press("").contains("jump 450")
+}
+
+test "undoing a stronger jump lists what that loses, and so does redoing it" {
+  var screen = open(quarry(), (80, 80))
+  raised = screen.press(raise_jump + "\r")
+  expect screen.press("u").contains("jump 500 spring 720  39 links lost")
+  panel = screen.press("g")
+  for line in [
+    "jump    500  (was 580)",
+    "ledge 16-19,1 is now a pit",
+    "pickup 17,1 isn't safe",
+    "Old buttons still work: 9 links",
+  ] {
+    expect panel.contains(line)
+  }
+
+  _ = screen.press("\x1b")
+  expect screen.press("U") == raised and raised.contains("jump 580 spring 720  4 links lost")
+}
+
+test "undoing an edit keeps the physics and its list" {
+  var screen = open(quarry())
+  screen.app.propose_physics(physics.Physics { ..physics.standard, gravity: 44 })
+  listed = screen.app.design.change?.losses
+  _ = screen.press("\rllll1")
+  expect screen.app.level().tile(Cell { column: 5, row: 5 }) is :platform
+  expect screen.press("u").contains("gravity 44 speed 180 jump 500 spring 720  16 links lost")
+  expect screen.app.design.change?.losses == listed
+}
+
+test "Esc drops a proposal, and lists nothing" {
+  var screen = open(quarry())
+  expect screen.press(raise_jump).contains("jump 580")
+  text = screen.press("\x1b")
+  expect text.contains("jump 500")
+    and not text.contains("lost")
+    and screen.app.design.change is none
 }
 
 test "each change is compared with the physics just before it" {
