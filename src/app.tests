@@ -27,6 +27,12 @@ fn Model.go_to(edit self, take next: Version) {
   @future.clear()
 }
 
+// Undoes or redoes a step, and returns the version that it leaves.
+fn Model.return_to(edit self, take version: Version) -> Version {
+  if version.world.physics != @now.world.physics { version.baseline = @now.world.physics }
+  replace(edit @now, version)
+}
+
 fn Model.act(edit self, action: Action) {
   var next = copy @now
   match action {
@@ -49,8 +55,8 @@ fn Model.act(edit self, action: Action) {
       if is_kept and next.world != @now.world { @go_to(next) }
     }
     :dismiss => @go_to(Version { world: next.world })
-    :undo => if @past.pop() is some(version) { @future.push(replace(edit @now, version)) }
-    :redo => if @future.pop() is some(version) { @past.push(replace(edit @now, version)) }
+    :undo => if @past.pop() is some(version) { @future.push(@return_to(version)) }
+    :redo => if @future.pop() is some(version) { @past.push(@return_to(version)) }
     :save => @saved = next.world
   }
 }
@@ -99,9 +105,10 @@ test "the level, the comparison, the history and the file follow a plain model" 
     expect level_file.decode(io.read("level.json")).world == model.saved
   }
 
-  for version in reverse model.past {
+  while not model.past.is_empty() {
     app.undo()
-    expect app.version() == version
+    model.act(:undo)
+    expect app.version() == model.now
   }
 
   expect app.earlier.is_empty()

@@ -2,6 +2,7 @@
 import extra/term_ui as ui
 import extra/tui { Key, Mods }
 import ./app { App, Question }
+import ./design { baseline }
 import ./document { Document }
 import ./level { Tile }
 import ./tuner { Dial }
@@ -41,6 +42,17 @@ pub fn press(edit app: App, key: Key, mods: Mods) -> Bool {
       and (survey.reaches_exit()
         or agrees_to(old app, :save_draft, key)
         or agrees_to(old app, :overwrite, key))
+  }
+
+  // **No key changes the physics silently.** It's compared with the physics just before the key, or
+  // in the panel, with the physics that the panel was opened on, unless it has gone back to that.
+  claim if app.design.world().physics != (old app).design.world().physics {
+    if old app.mode is :tuning(panel) {
+      app.design.world().physics == panel.original.world().physics
+        or baseline(app.design) == panel.original.world().physics
+    } else {
+      baseline(app.design) == (old app).design.world().physics
+    }
   }
 
   if mods is not :plain | :shift { return false }
