@@ -18,20 +18,19 @@
 - **May the hero start in the air?** Here moves only begin on standing spots, so nothing is reachable
   from such a start, and the level is a draft even if the hero would land safely. The first fall
   could count as a link.
-- **Should undo and redo list losses?** Undoing a stronger jump takes links away too. Here they bring
-  back the list that was showing at that step, and don't make a new one.
 
 ## Rules that must always hold
 1. Every jump that's shown as possible really works: its buttons, replayed under the same physics,
    take the hero where the editor says.
 2. A pickup is called safe only if one run from the start collects it and then reaches the exit.
-3. When the physics changes, every earlier link that no move now matches is listed once, as lost or
-   as still working. No link that still works is called lost, and every link that's said to still
-   work really replays, with its pickups.
+3. Whenever the physics changes, by any key, every earlier link that no move now matches is listed
+   once, as lost or as still working. No link that still works is called lost, and every link that's
+   said to still work really replays, with its pickups.
 4. The route that's saved with a level takes the hero from the start to the exit, in that level and
    under the physics saved with it.
 5. The hero never ends up inside a platform, or passes through one.
 6. My work isn't lost without my being asked, and neither is my teammate's.
+7. Undo and redo bring back exactly the level and the physics of that step.
 
 ## Other rules
 - The moves, to each side, are a walk, a drop, a jump, a leap from the edge, a short hop, a climb
@@ -60,7 +59,10 @@
   as "new problems", in the panel and on the top line, in place of "No link is lost".
 - All that's done in one visit to the physics panel is one change, and is compared with the physics
   from before that visit. Its losses stay, and follow edits to the level, until the next change or
-  `c`. They aren't saved.
+  `c`. They aren't saved. Esc only drops the proposal, and brings back the list from before it.
+- An undo or a redo that changes the physics is a change like any other. It's compared with the
+  physics on the screen just before the key, and its list replaces the one that was showing. One that
+  leaves the physics alone brings back the list that was showing at that step.
 - Each level has its own physics. If a file was edited by hand so that its route no longer works, the
   editor says so on opening it, but can't list lost links, since it doesn't know the earlier physics.
 - Each value in the physics is from 1 to 999, so that nothing moves a whole tile in a tick.

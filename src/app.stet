@@ -1,5 +1,5 @@
 // The editor's state, and what the user can do to it. This module knows nothing about the screen.
-import ./design { Design, Recipe, baseline, describes }
+import ./design { Design, Recipe, baseline, describes, restores }
 import ./document { Document }
 import ./level { Cell, Edit, Level, Tile }
 import ./losses { Finding }
@@ -124,7 +124,7 @@ fn App.remember(edit self, take version: Recipe) {
 
 pub fn App.undo(edit self) {
   claim if (old @earlier).last() is some(version) {
-    describes(version.value, @design)
+    restores(version.value, old @design, @design)
       and @later.last() is some(undone)
       and describes(undone.value, old @design)
   }
@@ -136,7 +136,7 @@ pub fn App.undo(edit self) {
 
 pub fn App.redo(edit self) {
   claim if (old @later).last() is some(version) {
-    describes(version.value, @design)
+    restores(version.value, old @design, @design)
       and @earlier.last() is some(left)
       and describes(left.value, old @design)
   }
@@ -147,7 +147,7 @@ pub fn App.redo(edit self) {
 }
 
 fn App.restore(edit self, version: Recipe) {
-  @design = Design.from_recipe(version)
+  @design = @design.restored(version)
   @settle_cursor()
 }
 

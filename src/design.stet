@@ -65,7 +65,24 @@ pub fn Design.with_level(self, take level: Level) -> Design {
   claim result.survey.network.world == World { ..@survey.network.world, level: old level }
   claim baseline(result) == baseline(self)
 
+  if level == @world().level { return self }
   var recipe = @recipe()
   recipe.world.level = level
   Design.from_recipe(recipe)
+}
+
+// Going back or forward from `left` has brought back the version's level and physics. If that's a
+// change to the physics, it's compared like any other, and otherwise as it was in that version.
+pub spec fn restores(version: Recipe, left: Design, design: Design) -> Bool {
+  physics = left.survey.network.world.physics
+  design.survey.network.world == version.world
+    and baseline(design)
+      == if version.world.physics == physics { version.earlier_physics } else { some(physics) }
+}
+
+pub fn Design.restored(self, version: Recipe) -> Design {
+  claim restores(version, self, result)
+
+  if version.world.physics == @world().physics { return Design.from_recipe(version) }
+  @with_level(version.world.level).with_physics(version.world.physics)
 }

@@ -364,7 +364,8 @@ test "Esc puts the physics back, and Enter keeps it as one step to undo" {
   expect screen.press("u").contains("nothing to undo") and screen.press("").contains("jump 500")
   kept = screen.press(weaken_jump + "\r")
   expect kept.contains("jump 450") and kept.contains("links lost") and not kept.contains("Physics")
-  expect screen.press("u").contains("jump 500") and not screen.press("").contains("lost")
+  expect screen.press("u").contains("jump 500") and screen.press("g").contains("500  (was 450)")
+  _ = screen.press("\x1b")
   expect screen.press("U") == kept
   expect not screen.press("c").contains("lost") and screen.press("").contains("jump 450")
 }
@@ -482,7 +483,7 @@ test "any keys on a screen of any size leave the cursor in the level, and can al
   rows: u8,
 ) {
   var screen = open(step_up, (Int(columns) % 100, Int(rows) % 30))
-  original = screen.app.design.recipe()
+  original = copy screen.app.design.world()
   for choice in choices {
     _ = screen.press(every_key[choice % every_key.size])
     _ = screen.watch(1)
@@ -491,7 +492,7 @@ test "any keys on a screen of any size leave the cursor in the level, and can al
 
   _ = screen.press("\x1b")
   while not screen.app.earlier.is_empty() { _ = screen.press("u") }
-  expect screen.app.design.recipe() == original
+  expect screen.app.design.world() == original
 }
 
 test "every solid arc ends at rest or in the exit, from any spot" (sketch: Sketch) {
