@@ -108,6 +108,10 @@ fn press_tuning(edit app: App, key: Key, mods: Mods, dial: Dial) {
 }
 
 fn press_editing(edit app: App, key: Key, mods: Mods) {
+  claim if app.design.world().physics != (old app).design.world().physics {
+    baseline(app.design) == (old app).design.world().physics
+  }
+
   if key is :tab {
     return app.browse_links(if mods.has_shift { -1 } else { 1 })
   }

@@ -2,6 +2,7 @@
 import ./ledges { Ledge }
 import ./level { Cell }
 import ./network { Link, Network, does_as_much, replays }
+import ./physics { World }
 import ./survey { Survey }
 
 // The first `severed_count` of these links were between ledges that no move joins any more. The
@@ -62,11 +63,7 @@ pub fn Losses.between(before: Survey, after: Survey) -> Losses {
   claim lists_what_is_spoiled(result, before, after)
 
   crossings = Set.of(after.network.links.map(link => crossing(after.network, link)))
-  var lost = List<Link>(), working = List<Link>()
-  for link in unmatched_links(before.network, after.network) {
-    if link.works_in(after.world()) { working.push(link) } else { lost.push(link) }
-  }
-
+  (lost, working) = split_by_replay(unmatched_links(before.network, after.network), after.world())
   ledges = after.network.ledges
   Losses {
     lost: Group.new(lost, after.network, crossings),
@@ -92,7 +89,29 @@ fn unmatched_links(before: Network, after: Network) -> List<Link> {
   before.links.filter(link => not after.links_from(link.from).any(other => other.covers(link)))
 }
 
+// Returns the links whose buttons fail in this world, and those whose buttons work.
+fn split_by_replay(links: [Link], world: World) -> (List<Link>, List<Link>) {
+  claim every link: Link {
+    result.0.has(link) == (links.has(link) and not replays(world, link))
+      and result.1.has(link) == (links.has(link) and replays(world, link))
+  }
+
+  var failing = List<Link>(), working = List<Link>()
+  for done, link in links {
+    invariant every seen: Link {
+      failing.has(seen) == (links[..done].has(seen) and not replays(world, seen))
+        and working.has(seen) == (links[..done].has(seen) and replays(world, seen))
+    }
+
+    if link.works_in(world) { working.push(link) } else { failing.push(link) }
+  }
+
+  (failing, working)
+}
+
 fn Group.new(take links: List<Link>, network: Network, crossings: Set<Crossing>) -> Group {
+  claim every link: Link { result.links.has(link) == (old links).has(link) }
+
   links.sort_by(link => not is_severed(link, network, crossings))
   Group { severed_count: links.count(link => is_severed(link, network, crossings)), links }
 }
