@@ -1,23 +1,10 @@
 # Notes
 
 ## Open questions
-- **May a level with no route to the exit be saved?** The spec says that levels are saved with a
-  route, but refusing would lose half-built work. The editor asks first, and then saves a draft
-  whose `route` is null.
-- **How little is "little room for error"?** Here it's a timing window of three ticks, which is a
-  tenth of a second, or less.
-- **What counts as a miss, when a jump is timed?** Here it's any end but the same ledge. So a jump
-  isn't tight if only its pickup is hard to catch, and it is if it may land on the next spring of a
-  row. The editor could time pickups too, and take a row of springs as one target.
-- **Should a teammate see the losses too?** Only the person who changes the physics in the editor
-  sees them. The other opens the saved level with no list, and so does anyone after a change by
-  hand. Saving the earlier physics would mend that, but adds a field to the file.
-- **What should happen when both have changed the file?** Whoever saves second can overwrite the
-  other's work or not save, and only Ctrl-C keeps a copy of their own. The editor could offer to save
-  under another name, or to join one's physics to the other's rows.
-- **May the hero start in the air?** Here moves only begin on standing spots, so nothing is reachable
-  from such a start, and the level is a draft even if the hero would land safely. The first fall
-  could count as a link.
+- **Should a link that still works be carried into the next change?** Here each change is compared
+  with the links that the fixed moves found just before it. So if one change leaves a link working by
+  its old buttons alone, and the next breaks those, the second list doesn't have it. The editor could
+  keep such links, and replay them at each later change.
 
 ## Rules that must always hold
 1. Every jump that's shown as possible really works: its buttons, replayed under the same physics,
@@ -39,6 +26,10 @@
 - A move's window is how many timings in a row still get to the same ledge. The takeoff is timed,
   and apart from it, letting go of a hop or turning in the air. The harder of the two counts. A move
   along its own ledge that takes no pickup is never tight, since the hero could walk.
+- A jump is tight if its window is three ticks or less. A miss is any end but the same ledge, so
+  catching a pickup isn't timed, and landing on the next spring of a row is a miss.
+- Moves only begin on standing spots, so nothing is reachable from a start in the air.
+- A level with no route may be saved as a draft, whose `route` is null, after a yes.
 - A tight jump is always drawn if the easiest way to some place, or from there to the exit, needs
   it. Others, such as a way back to the start, are drawn from their spot.
 - A route has the fewest tight jumps, and after that prefers walking. It needn't collect any pickup.
@@ -59,20 +50,21 @@
   as "new problems", in the panel and on the top line, in place of "No link is lost".
 - All that's done in one visit to the physics panel is one change, and is compared with the physics
   from before that visit. Its losses stay, and follow edits to the level, until the next change or
-  `c`. They aren't saved. Esc only drops the proposal, and brings back the list from before it.
+  `c`. Esc only drops the proposal, and brings back the list from before it.
 - An undo or a redo that changes the physics is a change like any other. It's compared with the
   physics on the screen just before the key, and its list replaces the one that was showing. One that
   leaves the physics alone brings back the list that was showing at that step.
+- Losses aren't saved in the level's file, so only the person who changes the physics sees them.
 - Each level has its own physics. If a file was edited by hand so that its route no longer works, the
   editor says so on opening it, but can't list lost links, since it doesn't know the earlier physics.
 - Each value in the physics is from 1 to 999, so that nothing moves a whole tile in a tick.
 - Positions are column, row, from 0,0 at the bottom left. A ledge's row is the one that the hero
   stands in.
 - The start and the exit can't be painted over, or cut off by shrinking the level.
-- Saving asks before it overwrites a file that someone else has changed, and `q` asks before it drops
-  unsaved work. After Ctrl-C or a signal, that work goes to a new file in jumpreach-unsaved/, in the
-  working folder, or is printed if it can't. It has the physics on the screen, even if the panel is
-  still open.
+- If two people have changed the file, whoever saves second is asked before overwriting it.
+- `q` asks before it drops unsaved work. After Ctrl-C or a signal, that work goes to a new file in
+  jumpreach-unsaved/, in the working folder, or is printed if it can't. It has the physics on the
+  screen, even if the panel is still open.
 - After a signal, keys that were typed ahead are dropped. The editor waits as long as it takes for
   the survey in hand, and for a terminal that has stalled, so that it can rescue the work.
 - A file with an unknown field isn't opened, since saving would drop that field.
