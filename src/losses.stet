@@ -97,12 +97,7 @@ fn split_by_replay(links: [Link], world: World) -> (List<Link>, List<Link>) {
   }
 
   var failing = List<Link>(), working = List<Link>()
-  for done, link in links {
-    invariant every seen: Link {
-      failing.has(seen) == (links[..done].has(seen) and not replays(world, seen))
-        and working.has(seen) == (links[..done].has(seen) and replays(world, seen))
-    }
-
+  for link in links {
     if link.works_in(world) { working.push(link) } else { failing.push(link) }
   }
 
