@@ -32,7 +32,12 @@ It needs a UTF-8 terminal, and 80 by 24 is enough. `--speed`, `--jump` and `--sp
 | Magenta `××` | A ledge that the last change to the physics put out of reach |
 | `()` `!!` `??` | A pickup that's safe, a trap, or out of reach |
 | Solid arc | A jump that works. It's yellow if it has to be timed to three ticks or less |
+| Gray solid arc | The path that an old link's buttons take now, if they still work |
 | Dotted arc | A gray guide that may not land, or in magenta, a link that's lost |
+
+Changing the physics lists the links that no move matches any more, and so does an undo or a redo
+that changes it. Such a link is lost only if its old buttons fail too. Those whose buttons still work
+are listed last, faintly.
 
 The whole level is surveyed again at each edit. That takes about 0.06 s for 200 by 30 tiles and 2 s
 for 1,000 by 200, and twice that while a change's losses are shown.
@@ -65,8 +70,9 @@ Each line says where its proof stops. All of them take the editor's own physics 
   collect its pickups. It begins on a standing spot, and ends on one or in the exit. Every move that
   gets from a standing spot to another place has a link that does as much. Which moves are tried
   there, and which buttons they press, is only tested.
-- **Arcs and replays.** While you edit or tune, every solid arc is a link's real path, and a replay
-  ends at its link's end or in the exit. Plotting them on the screen is only tested.
+- **Arcs and replays.** While you edit or tune, every solid arc is the real path, under the present
+  physics, of a link or of an earlier one that still works, and gets to its end. A replay ends at its
+  link's end or in the exit. Plotting them on the screen is only tested.
 - **Routes.** The route to the exit replays from the start, as one unbroken run, and a run only
   finishes by touching the exit. The searches from the start, back to it and on to the exit overlook
   no link. That a route has the fewest tight jumps is only tested.
@@ -74,13 +80,17 @@ Each line says where its proof stops. All of them take the editor's own physics 
   a link takes it on a way from the start to the exit, and then one run does both. One that a
   reachable link takes is never called out of reach, and a trap is taken by such a link or noted for
   a fatal move from a reachable spot. Noting those moves is only tested.
-- **Losses.** After a change in the physics, a link is listed as lost exactly if no link now joins
-  the same places and takes all of its pickups. The ledges put out of reach, the new pits, the
-  pickups that are no longer safe and a lost exit are exactly those whose grade has changed that
-  way. Grading a ledge, and making the panel's lines, are only tested.
-- **What they're compared with.** Turning the dials compares with the physics that the panel was
-  opened on. An edit keeps that comparison, and undo and redo bring back the one that was stored.
-  That each step is stored for undo is only tested.
+- **Losses.** After a change in the physics, an earlier link is listed exactly if no link now joins
+  the same places and takes all of its pickups. It's listed as still working if its own buttons
+  replay to its end with its pickups, and as lost if they don't, never as both. The ledges put out of
+  reach, the new pits, the pickups that are no longer safe and a lost exit are exactly those whose
+  grade has changed that way. That no link is repeated within its group, grading a ledge, and making
+  the panel's lines and the headline, are only tested.
+- **What they're compared with.** Outside the panel, a key that changes the physics compares with the
+  physics just before it. In the panel, it compares with the physics that the panel was opened on,
+  unless it goes back to that. An edit keeps the comparison. Undo and redo bring back exactly the
+  level and the physics that were stored, and if they leave the physics alone, the stored comparison
+  too. That each step is stored for undo is only tested.
 - **Walls.** The start and every standing spot are in the open, and so is the beginning of every run
   that's drawn or replayed. From there the hero never enters or crosses a platform, a spring or a
   wall, whatever is pressed.
