@@ -1,23 +1,29 @@
 # Notes
 
 ## Open questions
-- **Should a link that still works be carried into the next change?** Here each change is compared
-  with the links that the fixed moves found just before it. So if one change leaves a link working by
-  its old buttons alone, and the next breaks those, the second list doesn't have it. The editor could
-  keep such links, and replay them at each later change.
+- **Should a yes to saving the physics wait for the level's own questions?** Here it writes
+  game.physics at once. So a no to the draft or to overwriting the level, which come next, leaves the
+  physics saved and the level not.
+- **Should a level join a game that's made while it's open?** Here that's settled as it opens. So one
+  that was opened with no game.physics beside it is still saved under its own physics.
 
 ## Rules that must always hold
 1. Every jump that's shown as possible really works: its buttons, replayed under the same physics,
    take the hero where the editor says.
 2. A pickup is called safe only if one run from the start collects it and then reaches the exit.
-3. Whenever the physics changes, by any key, every earlier link that no move now matches is listed
-   once, as lost or as still working. No link that still works is called lost, and every link that's
-   said to still work really replays, with its pickups.
+3. Whenever the physics changes in a level, by any key, every earlier link that no move now matches
+   is listed once, as lost or as still working. No link that still works is called lost, and every
+   link that's said to still work really replays, with its pickups.
 4. The route that's saved with a level takes the hero from the start to the exit, in that level and
    under the physics saved with it.
 5. The hero never ends up inside a platform, or passes through one.
-6. My work isn't lost without my being asked, and neither is my teammate's.
+6. My work isn't lost without my being asked, and neither is my teammate's, whether it's a level or
+   the game's physics.
 7. Undo and redo bring back exactly the level and the physics of that step.
+8. Every figure in the overview is what the editor gives for that level, as last read or saved, under
+   the physics on the screen.
+9. A level in a game is only saved under the physics that game.physics holds, and saving in the
+   overview never touches a level.
 
 ## Other rules
 - The moves, to each side, are a walk, a drop, a jump, a leap from the edge, a short hop, a climb
@@ -46,6 +52,8 @@
   routes, and the ledges, pits, pickups and exit in the list come from the fixed moves alone.
 - A link that still works isn't timed again. So the chosen one is drawn solid but gray, along the
   path that its buttons take now, and the status line doesn't say whether it's tight.
+- Each change is compared with the links that the fixed moves found just before it. So a link that
+  works only by its old buttons isn't carried into the next change.
 - If no link is lost but a ledge, a pit, a pickup or the exit is listed, the headline counts those
   as "new problems", in the panel and on the top line, in place of "No link is lost".
 - All that's done in one visit to the physics panel is one change, and is compared with the physics
@@ -54,9 +62,10 @@
 - An undo or a redo that changes the physics is a change like any other. It's compared with the
   physics on the screen just before the key, and its list replaces the one that was showing. One that
   leaves the physics alone brings back the list that was showing at that step.
-- Losses aren't saved in the level's file, so only the person who changes the physics sees them.
-- Each level has its own physics. If a file was edited by hand so that its route no longer works, the
-  editor says so on opening it, but can't list lost links, since it doesn't know the earlier physics.
+- Losses aren't saved in the level's file. Outside a game, only the person who changes the physics
+  sees them. In a game, anyone does, until the level is saved under the game's physics.
+- If a level's file was edited by hand so that its route no longer works under the physics in that
+  file, the editor says so on opening it, but can't list the links that this lost.
 - Each value in the physics is from 1 to 999, so that nothing moves a whole tile in a tick.
 - Positions are column, row, from 0,0 at the bottom left. A ledge's row is the one that the hero
   stands in.
@@ -68,3 +77,23 @@
 - After a signal, keys that were typed ahead are dropped. The editor waits as long as it takes for
   the survey in hand, and for a terminal that has stalled, so that it can rescue the work.
 - A file with an unknown field isn't opened, since saving would drop that field.
+
+### In a game
+- The overview is in the order of the names' bytes, so capitals come first. A folder whose name ends
+  in .json isn't listed. A level has losses if a link is lost or there's a new problem.
+- The headline leaves out files that aren't levels, and says how many lines aren't worked out yet.
+- Enter reads the level's file again, but not game.physics. If the file has gone or is no longer a
+  level, its line says why and nothing opens.
+- The overview has no undo. Its `r` asks only if the physics is unsaved and reading would change it.
+  In a level `r` never asks, since it can be undone.
+- The `*` after a name marks unsaved work of either kind. The physics is unsaved if it isn't what
+  game.physics held when I last read or saved it.
+- game.physics has only changed if its values have. Saving it asks first if it now holds neither what
+  I read nor what I'm saving, even if I've changed nothing, and even if it has been removed.
+- game.physics is read again just before a level is written, so also after a yes to a question.
+- If game.physics has been removed, `r` or `s` in a level says so and writes nothing. The physics on
+  the screen stays, as an unsaved change.
+- While game.physics can't be read, `r` changes nothing and no yes overwrites it. An unknown field
+  makes it unreadable.
+- Unsaved physics is rescued to a .physics file of its own. The level is rescued only if it has
+  unsaved edits.
