@@ -1,11 +1,12 @@
 // The editor's state, and what the user can do to it. This module knows nothing about the screen.
 import ./design { Design, Recipe, baseline, describes, restores }
 import ./document { Document }
+import ./game { Game }
 import ./level { Cell, Edit, Level, Tile }
 import ./losses { Finding }
 import ./moves { is_at }
 import ./network { Link }
-import ./physics { Physics }
+import ./physics { Physics, World }
 import ./playback { Playback, final_hero }
 import ./survey { Survey }
 import ./tuner { Tuner }
@@ -20,6 +21,8 @@ pub table Question | text: Str {
 
 pub data App {
   document: Document,
+  // If the level belongs to a game, the design's physics is the game's.
+  game: Game? = none,
   design: Design,
   mode: Mode = :editing,
   // The versions to undo and redo, each with the nearest last.
@@ -39,6 +42,21 @@ pub data App {
 }
 
 pub fn App.new(take document: Document) -> App {
+  App.showing(Design.new(document.world.value), document)
+}
+
+// `physics` is the game's, with any change that hasn't been saved.
+pub fn App.in_game(take document: Document, take game: Game, physics: Physics) -> App {
+  design = if document.is_new() {
+    Design.new(World { level: document.world.level, physics })
+  } else {
+    Design.in_game(document.world.value, physics)
+  }
+
+  App { ..App.showing(design, document), game }
+}
+
+fn App.showing(take design: Design, take document: Document) -> App {
   start = document.world.level.start
   notice = if document.route is :broken {
     "The saved route no longer reaches the exit."
@@ -46,7 +64,7 @@ pub fn App.new(take document: Document) -> App {
     ""
   }
 
-  App { design: Design.new(document.world.value), document, cursor: start, anchor: start, notice }
+  App { design, document, cursor: start, anchor: start, notice }
 }
 
 pub fn App.survey(self) -> read Survey { @design.survey.value }
@@ -245,7 +263,17 @@ pub fn App.dismiss_losses(edit self) {
   @design = Design.new(@design.world())
 }
 
-pub fn App.has_unsaved_work(self) -> Bool { @design.world() != @document.world.value }
+pub fn App.has_unsaved_work(self) -> Bool { @has_unsaved_level() or @has_unsaved_physics() }
+
+// Outside a game, the physics is part of the level.
+pub fn App.has_unsaved_level(self) -> Bool {
+  @level() != @document.world.level
+    or (@game is none and @design.world().physics != @document.world.physics)
+}
+
+pub fn App.has_unsaved_physics(self) -> Bool {
+  @game is some(game) and game.saved != @design.world().physics
+}
 
 pub fn App.ask_to_save(edit self) {
   if @survey().reaches_exit() { @save() } else { @mode = :asking(:save_draft) }

@@ -21,6 +21,12 @@ pub fn Design.new(take world: World) -> Design {
   Design { survey: Frozen.of(Survey.new(world)), change: none }
 }
 
+// A saved level under the game's physics, with what it has lost since it was saved.
+pub fn Design.in_game(saved: World, physics: Physics) -> Design {
+  design = Design.new(saved)
+  if physics == saved.physics { design } else { design.with_physics(physics) }
+}
+
 pub fn Design.world(self) -> read World { @survey.network.world }
 
 // The physics that the losses are measured from, or none if there's no change to show.

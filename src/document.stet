@@ -31,6 +31,8 @@ pub fn Document.open(take path: Path) -> Document {
   }
 }
 
+pub fn Document.is_new(self) -> Bool { @on_disk.bytes is none }
+
 pub fn Document.name(self) -> Text { "{@path.display()}" }
 
 // Two people share a level, so this fails with `changed` if the other has written the file since.

@@ -5,11 +5,13 @@ import cli
 import file_changes
 import io
 import screen_io { ScreenIo }
+import settings
 import terminal
 import extra/term_ui as ui
 import ./app { App }
 import ./controls
 import ./document { Document }
+import ./game { Game }
 import ./level_file
 import ./physics { Physics, Rate }
 import ./view
@@ -65,17 +67,31 @@ fn rescue_unsaved_work(app: App) {
   Log.line("jumpreach: your unsaved level is in {path.display()}")
 }
 
+// The limits in package.stet allow this one file because its path is read inside `settings.load`.
+fn physics_path_beside_level() -> Path {
+  settings.load(() => {
+    options = cli.given<Options>() catch _ { panic("the command line has been read once already") }
+    Path.read("{options.file.setting().parent_folder().path_text()}/game.physics")
+  }) else panic("an argument's folder is a path")
+}
+
+fn open_level(take path: Path) -> App {
+  opened = Document.open(path)
+  beside = Game.open(physics_path_beside_level())
+  if beside.saved is some(saved) { App.in_game(opened, beside, saved) } else { App.new(opened) }
+}
+
 fn main() -> u8 {
   options = cli.read<Options>("jumpreach") catch e { return cli.report(e) }
-  opened = Document.open(options.file.path()) catch e {
+  var app = open_level(options.file.path()) catch e {
     return match e {
       io.Error(problem) => io.report(1, "jumpreach: {problem}")
       level_file.Unreadable(bad) =>
         io.report(1, "jumpreach: {options.file} isn't a level: {bad.reason}")
+      game.Unreadable(bad) => io.report(1, "jumpreach: {bad}")
     }
   }
 
-  var app = App.new(opened)
   app.propose_physics(options.applied_to(app.design.world().physics))
   ending = run_on_screen(edit app) catch e {
     // Physics from the command line isn't work to keep, if the editor never appeared.

@@ -6,6 +6,8 @@ import server/scenarios {
   write_file,
 }
 import ./level_file { Loaded }
+import ./physics { standard }
+import ./samples { flat, gap, level_text, physics_text }
 
 const floor = `{"physics": {"gravity": 40, "speed": 180, "jump": 500, "spring": 720}, "rows": ["S...E", "#####"]}`
 
@@ -255,4 +257,75 @@ test "physics out of range is refused, and a run that never began leaves nothing
 
 test "the mark for unsaved work is shown after a name that's cut short" with scenarios {
   with_floor(() => press(start("a-level-with-a-very-long-name.json"), "L3", "…*"))
+}
+
+// The folder game/ has game.physics and three levels, all with the standard physics.
+fn with_game(scene: fn()) {
+  scenarios.run(main, autostart: false, () => {
+    write_physics(standard)
+    write_file("game/flat.json", level_text(flat))
+    write_file("game/gap.json", level_text(gap))
+    write_file("game/quarry.json", quarry)
+    scene()
+  })
+}
+
+fn write_physics(physics: Physics) { write_file("game/game.physics", physics_text(physics)) }
+
+fn remove_file(name: Str) {
+  main_host().edit_disk(disk => _ = disk.files.swap_remove(name))
+}
+
+const heavy = Physics { ..standard, gravity: 44 }
+const high_jump = Physics { ..standard, jump: 580 }
+
+test "a level opens under the physics beside it, with its losses and no unsaved work"
+    with scenarios {
+  with_game(() => {
+    write_file("game/quarry.json", level_text(samples.quarry(), high_jump))
+    editor = start("game/quarry.json")
+    press(editor, "", "game/quarry.json  gravity 40 speed 180 jump 500 spring 720  39 links lost")
+    press(editor, "u", "nothing to undo")
+    quit(editor)
+
+    remove_file("game/game.physics")
+    alone = screen(start("game/quarry.json"))
+    expect alone.contains("jump 580") and not alone.contains("lost")
+  })
+}
+
+test "a new level in a game has no losses, and nor has one that was saved under its physics"
+    with scenarios {
+  with_game(() => {
+    write_physics(heavy)
+    write_file("game/gap.json", level_text(gap, heavy))
+    name = each("game/new.json", "game/gap.json")
+    expect screen(start(name)).lines()[0].trim_end()
+      == "{name}  gravity 44 speed 180 jump 500 spring 720"
+  })
+}
+
+test "an option changes the game's physics, which is then unsaved work" with scenarios {
+  with_game(() => {
+    write_physics(heavy)
+    editor = start("game/gap.json --gravity 40")
+    press(editor, "", "gravity  40  (was 44)")
+    press(editor, "\rq", "Quit without saving?")
+    expect screen(editor).contains("gap.json*")
+  })
+}
+
+test "a level isn't opened if the game's physics can't be read" with scenarios {
+  with_game(() => {
+    (text, reason) = each(
+      (physics_text(standard).replace("40", "0"), "gravity"),
+      (physics_text(standard).replace("40", `40, "wind": 1`), "isn't known"),
+      ("", "JSON"),
+    )
+
+    write_file("game/game.physics", text)
+    refused = run_command("game/gap.json")
+    expect refused.exit_code == 1 and refused.stderr.contains("can't read game.physics")
+    expect refused.stderr.contains(reason)
+  })
 }

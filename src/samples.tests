@@ -1,7 +1,9 @@
 // Levels for the tests, drawn by hand or generated.
+import json
 import ./level { Cell, Level, Tile }
 import ./level_file
 import ./physics { Physics, World, standard }
+import ./survey { Survey }
 
 pub fn at(column: Int, row: Int) -> Cell { Cell { column, row } }
 
@@ -15,6 +17,16 @@ const quarry_file: [u8] = embed "../levels/quarry.json"
 
 // The picture of the sample level.
 pub fn quarry() -> List<Text> { level_file.decode(quarry_file).world.level.picture() }
+
+pub const flat: List<Text> = List.filled(4, "........") + ["S......E", "########"]
+pub const gap: List<Text> = List.filled(4, ".........") + ["S.......E", "#....####"]
+
+// The file of a level that was saved under this physics.
+pub fn level_text(picture: [Text], physics: Physics = standard) -> Text {
+  level_file.encode(Survey.new(World { level: Level.from_picture(picture), physics }))
+}
+
+pub fn physics_text(physics: Physics) -> Text { json.encode(physics) }
 
 type Column = Int where 0 <= it < 14
 type Row = Int where 0 <= it < 8
