@@ -263,6 +263,28 @@ pub fn App.dismiss_losses(edit self) {
   @design = Design.new(@design.world())
 }
 
+// Takes up the physics that the game's file holds now, and keeps the level's edits.
+pub fn App.reload_physics(edit self) {
+  game = @game else return
+  latest = game.latest() catch e { return @notice.add("Nothing has changed: {e}") }
+  @notice = match latest.saved {
+    none => "There's no game.physics, so this physics is unsaved."
+    some(physics) if physics == @design.world().physics => "game.physics holds this physics."
+    some(_) => "Took up the physics in game.physics."
+  }
+
+  @take_up(latest)
+}
+
+fn App.take_up(edit self, take latest: Game) {
+  if latest.saved is some(physics) and physics != @design.world().physics {
+    @remember(@design.recipe())
+    @design = @design.with_physics(physics)
+  }
+
+  @game = latest
+}
+
 pub fn App.has_unsaved_work(self) -> Bool { @has_unsaved_level() or @has_unsaved_physics() }
 
 // Outside a game, the physics is part of the level.
@@ -276,10 +298,38 @@ pub fn App.has_unsaved_physics(self) -> Bool {
 }
 
 pub fn App.ask_to_save(edit self) {
-  if @survey().reaches_exit() { @save() } else { @mode = :asking(:save_draft) }
+  if @survey().reaches_exit() {
+    @save()
+  } else if @confirm_physics() {
+    @mode = :asking(:save_draft)
+  }
+}
+
+// Returns true if the level may be saved under the physics on the screen. If the game's file holds
+// other physics, that's taken up instead.
+fn App.confirm_physics(edit self) -> Bool {
+  game = @game else return true
+  latest = game.latest() catch e {
+    @notice = "Not saved: {e}"
+    return false
+  }
+
+  is_current = latest.saved == @design.world().physics
+  if not is_current {
+    @notice = if latest.saved is none {
+      "Not saved: game.physics is gone. Press s again to make it."
+    } else {
+      "Not saved: game.physics has changed. Press s again to save under its physics."
+    }
+  }
+
+  @take_up(latest)
+  is_current
 }
 
 pub fn App.save(edit self, overwrites: Bool = false) {
+  // A question may have been on the screen for a long time, so this is done after the answer too.
+  if not @confirm_physics() { return }
   survey = @design.survey
   {
     if overwrites { @document.overwrite(survey.value) } else { @document.save(survey.value) }

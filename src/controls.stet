@@ -137,6 +137,7 @@ fn press_editing(edit app: App, key: Key, mods: Mods) {
       :char('U') => app.redo()
       :char('g') => app.start_tuning()
       :char('c') => app.dismiss_losses()
+      :char('r') => app.reload_physics()
       :char('?') => app.mode = :reading_help
       :char('s') => app.ask_to_save()
       :char('q') => if app.has_unsaved_work() { app.mode = :asking(:quit) } else { ui.quit() }

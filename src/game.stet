@@ -19,3 +19,6 @@ pub fn Game.open(take path: Path) -> Game {
   saved = json.decode_saved<Physics>(bytes) catch e { fail Unreadable { reason: "{e}" } }
   Game { path, saved }
 }
+
+// Reads the file again, since a teammate may have saved it.
+pub fn Game.latest(self) -> Game { Game.open(@path) }

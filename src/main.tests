@@ -329,3 +329,86 @@ test "a level isn't opened if the game's physics can't be read" with scenarios {
     expect refused.stderr.contains(reason)
   })
 }
+
+// Everything on the disk, to show that a key has written nothing.
+fn all_files() -> Map<Text, List<u8>> {
+  var files = Map<Text, List<u8>>()
+  main_host().edit_disk(disk => files = copy disk.files)
+  files
+}
+
+// From the start of gap.json, this places a platform at 1,0.
+const bridge = "lj1"
+const bridged_gap: List<Text> = gap[..5] + ["##...####"]
+
+test "s takes up a teammate's physics and keeps my edits, and the next s saves" with scenarios {
+  with_game(() => {
+    editor = start("game/gap.json")
+    press(editor, bridge, "gap.json*")
+    write_physics(heavy)
+    before = all_files()
+    press(editor, "s", "Not saved: game.physics has changed")
+    expect screen(editor).contains("gravity 44 speed 180 jump 500 spring 720  1 link lost")
+    expect all_files() == before
+    press(editor, "g", "Old buttons still work: 3 links")
+    press(editor, "\rs", "Saved, with a route")
+    expect read_file("game/gap.json") == level_text(bridged_gap, heavy)
+  })
+}
+
+test "r takes up the game's physics as a change that lists its losses and can be undone"
+    with scenarios {
+  with_game(() => {
+    editor = start("game/gap.json")
+    press(editor, "r", "game.physics holds this physics")
+    press(editor, "u", "nothing to undo")
+    write_physics(heavy)
+    press(editor, "r", "gap.json  gravity 44 speed 180 jump 500 spring 720  1 link lost")
+    press(editor, "u", "gap.json*  gravity 40")
+    press(editor, bridge + "r", "gap.json*  gravity 44")
+    press(editor, "s", "Saved")
+    expect read_file("game/gap.json") == level_text(bridged_gap, heavy)
+  })
+}
+
+test "a yes about a draft or an overwrite doesn't save under physics that has changed meanwhile"
+    with scenarios {
+  with_game(() => {
+    editor = start("game/flat.json")
+    if each(true, false) {
+      press(editor, "j0s", "as a draft")
+    } else {
+      write_file("game/flat.json", level_text(gap))
+      press(editor, "s", "Overwrite it?")
+    }
+
+    write_physics(heavy)
+    before = all_files()
+    press(editor, "y", "Not saved: game.physics has changed")
+    expect all_files() == before
+  })
+}
+
+test "a draft isn't asked about under physics that's out of date" with scenarios {
+  with_game(() => {
+    write_physics(heavy)
+    editor = start("game/quarry.json")
+    write_physics(standard)
+    press(editor, "s", "Not saved: game.physics has changed")
+    press(editor, "s", "Saved, with a route")
+  })
+}
+
+test "if game.physics is spoiled or removed later, r and s say so and write nothing"
+    with scenarios {
+  with_game(() => {
+    editor = start("game/gap.json")
+    press(editor, bridge, "gap.json*")
+    is_removed = each(true, false)
+    if is_removed { remove_file("game/game.physics") } else { write_file("game/game.physics", "") }
+    before = all_files()
+    (key, if_removed) = each(("r", "There's no game.physics"), ("s", "game.physics is gone"))
+    press(editor, key, if is_removed { if_removed } else { "can't read game.physics: " })
+    expect all_files() == before and screen(editor).contains("gravity 40")
+  })
+}

@@ -472,7 +472,8 @@ test "? shows all of the help on a standard terminal, until the next key" {
 
 const every_key = [
   "h", "j", "k", "l", "H", "J", "K", "L", "0", "1", "2", "3", "4", "5", "6", " ", "<", ">", "+",
-  "-", "u", "U", "g", "c", "p", "s", "y", "?", "\t", "\r", "\x1b", "\x1b[Z", "\x1b[5~", "\x1b[6~",
+  "-", "u", "U", "g", "c", "p", "r", "s", "y", "?", "\t", "\r", "\x1b", "\x1b[Z", "\x1b[5~",
+  "\x1b[6~",
 ]
 
 type Choices = List<u8> where it.size <= 60
