@@ -1,4 +1,5 @@
 // The editor's state, and what the user can do to it. This module knows nothing about the screen.
+import io
 import ./design { Design, Recipe, baseline, describes, restores }
 import ./document { Document }
 import ./game { Game }
@@ -13,10 +14,12 @@ import ./tuner { Tuner }
 
 pub type Mode = editing | tuning(Tuner) | playing(Playback) | asking(Question) | reading_help
 
-pub table Question | text: Str {
-  save_draft       | "There's no route to the exit. Save as a draft without one? (y/n)"
-  overwrite        | "The file has changed since you opened it. Overwrite it? (y/n)"
-  quit             | "Quit without saving? (y/n)"
+pub table Question  | text: Str {
+  save_draft        | "There's no route to the exit. Save as a draft without one? (y/n)"
+  overwrite         | "The file has changed since you opened it. Overwrite it? (y/n)"
+  save_physics      | "You've changed the whole game's physics. Save that too? (y/n)"
+  overwrite_physics | "game.physics has changed since you read it. Overwrite it? (y/n)"
+  quit              | "Quit without saving? (y/n)"
 }
 
 pub data App {
@@ -298,6 +301,29 @@ pub fn App.has_unsaved_physics(self) -> Bool {
 }
 
 pub fn App.ask_to_save(edit self) {
+  if @has_unsaved_physics() { @mode = :asking(:save_physics) } else { @ask_to_save_level() }
+}
+
+// Saves the game's physics, and then goes on to the level.
+pub fn App.save_with_physics(edit self, overwrites: Bool = false) {
+  physics = @design.world().physics
+  edit game = @game else return
+  {
+    if overwrites { game.overwrite(physics) } else { game.save(physics) }
+  } catch e {
+    if e is io.Error { reason: :changed, .. } {
+      @mode = :asking(:overwrite_physics)
+    } else {
+      @notice = "Not saved: {e}"
+    }
+
+    return
+  }
+
+  @ask_to_save_level()
+}
+
+fn App.ask_to_save_level(edit self) {
   if @survey().reaches_exit() {
     @save()
   } else if @confirm_physics() {

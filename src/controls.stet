@@ -74,6 +74,8 @@ fn answer(edit app: App, question: Question, is_yes: Bool) {
   match question {
     :save_draft => app.save()
     :overwrite => app.save(overwrites: true)
+    :save_physics => app.save_with_physics()
+    :overwrite_physics => app.save_with_physics(overwrites: true)
     :quit => ui.quit()
   }
 }

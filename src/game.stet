@@ -1,5 +1,6 @@
 // The file that holds the physics of all the levels beside it.
-import file_changes
+import file_changes { Snapshot }
+import io
 import json
 import ./physics { Physics }
 
@@ -13,12 +14,32 @@ pub Unreadable is Shown {
   fn text(self) -> LogLine { "can't read game.physics: {@reason}" }
 }
 
-pub fn Game.open(take path: Path) -> Game {
+pub fn encode(physics: Physics) -> Text { json.pretty(json.encode(physics)) + "\n" }
+
+// Returns what the file holds, as bytes and as physics.
+fn read(path: Path) -> (Snapshot, Physics?) {
   on_disk = file_changes.snapshot(path) catch e { fail Unreadable { reason: "{e.reason}" } }
-  bytes = on_disk.bytes else return Game { path, saved: none }
-  saved = json.decode_saved<Physics>(bytes) catch e { fail Unreadable { reason: "{e}" } }
-  Game { path, saved }
+  bytes = on_disk.bytes else return (on_disk, none)
+  physics = json.decode_saved<Physics>(bytes) catch e { fail Unreadable { reason: "{e}" } }
+  (on_disk, physics)
 }
+
+pub fn Game.open(take path: Path) -> Game { Game { saved: read(path).1, path } }
 
 // Reads the file again, since a teammate may have saved it.
 pub fn Game.latest(self) -> Game { Game.open(@path) }
+
+// Fails with `changed` if that would lose physics that a teammate has saved since it was read.
+pub fn Game.save(edit self, physics: Physics) {
+  (on_disk, held) = read(@path)
+  if held != @saved and held != physics { fail io.error(@path, :changed) }
+  on_disk.replace_if_unchanged(@path, encode(physics))
+  @saved = physics
+}
+
+// Saves over whatever physics the file holds now.
+pub fn Game.overwrite(edit self, physics: Physics) {
+  var latest = @latest()
+  latest.save(physics)
+  self = latest
+}

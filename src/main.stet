@@ -19,7 +19,8 @@ import ./view
 // Only a key can quit or overwrite, and any other write leaves alone what someone else has saved.
 claim never uses ui.quit except [controls.press]
 claim never uses Document.overwrite except [controls.press]
-claim never uses files except [file_changes.snapshot, Document.save, document.rescue]
+claim never uses Game.overwrite except [controls.press]
+claim never uses files except [file_changes.snapshot, Document.save, Game.save, document.rescue]
 
 // Edits a platform level, and shows where the hero can get to.
 data Options {
@@ -58,13 +59,19 @@ fn run_on_screen(edit app: App) -> ui.Ending {
 }
 
 fn rescue_unsaved_work(app: App) {
-  if not app.has_unsaved_work() { return }
-  path = document.rescue(app.survey()) catch e {
-    Console.print(level_file.encode(app.survey()))
-    return Log.line("jumpreach: can't keep your unsaved level, so it's printed above: {e}")
+  if app.has_unsaved_level() { rescue("level", level_file.encode(app.survey()), "json") }
+  if app.has_unsaved_physics() {
+    rescue("physics", game.encode(app.design.world().physics), "physics")
+  }
+}
+
+fn rescue(what: Literal, text: Str, extension: Literal) {
+  path = document.rescue(text, extension) catch e {
+    Console.print(text)
+    return Log.line("jumpreach: can't keep your unsaved {what}, so it's printed above: {e}")
   }
 
-  Log.line("jumpreach: your unsaved level is in {path.display()}")
+  Log.line("jumpreach: your unsaved {what} is in {path.display()}")
 }
 
 // The limits in package.stet allow this one file because its path is read inside `settings.load`.

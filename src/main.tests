@@ -1,4 +1,5 @@
 // These tests run the real main on a simulated machine, with a terminal, a disk and signals.
+import json
 import tasks
 import extra/tui
 import server/scenarios {
@@ -48,11 +49,15 @@ fn saved(name: Str = "level.json") -> Loaded {
 
 fn saved_row(name: Str = "level.json") -> Text { saved(name).world.level.picture()[0] }
 
-fn rescued_rows() -> List<Text> {
-  var names = List<Text>()
-  main_host().edit_disk(disk => names = disk.files.keys().filter(name => name.contains("unsaved/")))
-  names.map(name => saved_row(name))
+// Everything on the disk.
+fn all_files() -> Map<Text, List<u8>> {
+  var files = Map<Text, List<u8>>()
+  main_host().edit_disk(disk => files = copy disk.files)
+  files
 }
+
+fn rescued_names() -> List<Text> { all_files().keys().filter(name => name.contains("unsaved/")) }
+fn rescued_rows() -> List<Text> { rescued_names().map(name => saved_row(name)) }
 
 test "a new level is saved with its physics and a route, and opens again" with scenarios {
   with_floor(() => {
@@ -330,13 +335,6 @@ test "a level isn't opened if the game's physics can't be read" with scenarios {
   })
 }
 
-// Everything on the disk, to show that a key has written nothing.
-fn all_files() -> Map<Text, List<u8>> {
-  var files = Map<Text, List<u8>>()
-  main_host().edit_disk(disk => files = copy disk.files)
-  files
-}
-
 // From the start of gap.json, this places a platform at 1,0.
 const bridge = "lj1"
 const bridged_gap: List<Text> = gap[..5] + ["##...####"]
@@ -410,5 +408,113 @@ test "if game.physics is spoiled or removed later, r and s say so and write noth
     (key, if_removed) = each(("r", "There's no game.physics"), ("s", "game.physics is gone"))
     press(editor, key, if is_removed { if_removed } else { "can't read game.physics: " })
     expect all_files() == before and screen(editor).contains("gravity 40")
+  })
+}
+
+fn physics_in(name: Str = "game/game.physics") -> Physics {
+  json.decode<Physics>(read_file(name) else panic("there's no such file"))
+}
+
+const raise_jump = "gjjllllllll\r"
+
+test "s asks about a change to the physics, and saves both after a yes and neither after a no"
+    with scenarios {
+  with_game(() => {
+    editor = start("game/gap.json")
+    before = all_files()
+    press(editor, bridge + raise_jump + "s", "the whole game's physics. Save that too?")
+    press(editor, "n", "1,0 platform")
+    expect all_files() == before
+    press(editor, "sy", "Saved, with a route")
+    expect physics_in() == high_jump
+    expect read_file("game/gap.json") == level_text(bridged_gap, high_jump)
+    quit(editor)
+  })
+}
+
+test "the questions about a draft and an overwrite follow the one about the physics"
+    with scenarios {
+  with_game(() => {
+    editor = start("game/quarry.json --gravity 44")
+    write_file("game/quarry.json", level_text(flat))
+    press(editor, "\rsy", "as a draft")
+    press(editor, "y", "The file has changed")
+    expect physics_in() == heavy and read_file("game/quarry.json") == level_text(flat)
+    press(editor, "y", "Saved as a draft")
+    expect read_file("game/quarry.json") == level_text(samples.quarry(), heavy)
+  })
+}
+
+test "of two editors that save the game's physics at once, one has to ask first" with scenarios {
+  with_game(() => {
+    (jumper, faller) = (start("game/flat.json --jump 580"), start("game/gap.json --gravity 44"))
+    for editor in [jumper, faller] { press(editor, "\rs", "Save that too?") }
+    for editor in [jumper, faller] { editor.type_text("y") }
+    question = "game.physics has changed since you read it"
+    expect becomes_true(2s, () => [jumper, faller].any(editor => screen(editor).contains(question)))
+    is_jumper_late = screen(jumper).contains(question)
+    (early, late) = if is_jumper_late { (faller, jumper) } else { (jumper, faller) }
+    late_level = if is_jumper_late { "game/flat.json" } else { "game/gap.json" }
+    press(early, "", "Saved")
+    press(late, "n", "0,1 start")
+    expect physics_in() == if is_jumper_late { heavy } else { high_jump }
+    expect saved(late_level).world.physics == standard
+    press(late, "syy", "Saved")
+    expect physics_in() == if is_jumper_late { high_jump } else { heavy }
+    expect saved(late_level).world.physics == physics_in()
+  })
+}
+
+test "game.physics isn't asked about if it still has the values that I read, or has mine"
+    with scenarios {
+  with_game(() => {
+    editor = start("game/gap.json --gravity 44")
+    write_file("game/game.physics", " " + physics_text(each(standard, heavy)))
+    press(editor, "\rsy", "Saved")
+    expect physics_in() == heavy
+  })
+}
+
+test "no yes writes anything while game.physics can't be read" with scenarios {
+  with_game(() => {
+    editor = start("game/gap.json --gravity 44")
+    press(editor, "\rs", "Save that too?")
+    if each(true, false) {
+      write_physics(high_jump)
+      press(editor, "y", "Overwrite it?")
+    }
+
+    write_file("game/game.physics", "<<<<<<< HEAD")
+    before = all_files()
+    press(editor, "y", "Not saved: can't read game.physics")
+    expect all_files() == before
+  })
+}
+
+test "the level isn't saved if the physics couldn't be" with scenarios {
+  with_game(() => {
+    editor = start("game/gap.json --gravity 44")
+    before = all_files()
+    main_host().edit_disk(disk => disk.free_bytes = 0)
+    press(editor, "\rsy", "Not saved")
+    expect all_files() == before and screen(editor).contains("gap.json*")
+  })
+}
+
+test "in a game, unsaved edits and unsaved physics are each rescued to a file" with scenarios {
+  with_game(() => {
+    (is_edited, is_tuned) = (each(true, false), each(true, false))
+    write_file("game/gap.json", level_text(gap, heavy))
+    editor = start("game/gap.json")
+    if is_edited { press(editor, bridge, "1,0 platform") }
+    if is_tuned { press(editor, raise_jump, "jump 580") }
+    if each(true, false) { editor.type_text("\x03") } else { editor.signal(:hup) }
+    _ = editor.wait_for_exit(10s)
+
+    levels = rescued_names().filter(name => name.ends_with(".json"))
+    tunings = rescued_names().filter(name => name.ends_with(".physics"))
+    expect levels.size == Int(is_edited) and tunings.size == Int(is_tuned)
+    expect levels.all(name => saved(name).world.level.picture() == bridged_gap)
+    expect tunings.all(name => physics_in(name) == high_jump) and physics_in() == standard
   })
 }
