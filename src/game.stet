@@ -1,4 +1,4 @@
-// The file that holds the physics of all the levels beside it.
+// A game on the disk: a folder of levels, and the file that holds the physics of them all.
 import file_changes { Snapshot }
 import io
 import json
@@ -42,4 +42,11 @@ pub fn Game.overwrite(edit self, physics: Physics) {
   var latest = @latest()
   latest.save(physics)
   self = latest
+}
+
+// In order of name.
+pub fn level_names(folder: Path) -> List<Text> {
+  io.list(folder)
+    .filter(entry => entry.name.ends_with(".json") and entry.stat.kind is not :folder)
+    .map(entry => entry.name)
 }

@@ -8,7 +8,7 @@ import server/scenarios {
 }
 import ./level_file { Loaded }
 import ./physics { standard }
-import ./samples { flat, gap, level_text, physics_text }
+import ./samples { flat, gap, heavy, high_jump, level_text, physics_text }
 
 const floor = `{"physics": {"gravity": 40, "speed": 180, "jump": 500, "spring": 720}, "rows": ["S...E", "#####"]}`
 
@@ -280,9 +280,6 @@ fn write_physics(physics: Physics) { write_file("game/game.physics", physics_tex
 fn remove_file(name: Str) {
   main_host().edit_disk(disk => _ = disk.files.swap_remove(name))
 }
-
-const heavy = Physics { ..standard, gravity: 44 }
-const high_jump = Physics { ..standard, jump: 580 }
 
 test "a level opens under the physics beside it, with its losses and no unsaved work"
     with scenarios {

@@ -21,6 +21,9 @@ pub fn quarry() -> List<Text> { level_file.decode(quarry_file).world.level.pictu
 pub const flat: List<Text> = List.filled(4, "........") + ["S......E", "########"]
 pub const gap: List<Text> = List.filled(4, ".........") + ["S.......E", "#....####"]
 
+pub const heavy = Physics { ..standard, gravity: 44 }
+pub const high_jump = Physics { ..standard, jump: 580 }
+
 // The file of a level that was saved under this physics.
 pub fn level_text(picture: [Text], physics: Physics = standard) -> Text {
   level_file.encode(Survey.new(World { level: Level.from_picture(picture), physics }))

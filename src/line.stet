@@ -1,0 +1,31 @@
+// One file in the overview.
+import ./figures { Figures, Job, Report }
+import ./physics { Physics, World }
+
+pub type Contents = level(Frozen<World>) | unreadable(reason: Text)
+
+pub type Line { pub readonly name: Text, pub readonly contents: Contents, report: Report? }
+
+pub fn Line.new(take name: Text, take contents: Contents) -> Line {
+  Line { name, contents, report: none }
+}
+
+pub type Status = unreadable(reason: Text) | pending | stopped | ready(Figures)
+
+pub fn Line.status(self, physics: Physics) -> Status {
+  if @contents is :unreadable(reason) { return :unreadable(reason) }
+  report = @report else return :pending
+  if report.job.physics != physics { return :pending }
+  if report.figures is some(figures) { :ready(figures) } else { :stopped }
+}
+
+// What it would take to work this line out, unless that has been done.
+pub fn Line.job(self, physics: Physics) -> Job? {
+  :level(saved) = @contents else return none
+  if @status(physics) is :pending { Job { name: @name, saved, physics } } else { none }
+}
+
+// The file may have been read again since the work began, and then the report is dropped.
+pub fn Line.accept(edit self, take report: Report) {
+  if @contents == :level(report.job.saved) { @report = report }
+}

@@ -1,0 +1,58 @@
+// The list of a game's levels, and what the user can do to it. This module knows nothing about the
+// screen.
+import io
+import ./document { Document }
+import ./figures { Job, Report }
+import ./game { Game }
+import ./level_file
+import ./line { Contents, Line }
+import ./physics { Physics }
+
+pub data Overview { folder: Path, game: Game, physics: Physics, lines: List<Line> }
+
+pub fn Overview.open(take folder: Path) -> Overview {
+  opened = Game.open("{folder}/game.physics")
+  lines = game.level_names(folder).map(name => Line.new(name, contents_of(folder, name)))
+  Overview { physics: opened.saved else first_physics(lines), folder, game: opened, lines }
+}
+
+fn first_physics(lines: [Line]) -> Physics {
+  for line in lines {
+    if line.contents is :level(saved) { return saved.physics }
+  }
+
+  physics.standard
+}
+
+data NoLevel { reason: Text }
+
+fn read_level(folder: Path, name: Str) -> Document {
+  opened = Document.open("{folder}/{name}") catch e {
+    fail match e {
+      io.Error(problem) => NoLevel { reason: "can't be read: {problem.reason}" }
+      level_file.Unreadable(bad) => NoLevel { reason: "isn't a level: {bad.reason}" }
+    }
+  }
+
+  if opened.is_new() { fail NoLevel { reason: "isn't there any more" } }
+  opened
+}
+
+fn contents_of(folder: Path, name: Str) -> Contents {
+  opened = read_level(folder, name) catch e { return :unreadable(e.reason) }
+  :level(opened.world)
+}
+
+// The lines that aren't worked out yet. Small levels go first, so a huge one doesn't hold them up.
+pub fn Overview.jobs(self) -> List<Job> {
+  @lines
+    .filter_map(line => line.job(@physics))
+    .sorted_by(job => job.saved.level.width * job.saved.level.height())
+}
+
+pub fn Overview.accept(edit self, take report: Report) {
+  edit line = @lines.first_where(line => line.name == report.job.name) else return
+  line.accept(report)
+}
+
+pub fn Overview.has_unsaved_work(self) -> Bool { @game.saved != @physics }

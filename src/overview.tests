@@ -1,0 +1,88 @@
+import system { FakeDisk }
+import ./figures { Figures, Finish }
+import ./line { Status }
+import ./physics { standard }
+import ./samples { flat, gap, heavy, high_jump, level_text, physics_text, quarry }
+
+with Fs, Disk, FileInfo, FileControl = FakeDisk.new()
+
+fn make_game(physics: Physics? = standard) {
+  io.make_folders("game")
+  if physics is some(saved) { io.save("game/game.physics", physics_text(saved)) }
+  io.save("game/quarry.json", level_text(quarry()))
+  io.save("game/flat.json", level_text(flat))
+  io.save("game/gap.json", level_text(gap))
+}
+
+fn Overview.statuses(self) -> List<Status> { @lines.map(line => line.status(@physics)) }
+
+fn Overview.work_out(edit self) -> List<Figures> {
+  for job in @jobs() { @accept(Report.new(job)) }
+  @statuses().filter_map(status => if status is :ready(figures) { figures } else { none })
+}
+
+fn losses(all: [Figures]) -> List<(Int, Int)> {
+  all.map(figures => (figures.lost_links, figures.new_problems))
+}
+
+test "the lines are the .json files directly in the folder, in order of name" {
+  make_game()
+  io.make_folders("game/old.json")
+  for name in ["notes.json", "old.json/cave.json", "readme.txt"] {
+    io.save(Path.inside("game", name) else panic("it's a path"), "hello")
+  }
+
+  overview = Overview.open("game")
+  expect overview.lines.map(line => line.name)
+    == ["flat.json", "gap.json", "notes.json", "quarry.json"]
+  expect overview.statuses()[2] is :unreadable(reason) and reason.starts_with("isn't a level: ")
+}
+
+test "losses are measured from each level's saved physics to the game's" {
+  make_game(heavy)
+  var overview = Overview.open("game")
+  all = overview.work_out()
+  expect losses(all) == [(0, 0), (1, 0), (16, 12)] and overview.jobs().is_empty()
+  expect all.map(figures => figures.has_losses()) == [false, true, true]
+  expect all[2].finish is none and (all[2].safe_pickups, all[2].pickups) == (0, 5)
+
+  io.save("game/gap.json", level_text(gap, heavy))
+  overview = Overview.open("game")
+  expect losses(overview.work_out()) == [(0, 0), (0, 0), (16, 12)]
+}
+
+test "figures aren't shown under other physics, or for a level that has been read again" {
+  make_game()
+  var overview = Overview.open("game")
+  late = overview.jobs().map(job => Report.new(job))
+  expect overview.work_out()[2].finish == Finish { ticks: 396, tight_jumps: 2 }
+  overview.physics = high_jump
+  expect overview.statuses() == [:pending, :pending, :pending]
+
+  io.save("game/gap.json", level_text(flat))
+  overview = Overview.open("game")
+  for report in late { overview.accept(report) }
+  expect overview.statuses().map(status => status is :pending) == [false, true, false]
+}
+
+test "small levels are worked out first, and one that was stopped isn't tried again" {
+  make_game()
+  io.save("game/big.json", level_text(quarry() + quarry()[17..]))
+  var overview = Overview.open("game")
+  expect overview.jobs().map(job => job.name)
+    == ["flat.json", "gap.json", "quarry.json", "big.json"]
+  overview.accept(Report.stopped(overview.jobs()[3]))
+  expect overview.statuses()[0] is :stopped and overview.jobs().size == 3
+}
+
+test "with no game.physics, the first readable level's is an unsaved change, or else the standard" {
+  io.make_folders("game")
+  io.save("game/a.json", "hello")
+  bare = Overview.open("game")
+  expect bare.physics == standard and bare.has_unsaved_work()
+
+  make_game(none)
+  io.save("game/flat.json", level_text(flat, heavy))
+  overview = Overview.open("game")
+  expect overview.physics == heavy and overview.has_unsaved_work()
+}
