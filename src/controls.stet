@@ -7,18 +7,20 @@ import ./document { Document }
 import ./level { Tile }
 import ./tuner { Dial }
 
+pub const question_hint = "y yes  any other key no"
+
 pub fn hint(app: App) -> Str {
   match app.mode {
     :editing => "1 platform 2 spring 3 spikes 4 pickup 0 erase  g physics  p play  s save  ? help"
     :tuning(_) => "↑↓ dial  ←→ turn  -+ by one  Tab PgUp PgDn losses  Enter keep  Esc cancel"
     :playing(_) => "Space pause  ←→ one tick  Esc back"
-    :asking(_) => "y yes  any other key no"
+    :asking(_) => question_hint
     :reading_help => "any key to go back"
   }
 }
 
-// How many lines of the list of losses Page Up and Page Down move.
-const page = 10
+// How many lines of a list Page Up and Page Down move.
+pub const page = 10
 
 // How many tiles the cursor moves while Shift is held.
 const stride = 5

@@ -44,6 +44,8 @@ pub fn Game.overwrite(edit self, physics: Physics) {
   self = latest
 }
 
+pub fn is_folder(path: Path) -> Bool { io.stat(path)?.kind == :folder }
+
 // In order of name.
 pub fn level_names(folder: Path) -> List<Text> {
   io.list(folder)

@@ -1,28 +1,42 @@
 // jumpreach FILE
 //
-// Edits the platform level in FILE, which is made at the first save if it doesn't exist.
+// Edits the platform level in FILE, which is made at the first save if it doesn't exist. If FILE is
+// a folder, lists the levels of the game in it.
 import cli
 import file_changes
 import io
 import screen_io { ScreenIo }
 import settings
+import tasks
 import terminal
 import extra/term_ui as ui
 import ./app { App }
+import ./backlog { Backlog, Jobs }
 import ./controls
 import ./document { Document }
 import ./game { Game }
 import ./level_file
+import ./overview { Overview }
+import ./overview_controls
+import ./overview_view
 import ./physics { Physics, Rate }
 import ./view
 
 // Only a key can quit or overwrite, and any other write leaves alone what someone else has saved.
-claim never uses ui.quit except [controls.press]
+claim never uses ui.quit except [controls.press, overview_controls.press]
 claim never uses Document.overwrite except [controls.press]
 claim never uses Game.overwrite except [controls.press]
-claim never uses files except [file_changes.snapshot, Document.save, Game.save, document.rescue]
 
-// Edits a platform level, and shows where the hero can get to.
+claim never uses files except [
+  file_changes.snapshot,
+  io.list,
+  io.stat,
+  Document.save,
+  Game.save,
+  document.rescue,
+]
+
+// Edits a platform level, or a folder of them, and shows where the hero can get to.
 data Options {
   file: cli.File,
   gravity: Rate?,  // open with this gravity, and list what that loses
@@ -42,15 +56,23 @@ fn Options.applied_to(self, saved: Physics) -> Physics {
   }
 }
 
+type Editor = level(App) | game(Overview)
+
+fn Editor.show(edit self) {
+  match edit self {
+    :level(app) => view.show(edit app)
+    :game(overview) => overview_view.show(edit overview)
+  }
+}
+
 // Takes over the terminal, runs the view until it ends, and then puts the terminal back.
-fn run_on_screen(edit app: App) -> ui.Ending {
+fn run_on_screen(edit editor: Editor, edit has_appeared: Bool) -> ui.Ending {
   // A signal sets no deadline, since work can't be rescued until the survey in hand is done.
-  (ending, received) = terminal.full_screen(forever, screen => with ScreenIo = screen.io() {
-    ui.run(
-      edit app,
-      ui.Options { uses_mouse: false, uses_alt: false },
-      (edit draft, edit provider) => with ui.View = edit provider { view.show(edit draft) },
-    )
+  (ending, received) = terminal.full_screen(forever, screen => {
+    has_appeared = true
+    with ScreenIo = screen.io(), Backlog = Jobs {} {
+      tasks.cancel_when(() => run_view(edit editor), () => backlog.work())
+    }
   })
 
   // If a signal stopped the program, it exits by that signal once main has returned.
@@ -58,12 +80,27 @@ fn run_on_screen(edit app: App) -> ui.Ending {
   ending
 }
 
-fn rescue_unsaved_work(app: App) {
-  if app.has_unsaved_level() { rescue("level", level_file.encode(app.survey()), "json") }
-  if app.has_unsaved_physics() {
-    rescue("physics", game.encode(app.design.world().physics), "physics")
+fn run_view(edit editor: Editor) -> ui.Ending {
+  ui.run(
+    edit editor,
+    ui.Options { uses_mouse: false, uses_alt: false },
+    (edit draft, edit provider) => with ui.View = edit provider { draft.show() },
+  )
+}
+
+fn rescue_unsaved_work(editor: Editor) {
+  match editor {
+    :level(app) => rescue_from_level(app)
+    :game(overview) => if overview.has_unsaved_work() { rescue_physics(overview.physics) }
   }
 }
+
+fn rescue_from_level(app: App) {
+  if app.has_unsaved_level() { rescue("level", level_file.encode(app.survey()), "json") }
+  if app.has_unsaved_physics() { rescue_physics(app.design.world().physics) }
+}
+
+fn rescue_physics(physics: Physics) { rescue("physics", game.encode(physics), "physics") }
 
 fn rescue(what: Literal, text: Str, extension: Literal) {
   path = document.rescue(text, extension) catch e {
@@ -88,9 +125,17 @@ fn open_level(take path: Path) -> App {
   if beside.saved is some(saved) { App.in_game(opened, beside, saved) } else { App.new(opened) }
 }
 
+fn open(options: Options) -> Editor {
+  path = options.file.path()
+  if game.is_folder(path) { return :game(Overview.open(path)) }
+  var app = open_level(path)
+  app.propose_physics(options.applied_to(app.design.world().physics))
+  :level(app)
+}
+
 fn main() -> u8 {
   options = cli.read<Options>("jumpreach") catch e { return cli.report(e) }
-  var app = open_level(options.file.path()) catch e {
+  var editor = open(options) catch e {
     return match e {
       io.Error(problem) => io.report(1, "jumpreach: {problem}")
       level_file.Unreadable(bad) =>
@@ -99,14 +144,14 @@ fn main() -> u8 {
     }
   }
 
-  app.propose_physics(options.applied_to(app.design.world().physics))
-  ending = run_on_screen(edit app) catch e {
+  var has_appeared = false
+  ending = run_on_screen(edit editor, edit has_appeared) catch e {
     // Physics from the command line isn't work to keep, if the editor never appeared.
-    if not app.earlier.is_empty() { rescue_unsaved_work(app) }
+    if has_appeared { rescue_unsaved_work(editor) }
     return io.report(1, "jumpreach: can't use the terminal: {e}")
   }
 
   if ending is :quit { return 0 }
-  rescue_unsaved_work(app)
+  rescue_unsaved_work(editor)
   130  // as a shell reports Ctrl-C
 }

@@ -317,7 +317,7 @@ test "an option changes the game's physics, which is then unsaved work" with sce
   })
 }
 
-test "a level isn't opened if the game's physics can't be read" with scenarios {
+test "neither a level nor the folder is opened if the game's physics can't be read" with scenarios {
   with_game(() => {
     (text, reason) = each(
       (physics_text(standard).replace("40", "0"), "gravity"),
@@ -326,7 +326,7 @@ test "a level isn't opened if the game's physics can't be read" with scenarios {
     )
 
     write_file("game/game.physics", text)
-    refused = run_command("game/gap.json")
+    refused = run_command(each("game/gap.json", "game"))
     expect refused.exit_code == 1 and refused.stderr.contains("can't read game.physics")
     expect refused.stderr.contains(reason)
   })
@@ -513,5 +513,39 @@ test "in a game, unsaved edits and unsaved physics are each rescued to a file" w
     expect levels.size == Int(is_edited) and tunings.size == Int(is_tuned)
     expect levels.all(name => saved(name).world.level.picture() == bridged_gap)
     expect tunings.all(name => physics_in(name) == high_jump) and physics_in() == standard
+  })
+}
+
+// Waits for every line to be worked out, and returns the screen's lines with single spaces.
+fn table_of(editor: HostProcess) -> List<Text> {
+  expect becomes_true(5s, () => {
+    screen(editor).contains("Safe pickups") and not screen(editor).contains("not worked out")
+  })
+
+  screen(editor).lines().map(line => line.words().list().join(" "))
+}
+
+fn start_overview(options: Str = "") -> HostProcess {
+  editor = start_command("game {options}", has_terminal: true)
+  _ = table_of(editor)
+  editor
+}
+
+test "a folder opens as a list of its levels" with scenarios {
+  with_game(() => {
+    write_file("game/notes.json", "hello")
+    editor = start_overview()
+    lines = table_of(editor)
+    expect lines[..5] == [
+      "game gravity 40 speed 180 jump 500 spring 720",
+      "Every level can be finished",
+      "Level Exit in Tight jumps Safe pickups Links lost New problems",
+      "flat.json 1.2 s 0 0 of 0 0 0",
+      "gap.json 1.4 s 0 0 of 0 0 0",
+    ]
+    expect lines[5].starts_with("notes.json isn't a level: ")
+    expect lines[6] == "quarry.json 13.2 s 2 3 of 5 0 0"
+    press(editor, "jj\r", "3/4 notes.json isn't a level")
+    quit(editor)
   })
 }

@@ -5,10 +5,23 @@ import ./document { Document }
 import ./figures { Job, Report }
 import ./game { Game }
 import ./level_file
-import ./line { Contents, Line }
+import ./line { Contents, Line, Status }
 import ./physics { Physics }
 
-pub data Overview { folder: Path, game: Game, physics: Physics, lines: List<Line> }
+pub type Mode = choosing | asking(Question)
+
+pub table Question | text: Str {
+  quit             | "Quit without saving the physics? (y/n)"
+}
+
+pub data Overview {
+  folder: Path,
+  game: Game,
+  physics: Physics,
+  lines: List<Line>,
+  chosen: Size = 0,
+  mode: Mode = :choosing,
+}
 
 pub fn Overview.open(take folder: Path) -> Overview {
   opened = Game.open("{folder}/game.physics")
@@ -43,6 +56,9 @@ fn contents_of(folder: Path, name: Str) -> Contents {
   :level(opened.world)
 }
 
+pub fn Overview.statuses(self) -> List<Status> { @lines.map(line => line.status(@physics)) }
+pub fn Overview.is_working(self) -> Bool { @lines.any(line => line.status(@physics) is :pending) }
+
 // The lines that aren't worked out yet. Small levels go first, so a huge one doesn't hold them up.
 pub fn Overview.jobs(self) -> List<Job> {
   @lines
@@ -53,6 +69,11 @@ pub fn Overview.jobs(self) -> List<Job> {
 pub fn Overview.accept(edit self, take report: Report) {
   edit line = @lines.first_where(line => line.name == report.job.name) else return
   line.accept(report)
+}
+
+// The choice stops at the ends of the list.
+pub fn Overview.choose(edit self, step: Int) {
+  @chosen = (@chosen + step).clamp(0, max(@lines.size - 1, 0))
 }
 
 pub fn Overview.has_unsaved_work(self) -> Bool { @game.saved != @physics }

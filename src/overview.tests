@@ -1,6 +1,5 @@
 import system { FakeDisk }
 import ./figures { Figures, Finish }
-import ./line { Status }
 import ./physics { standard }
 import ./samples { flat, gap, heavy, high_jump, level_text, physics_text, quarry }
 
@@ -13,8 +12,6 @@ fn make_game(physics: Physics? = standard) {
   io.save("game/flat.json", level_text(flat))
   io.save("game/gap.json", level_text(gap))
 }
-
-fn Overview.statuses(self) -> List<Status> { @lines.map(line => line.status(@physics)) }
 
 fn Overview.work_out(edit self) -> List<Figures> {
   for job in @jobs() { @accept(Report.new(job)) }

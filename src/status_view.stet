@@ -4,24 +4,27 @@ import extra/tui { Run, Style }
 import ./app { App }
 import ./looks { Look }
 import ./network { Link }
-import ./physics { ticks_per_second }
+import ./physics { Physics, ticks_per_second }
 import ./playback { Playback }
 import ./survey { Survey }
 import ./tuner { Dial }
 import ./tuner_view
 
 pub fn header(app: App) {
-  dials = Dial.all.map(dial => "{dial.name} {dial.value(app.design.world().physics)}")
+  warning = app.design.change.map(change => tuner_view.headline(change.losses))
+  title(app.document.name(), app.has_unsaved_work(), app.design.world().physics, warning)
+}
+
+pub fn title(name: Str, is_unsaved: Bool, physics: Physics, warning: Text? = none) {
+  dials = Dial.all.map(dial => "{dial.name} {dial.value(physics)}")
   ui.row(gap: 2, () => {
     ui.row(width: :fit, style: looks.strong, () => {
-      ui.label(app.document.name(), width: :at_most(19))
-      if app.has_unsaved_work() { ui.label("*", width: :fit) }
+      ui.label(name, width: :at_most(19))
+      if is_unsaved { ui.label("*", width: :fit) }
     })
 
     ui.label(dials.join(" "), style: looks.faint, width: :fit)
-    if app.design.change is some(change) {
-      ui.label(tuner_view.headline(change.losses), style: looks.lost, width: :fit)
-    }
+    if warning is some(text) { ui.label(text, style: looks.lost, width: :fit) }
   })
 }
 
@@ -41,7 +44,7 @@ pub fn summary(survey: Survey) {
   ui.styled_text(runs, wraps: false)
 }
 
-fn warning_if(is_bad: Bool) -> Style {
+pub fn warning_if(is_bad: Bool) -> Style {
   if is_bad { looks.bad } else { Style {} }
 }
 

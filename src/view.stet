@@ -2,6 +2,7 @@
 // a handler.
 import tasks
 import extra/term_ui as ui
+import extra/tui { Key, Mods }
 import ./app { App }
 import ./controls
 import ./help_view
@@ -11,15 +12,18 @@ import ./physics { ticks_per_second }
 import ./status_view
 import ./tuner_view
 
-pub fn show(edit app: App) {
+pub fn on_key(press: fn(Key, Mods) -> Bool) {
   ui.intercept_keys(event => {
     :key(key, mods) = event else return false
 
     // After a signal, keys that were typed ahead are dropped, since each could take another survey.
     if not tasks.yield_now() { return true }
-    controls.press(edit app, key, mods)
+    press(key, mods)
   })
+}
 
+pub fn show(edit app: App) {
+  on_key((key, mods) => controls.press(edit app, key, mods))
   if edit app.mode is :playing(playback) and playback.is_running() {
     if ui.every("tick", 1s / ticks_per_second) { playback.seek(1) }
   }

@@ -1,0 +1,46 @@
+// What each key does in the overview.
+import extra/term_ui as ui
+import extra/tui { Key, Mods }
+import ./controls { page }
+import ./overview { Overview, Question }
+
+pub fn hint(overview: Overview) -> Str {
+  match overview.mode {
+    :choosing => "↑↓ choose  q quit"
+    :asking(_) => controls.question_hint
+  }
+}
+
+// Returns false for a key that's left to the terminal library, such as Ctrl-Z.
+pub fn press(edit overview: Overview, key: Key, mods: Mods) -> Bool {
+  if mods is not :plain | :shift { return false }
+  match overview.mode {
+    :choosing => press_choosing(edit overview, key)
+    :asking(question) => answer(edit overview, question, key is :char('y'))
+  }
+
+  true
+}
+
+fn press_choosing(edit overview: Overview, key: Key) {
+  match key {
+    :up | :char('k') => overview.choose(-1)
+    :down | :char('j') => overview.choose(1)
+    :page_up => overview.choose(-page)
+    :page_down => overview.choose(page)
+    :char('q') => if overview.has_unsaved_work() {
+      overview.mode = :asking(:quit)
+    } else {
+      ui.quit()
+    }
+    else => {}
+  }
+}
+
+fn answer(edit overview: Overview, question: Question, is_yes: Bool) {
+  overview.mode = :choosing
+  if not is_yes { return }
+  match question {
+    :quit => ui.quit()
+  }
+}

@@ -1,0 +1,114 @@
+// The table of a game's levels.
+import extra/term_ui as ui
+import extra/tui { Style }
+import ./backlog
+import ./figures { Figures }
+import ./line { Line }
+import ./looks
+import ./overview { Overview }
+import ./overview_controls
+import ./physics { Physics }
+import ./status_view
+import ./view
+
+pub fn show(edit overview: Overview) {
+  view.on_key((key, mods) => {
+    is_taken = overview_controls.press(edit overview, key, mods)
+    backlog.exchange(edit overview)
+    is_taken
+  })
+
+  if overview.is_working() and ui.every("reports", 20ms) { backlog.exchange(edit overview) }
+  status_view.title(overview.folder.display(), overview.has_unsaved_work(), overview.physics)
+  headline(overview)
+  levels_table(overview)
+  status_line(overview)
+  ui.label(overview_controls.hint(overview), style: looks.faint)
+}
+
+fn headline(overview: Overview) {
+  statuses = overview.statuses()
+  unknown = statuses.count(status => status is :pending | :stopped)
+  stuck = statuses.count(status => status is :ready(figures) and figures.finish is none)
+  text = "{stuck.with_noun("level", "levels")} can't be finished"
+  if unknown > 0 {
+    ui.label(
+      "{text} so far, with {unknown} not worked out",
+      style: status_view.warning_if(stuck > 0),
+    )
+  } else if stuck > 0 {
+    ui.label(text, style: looks.bad)
+  } else if statuses.all(status => status is :unreadable(_)) {
+    ui.label("There are no levels in this folder")
+  } else {
+    ui.label("Every level can be finished", style: looks.good)
+  }
+}
+
+table Column   | title: Str {
+  time         | "Exit in"
+  tight_jumps  | "Tight jumps"
+  safe_pickups | "Safe pickups"
+  lost_links   | "Links lost"
+  new_problems | "New problems"
+}
+
+fn Column.width(self) -> Int { max(@title.size, 9) + 1 }
+
+fn Column.cell(self, figures: Figures) -> Text {
+  match self {
+    :time => figures.finish.map(finish => status_view.seconds(finish.ticks)) else "no route"
+    :tight_jumps => figures.finish.map(finish => "{finish.tight_jumps}") else ""
+    :safe_pickups => "{figures.safe_pickups} of {figures.pickups}"
+    :lost_links => "{figures.lost_links}"
+    :new_problems => "{figures.new_problems}"
+  }
+}
+
+fn cells(cell: fn(Column) -> Text) -> Text {
+  Column.all.map(column => cell(column).pad_start(column.width())).join("")
+}
+
+fn levels_table(overview: Overview) {
+  table_row("  Level", cells(column => column.title), looks.faint)
+  ui.with_size((_, rows) => {
+    count = overview.lines.size
+    first = (overview.chosen - rows / 2).clamp(0, max(count - rows, 0))
+    for index in first..min(first + rows, count) {
+      level_row(overview.lines[index], overview.physics, index == overview.chosen)
+    }
+  })
+}
+
+fn level_row(line: Line, physics: Physics, is_chosen: Bool) {
+  status = line.status(physics)
+  has_losses = status is :ready(figures) and figures.has_losses()
+  (text, style) = match status {
+    :unreadable(reason) => (" {reason}", looks.faint)
+    :pending => (" not worked out yet", looks.faint)
+    :stopped => (" couldn't be worked out", looks.bad)
+    :ready(figures) => (
+      cells(column => column.cell(figures)),
+      if has_losses { looks.lost } else { status_view.warning_if(figures.finish is none) },
+    )
+  }
+
+  mark = if has_losses { "×" } else { " " }
+  table_row("{mark} {line.name}", text, Style { ..style, reverse: is_chosen })
+}
+
+// The name has whatever room the figures leave.
+fn table_row(name: Str, figures: Str, style: Style) {
+  ui.row(style: style, () => {
+    ui.label(name, width: :fill)
+    ui.label(figures, width: :fixed(Column.all.sum(column => column.width())))
+  })
+}
+
+// The table may cut a name or a reason short, so the chosen one is given in full.
+fn status_line(overview: Overview) {
+  if overview.mode is :asking(question) { return ui.label(question.text, style: looks.question) }
+  line = overview.lines.get(overview.chosen) else return ui.label("")
+  reason = if line.contents is :unreadable(why) { " {why}" } else { "" }
+  ui.text("{overview.chosen + 1}/{overview.lines.size} {line.name}{reason}")
+}
