@@ -12,13 +12,21 @@ import ./playback { Playback, final_hero }
 import ./survey { Survey }
 import ./tuner { Tuner }
 
-pub type Mode = editing | tuning(Tuner) | playing(Playback) | asking(Question) | reading_help
+// A level that's `closed` is ready for the overview to take back.
+pub type Mode =
+  | editing
+  | tuning(Tuner)
+  | playing(Playback)
+  | asking(Question)
+  | reading_help
+  | closed
 
 pub table Question  | text: Str {
   save_draft        | "There's no route to the exit. Save as a draft without one? (y/n)"
   overwrite         | "The file has changed since you opened it. Overwrite it? (y/n)"
   save_physics      | "You've changed the whole game's physics. Save that too? (y/n)"
   overwrite_physics | "game.physics has changed since you read it. Overwrite it? (y/n)"
+  drop_edits        | "Go back without saving this level? (y/n)"
   quit              | "Quit without saving? (y/n)"
 }
 
@@ -26,6 +34,7 @@ pub data App {
   document: Document,
   // If the level belongs to a game, the design's physics is the game's.
   game: Game? = none,
+  is_from_overview: Bool = false,
   design: Design,
   mode: Mode = :editing,
   // The versions to undo and redo, each with the nearest last.
@@ -298,6 +307,11 @@ pub fn App.has_unsaved_level(self) -> Bool {
 
 pub fn App.has_unsaved_physics(self) -> Bool {
   @game is some(game) and game.saved != @design.world().physics
+}
+
+// Unsaved physics isn't asked about, since it goes along to the overview.
+pub fn App.ask_to_go_back(edit self) {
+  @mode = if @has_unsaved_level() { :asking(:drop_edits) } else { :closed }
 }
 
 pub fn App.ask_to_save(edit self) {

@@ -16,6 +16,7 @@ pub fn hint(app: App) -> Str {
     :playing(_) => "Space pause  ←→ one tick  Esc back"
     :asking(_) => question_hint
     :reading_help => "any key to go back"
+    :closed => ""
   }
 }
 
@@ -65,6 +66,7 @@ pub fn press(edit app: App, key: Key, mods: Mods) -> Bool {
     :playing(_) => press_playing(edit app, key)
     :asking(question) => answer(edit app, question, key is :char('y'))
     :reading_help => app.mode = :editing
+    :closed => {}
   }
 
   true
@@ -78,6 +80,7 @@ fn answer(edit app: App, question: Question, is_yes: Bool) {
     :overwrite => app.save(overwrites: true)
     :save_physics => app.save_with_physics()
     :overwrite_physics => app.save_with_physics(overwrites: true)
+    :drop_edits => app.mode = :closed
     :quit => ui.quit()
   }
 }
@@ -144,6 +147,7 @@ fn press_editing(edit app: App, key: Key, mods: Mods) {
       :char('r') => app.reload_physics()
       :char('?') => app.mode = :reading_help
       :char('s') => app.ask_to_save()
+      :char('q') if app.is_from_overview => app.ask_to_go_back()
       :char('q') => if app.has_unsaved_work() { app.mode = :asking(:quit) } else { ui.quit() }
       else => {}
     }

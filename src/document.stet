@@ -34,6 +34,7 @@ pub fn Document.open(take path: Path) -> Document {
 pub fn Document.is_new(self) -> Bool { @on_disk.bytes is none }
 
 pub fn Document.name(self) -> Text { "{@path.display()}" }
+pub fn Document.name_in_folder(self) -> Text { @path.name().map(name => "{name}") else @name() }
 
 // Two people share a level, so this fails with `changed` if the other has written the file since.
 pub fn Document.save(edit self, survey: Survey) {

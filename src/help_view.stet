@@ -15,7 +15,7 @@ const keys: List<(Text, Text)> = [
   ("p", "replay that link, the route through this pickup, or the route"),
   ("g", "tune the physics, and list what the change loses"),
   ("c", "clear the last change's losses"),
-  ("s q r", "save, quit, or in a game, take up the physics in its file"),
+  ("s q r", "save, quit or go back, take up the physics in game.physics"),
 ]
 
 const marks = [

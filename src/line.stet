@@ -10,6 +10,11 @@ pub fn Line.new(take name: Text, take contents: Contents) -> Line {
   Line { name, contents, report: none }
 }
 
+// Notes what the file held when it was read again, or saved.
+pub fn Line.update(edit self, take contents: Contents) {
+  if contents != @contents { self = Line.new(@name, contents) }
+}
+
 pub type Status = unreadable(reason: Text) | pending | stopped | ready(Figures)
 
 pub fn Line.status(self, physics: Physics) -> Status {

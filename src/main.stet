@@ -91,7 +91,11 @@ fn run_view(edit editor: Editor) -> ui.Ending {
 fn rescue_unsaved_work(editor: Editor) {
   match editor {
     :level(app) => rescue_from_level(app)
-    :game(overview) => if overview.has_unsaved_work() { rescue_physics(overview.physics) }
+    :game(overview) => if overview.mode is :in_level(app) {
+      rescue_from_level(app)
+    } else if overview.has_unsaved_work() {
+      rescue_physics(overview.physics)
+    }
   }
 }
 

@@ -502,7 +502,8 @@ test "in a game, unsaved edits and unsaved physics are each rescued to a file" w
   with_game(() => {
     (is_edited, is_tuned) = (each(true, false), each(true, false))
     write_file("game/gap.json", level_text(gap, heavy))
-    editor = start("game/gap.json")
+    editor = if each(true, false) { start("game/gap.json") } else { start_overview() }
+    if screen(editor).contains("Safe pickups") { press(editor, "j\r", "ledges reached") }
     if is_edited { press(editor, bridge, "1,0 platform") }
     if is_tuned { press(editor, raise_jump, "jump 580") }
     if each(true, false) { editor.type_text("\x03") } else { editor.signal(:hup) }
@@ -547,5 +548,85 @@ test "a folder opens as a list of its levels" with scenarios {
     expect lines[6] == "quarry.json 13.2 s 2 3 of 5 0 0"
     press(editor, "jj\r", "3/4 notes.json isn't a level")
     quit(editor)
+  })
+}
+
+// Goes back to the overview with these keys, and returns its lines.
+fn go_back(editor: HostProcess, keys: Str = "q") -> List<Text> {
+  press(editor, keys, "Safe pickups")
+  table_of(editor)
+}
+
+test "a level that's saved under the game's physics has no losses, and the others keep theirs"
+    with scenarios {
+  with_game(() => {
+    heavier = Physics { ..standard, gravity: 60 }
+    write_physics(heavier)
+    editor = start_overview()
+    expect table_of(editor)[4] == "× gap.json no route 0 of 0 4 2"
+    press(editor, "j\r", "gap.json  gravity 60 speed 180 jump 500 spring 720  4 links lost")
+    expect go_back(editor)[4] == "× gap.json no route 0 of 0 4 2"
+
+    press(editor, "\r" + bridge + "s", "Saved, with a route")
+    expect go_back(editor)[4..6]
+      == ["gap.json 1.4 s 0 0 of 0 0 0", "× quarry.json no route 0 of 5 55 17"]
+    expect saved("game/gap.json").world.physics == heavier
+    expect saved("game/gap.json").route == :replays
+    quit(editor)
+  })
+}
+
+test "a change to the physics goes back to the overview, and on into the next level"
+    with scenarios {
+  with_game(() => {
+    editor = start_overview()
+    before = all_files()
+    press(editor, "jj\r" + raise_jump + "s", "the whole game's physics")
+    press(editor, "n", "start")
+    expect all_files() == before
+    lines = go_back(editor)
+    expect lines[0] == "game* gravity 40 speed 180 jump 580 spring 720"
+    expect lines[5].starts_with("× quarry.json 13.1 s 1 4 of 5 4 ")
+    press(editor, "q", "Quit without saving the physics?")
+
+    press(editor, "nk\r", "gap.json*  gravity 40 speed 180 jump 580")
+    press(editor, "sy", "Saved")
+    expect go_back(editor)[0] == "game gravity 40 speed 180 jump 580 spring 720"
+    quit(editor)
+  })
+}
+
+test "going back asks about unsaved edits, and the line is still that of the saved level"
+    with scenarios {
+  with_game(() => {
+    editor = start_overview()
+    lines = table_of(editor)
+    press(editor, "\rj0q", "Go back without saving this level?")
+    press(editor, "n", "0,0 empty")
+    expect go_back(editor, "qy") == lines
+  })
+}
+
+test "physics that's taken up in a level is the overview's too, and isn't unsaved" with scenarios {
+  with_game(() => {
+    editor = start_overview()
+    write_physics(heavy)
+    press(editor, "\rr", "Took up")
+    expect go_back(editor)[..2]
+      == ["game gravity 44 speed 180 jump 500 spring 720", "1 level can't be finished"]
+    quit(editor)
+  })
+}
+
+test "Enter opens what the file holds now, or says why it can't" with scenarios {
+  with_game(() => {
+    editor = start_overview()
+    write_file("game/flat.json", level_text(gap))
+    write_file("game/gap.json", "hello")
+    remove_file("game/quarry.json")
+    press(editor, "\r", "Exit in 1.4 s")
+    expect go_back(editor)[3] == "flat.json 1.4 s 0 0 of 0 0 0"
+    press(editor, "j\r", "2/3 gap.json isn't a level")
+    press(editor, "j\r", "3/3 quarry.json isn't there any more")
   })
 }

@@ -1,6 +1,7 @@
 // The list of a game's levels, and what the user can do to it. This module knows nothing about the
 // screen.
 import io
+import ./app { App }
 import ./document { Document }
 import ./figures { Job, Report }
 import ./game { Game }
@@ -8,7 +9,9 @@ import ./level_file
 import ./line { Contents, Line, Status }
 import ./physics { Physics }
 
-pub type Mode = choosing | asking(Question)
+// While a level is open, it has the game and its physics, and the overview's own wait to be
+// replaced.
+pub type Mode = choosing | asking(Question) | in_level(App)
 
 pub table Question | text: Str {
   quit             | "Quit without saving the physics? (y/n)"
@@ -76,4 +79,23 @@ pub fn Overview.choose(edit self, step: Int) {
   @chosen = (@chosen + step).clamp(0, max(@lines.size - 1, 0))
 }
 
-pub fn Overview.has_unsaved_work(self) -> Bool { @game.saved != @physics }
+// The file is read again, so that the designer doesn't edit what a teammate has since replaced.
+pub fn Overview.open_chosen(edit self) {
+  edit line = @lines.get(@chosen) else return
+  opened = read_level(@folder, line.name) catch e { return line.update(:unreadable(e.reason)) }
+  @mode = :in_level(App { ..App.in_game(opened, @game, @physics), is_from_overview: true })
+}
+
+// Comes back from a level, if it has been closed.
+pub fn Overview.take_back(edit self) {
+  :in_level(app) = @mode else return
+  if app.mode is not :closed { return }
+  @lines[@chosen].update(:level(app.document.world))
+  @game = app.game else panic("a level that's opened from the overview is in its game")
+  @physics = app.design.world().physics
+  @mode = :choosing
+}
+
+pub fn Overview.has_unsaved_work(self) -> Bool {
+  if @mode is :in_level(app) { app.has_unsaved_work() } else { @game.saved != @physics }
+}

@@ -6,15 +6,20 @@ import ./overview { Overview, Question }
 
 pub fn hint(overview: Overview) -> Str {
   match overview.mode {
-    :choosing => "↑↓ choose  q quit"
+    :choosing => "↑↓ choose  Enter open  q quit"
     :asking(_) => controls.question_hint
+    :in_level(app) => controls.hint(app)
   }
 }
 
 // Returns false for a key that's left to the terminal library, such as Ctrl-Z.
 pub fn press(edit overview: Overview, key: Key, mods: Mods) -> Bool {
   if mods is not :plain | :shift { return false }
-  match overview.mode {
+  match edit overview.mode {
+    :in_level(app) => {
+      _ = controls.press(edit app, key, mods)
+      overview.take_back()
+    }
     :choosing => press_choosing(edit overview, key)
     :asking(question) => answer(edit overview, question, key is :char('y'))
   }
@@ -28,6 +33,7 @@ fn press_choosing(edit overview: Overview, key: Key) {
     :down | :char('j') => overview.choose(1)
     :page_up => overview.choose(-page)
     :page_down => overview.choose(page)
+    :enter => overview.open_chosen()
     :char('q') => if overview.has_unsaved_work() {
       overview.mode = :asking(:quit)
     } else {

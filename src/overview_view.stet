@@ -18,6 +18,7 @@ pub fn show(edit overview: Overview) {
     is_taken
   })
 
+  if edit overview.mode is :in_level(app) { return view.draw(edit app) }
   if overview.is_working() and ui.every("reports", 20ms) { backlog.exchange(edit overview) }
   status_view.title(overview.folder.display(), overview.has_unsaved_work(), overview.physics)
   headline(overview)

@@ -24,6 +24,10 @@ pub fn on_key(press: fn(Key, Mods) -> Bool) {
 
 pub fn show(edit app: App) {
   on_key((key, mods) => controls.press(edit app, key, mods))
+  draw(edit app)
+}
+
+pub fn draw(edit app: App) {
   if edit app.mode is :playing(playback) and playback.is_running() {
     if ui.every("tick", 1s / ticks_per_second) { playback.seek(1) }
   }
