@@ -214,7 +214,7 @@ pub fn App.propose_physics(edit self, physics: Physics) {
 }
 
 pub fn App.choose_dial(edit self, step: Int) {
-  if edit @mode is :tuning(tuner) { tuner.choose_dial(step) }
+  if edit @mode is :tuning(tuner) { tuner.dial = tuner.dial.stepped(step) }
 }
 
 pub fn App.turn_dial(edit self, amount: Int) {
@@ -225,8 +225,8 @@ pub fn App.turn_dial(edit self, amount: Int) {
   }
 
   :tuning(tuner) = edit @mode else return
-  physics = tuner.turned(@design.world().physics, amount)
-    else return @notice.add("The {tuner.dial.name} has to be from 1 to 999.")
+  physics = tuner.dial.turned(@design.world().physics, amount)
+    else return @notice.add(tuner.dial.range_notice())
 
   tuner.finding = none
   @design = tuner.preview(physics)

@@ -97,20 +97,39 @@ fn press_playing(edit app: App, key: Key) {
   }
 }
 
-fn press_tuning(edit app: App, key: Key, mods: Mods, dial: Dial) {
+// The physics panel has the same keys in a level and in the overview.
+pub type PanelAction =
+  | choose_dial(step: Int)
+  | turn_dial(amount: Int)
+  | browse(step: Int)
+  | keep
+  | cancel
+
+pub fn panel_action(key: Key, mods: Mods, dial: Dial) -> PanelAction? {
   match key {
-    :up | :char('k') => app.choose_dial(-1)
-    :down | :char('j') => app.choose_dial(1)
-    :left | :char('h') => app.turn_dial(-dial.coarse_step)
-    :right | :char('l') => app.turn_dial(dial.coarse_step)
-    :char('-') => app.turn_dial(-1)
-    :char('+' | '=') => app.turn_dial(1)
-    :tab => app.browse_losses(if mods.has_shift { -1 } else { 1 })
-    :page_up => app.browse_losses(-page)
-    :page_down => app.browse_losses(page)
-    :enter => app.keep_tuning()
-    :escape => app.cancel_tuning()
-    else => {}
+    :up | :char('k') => :choose_dial(-1)
+    :down | :char('j') => :choose_dial(1)
+    :left | :char('h') => :turn_dial(-dial.coarse_step)
+    :right | :char('l') => :turn_dial(dial.coarse_step)
+    :char('-') => :turn_dial(-1)
+    :char('+' | '=') => :turn_dial(1)
+    :tab => :browse(if mods.has_shift { -1 } else { 1 })
+    :page_up => :browse(-page)
+    :page_down => :browse(page)
+    :enter => :keep
+    :escape => :cancel
+    else => none
+  }
+}
+
+fn press_tuning(edit app: App, key: Key, mods: Mods, dial: Dial) {
+  action = panel_action(key, mods, dial) else return
+  match action {
+    :choose_dial(step) => app.choose_dial(step)
+    :turn_dial(amount) => app.turn_dial(amount)
+    :browse(step) => app.browse_losses(step)
+    :keep => app.keep_tuning()
+    :cancel => app.cancel_tuning()
   }
 }
 

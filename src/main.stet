@@ -131,7 +131,12 @@ fn open_level(take path: Path) -> App {
 
 fn open(options: Options) -> Editor {
   path = options.file.path()
-  if game.is_folder(path) { return :game(Overview.open(path)) }
+  if game.is_folder(path) {
+    var overview = Overview.open(path)
+    overview.propose_physics(options.applied_to(overview.physics))
+    return :game(overview)
+  }
+
   var app = open_level(path)
   app.propose_physics(options.applied_to(app.design.world().physics))
   :level(app)

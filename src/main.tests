@@ -630,3 +630,14 @@ test "Enter opens what the file holds now, or says why it can't" with scenarios 
     press(editor, "j\r", "3/3 quarry.json isn't there any more")
   })
 }
+
+test "the options tune the overview, and its unsaved physics is rescued" with scenarios {
+  with_game(() => {
+    editor = start_overview("--jump 580")
+    expect screen(editor).contains("jump    580  (was 500)")
+    if each(true, false) { press(editor, "\r", "Enter open") }
+    if each(true, false) { editor.type_text("\x03") } else { editor.signal(:term) }
+    _ = editor.wait_for_exit(10s)
+    expect rescued_names().map(name => physics_in(name)) == [high_jump] and physics_in() == standard
+  })
+}

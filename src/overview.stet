@@ -8,10 +8,14 @@ import ./game { Game }
 import ./level_file
 import ./line { Contents, Line, Status }
 import ./physics { Physics }
+import ./tuner { Dial }
+
+// The physics panel, with the physics that it was opened on.
+pub data Panel { original: Physics, dial: Dial = :gravity }
 
 // While a level is open, it has the game and its physics, and the overview's own wait to be
 // replaced.
-pub type Mode = choosing | asking(Question) | in_level(App)
+pub type Mode = choosing | tuning(Panel) | asking(Question) | in_level(App)
 
 pub table Question | text: Str {
   quit             | "Quit without saving the physics? (y/n)"
@@ -24,6 +28,8 @@ pub data Overview {
   lines: List<Line>,
   chosen: Size = 0,
   mode: Mode = :choosing,
+  // What the last key had to say. The next key clears it.
+  notice: Text = "",
 }
 
 pub fn Overview.open(take folder: Path) -> Overview {
@@ -94,6 +100,19 @@ pub fn Overview.take_back(edit self) {
   @game = app.game else panic("a level that's opened from the overview is in its game")
   @physics = app.design.world().physics
   @mode = :choosing
+}
+
+pub fn Overview.start_tuning(edit self) { @mode = :tuning(Panel { original: @physics }) }
+
+// Opens the panel with its dials already turned, unless this is the physics that's in use.
+pub fn Overview.propose_physics(edit self, physics: Physics) {
+  if physics == @physics { return }
+  @start_tuning()
+  @physics = physics
+}
+
+pub fn Overview.turn_dial(edit self, dial: Dial, amount: Int) {
+  @physics = dial.turned(@physics, amount) else return @notice.add(dial.range_notice())
 }
 
 pub fn Overview.has_unsaved_work(self) -> Bool {

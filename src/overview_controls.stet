@@ -2,11 +2,12 @@
 import extra/term_ui as ui
 import extra/tui { Key, Mods }
 import ./controls { page }
-import ./overview { Overview, Question }
+import ./overview { Overview, Panel, Question }
 
 pub fn hint(overview: Overview) -> Str {
   match overview.mode {
-    :choosing => "↑↓ choose  Enter open  q quit"
+    :choosing => "↑↓ choose  Enter open  g physics  q quit"
+    :tuning(_) => "↑↓ dial  ←→ turn  -+ by one  Tab PgUp PgDn levels  Enter keep  Esc cancel"
     :asking(_) => controls.question_hint
     :in_level(app) => controls.hint(app)
   }
@@ -15,12 +16,14 @@ pub fn hint(overview: Overview) -> Str {
 // Returns false for a key that's left to the terminal library, such as Ctrl-Z.
 pub fn press(edit overview: Overview, key: Key, mods: Mods) -> Bool {
   if mods is not :plain | :shift { return false }
+  overview.notice.clear()
   match edit overview.mode {
     :in_level(app) => {
       _ = controls.press(edit app, key, mods)
       overview.take_back()
     }
     :choosing => press_choosing(edit overview, key)
+    :tuning(panel) => press_tuning(edit overview, key, mods, copy panel)
     :asking(question) => answer(edit overview, question, key is :char('y'))
   }
 
@@ -34,12 +37,24 @@ fn press_choosing(edit overview: Overview, key: Key) {
     :page_up => overview.choose(-page)
     :page_down => overview.choose(page)
     :enter => overview.open_chosen()
+    :char('g') => overview.start_tuning()
     :char('q') => if overview.has_unsaved_work() {
       overview.mode = :asking(:quit)
     } else {
       ui.quit()
     }
     else => {}
+  }
+}
+
+fn press_tuning(edit overview: Overview, key: Key, mods: Mods, panel: Panel) {
+  action = controls.panel_action(key, mods, panel.dial) else return
+  match action {
+    :choose_dial(step) => overview.mode = :tuning(Panel { ..panel, dial: panel.dial.stepped(step) })
+    :turn_dial(amount) => overview.turn_dial(panel.dial, amount)
+    :browse(step) => overview.choose(step)
+    :keep => overview.mode = :choosing
+    :cancel => (overview.physics, overview.mode) = (panel.original, :choosing)
   }
 }
 

@@ -9,6 +9,7 @@ import ./overview { Overview }
 import ./overview_controls
 import ./physics { Physics }
 import ./status_view
+import ./tuner_view
 import ./view
 
 pub fn show(edit overview: Overview) {
@@ -23,6 +24,12 @@ pub fn show(edit overview: Overview) {
   status_view.title(overview.folder.display(), overview.has_unsaved_work(), overview.physics)
   headline(overview)
   levels_table(overview)
+
+  // The panel goes below the table, which needs the whole width.
+  if overview.mode is :tuning(panel) {
+    ui.panel("Physics", () => tuner_view.dials(overview.physics, panel.original, panel.dial))
+  }
+
   status_line(overview)
   ui.label(overview_controls.hint(overview), style: looks.faint)
 }
@@ -109,6 +116,7 @@ fn table_row(name: Str, figures: Str, style: Style) {
 // The table may cut a name or a reason short, so the chosen one is given in full.
 fn status_line(overview: Overview) {
   if overview.mode is :asking(question) { return ui.label(question.text, style: looks.question) }
+  if not overview.notice.is_empty() { return ui.text(overview.notice, style: looks.strong) }
   line = overview.lines.get(overview.chosen) else return ui.label("")
   reason = if line.contents is :unreadable(why) { " {why}" } else { "" }
   ui.text("{overview.chosen + 1}/{overview.lines.size} {line.name}{reason}")

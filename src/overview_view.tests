@@ -82,3 +82,22 @@ test "a folder with no levels says so" {
   var screen = open(if each(true, false) { [] } else { [("notes", "hello")] })
   expect screen.press("jk\r").contains("There are no levels in this folder")
 }
+
+test "every line follows a dial at once, in sight of the panel, and Esc puts the physics back" {
+  var screen = open(three_levels())
+  before = screen.work_out()
+  turned = screen.press("gll")
+  expect turned.contains("gravity  44  (was 40)") and turned.count("not worked out yet") == 3
+  expect screen.work_out()
+    .contains("× quarry.json          no route                   0 of 5         16           12")
+  _ = screen.press("\x1b")
+  expect screen.work_out() == before
+}
+
+test "the panel has a level's keys, and Enter keeps the change as unsaved work" {
+  var screen = open(three_levels())
+  expect screen.press("g+j-jlkkkh\t\t\x1b[Z").contains("2/3 gap.json")
+  expect screen.press("\r").contains("game*  gravity 41 speed 179 jump 510 spring 710")
+  expect screen.press("g" + "h".repeat(21)).contains("The gravity has to be from 1 to 999.")
+  expect screen.press("\x1b").contains("gravity 41")
+}

@@ -28,18 +28,21 @@ fn Dial.set(self, edit physics: Physics, value: Rate) {
   }
 }
 
-// `finding` is the selected line in the list of losses.
-pub data Tuner { original: Design, dial: Dial = :gravity, finding: Size? = none }
-
-pub fn Tuner.choose_dial(edit self, step: Int) {
-  @dial = Dial.all[(Int(@dial) + step).floor_mod(Dial.all.size)]
+// The dial that's `step` further down the panel.
+pub fn Dial.stepped(self, step: Int) -> Dial {
+  Dial.all[(Int(self) + step).floor_mod(Dial.all.size)]
 }
 
-// The physics with the chosen dial turned, or none if that would be out of range.
-pub fn Tuner.turned(self, take physics: Physics, amount: Int) -> Physics? {
-  @dial.set(edit physics, try Rate.of(@dial.value(physics) + amount))
+// The physics with this dial turned, or none if that would be out of range.
+pub fn Dial.turned(self, take physics: Physics, amount: Int) -> Physics? {
+  @set(edit physics, try Rate.of(@value(physics) + amount))
   physics
 }
+
+pub fn Dial.range_notice(self) -> Text { "The {@name} has to be from 1 to 999." }
+
+// `finding` is the selected line in the list of losses.
+pub data Tuner { original: Design, dial: Dial = :gravity, finding: Size? = none }
 
 pub fn Tuner.preview(self, physics: Physics) -> Design {
   claim result.world() == World { ..@original.world(), physics }

@@ -4,15 +4,13 @@ import extra/tui { Style }
 import ./design { Design }
 import ./looks
 import ./losses { Finding, Losses }
+import ./physics { Physics }
 import ./tuner { Dial, Tuner }
 
 pub fn show(design: Design, tuner: Tuner) {
   ui.panel("Physics", width: :fixed(36), height: :fill, () => {
-    for dial in Dial.all {
-      is_chosen = dial == tuner.dial
-      ui.label(dial_text(design, dial), style: Style { reverse: is_chosen })
-    }
-
+    now = design.world().physics
+    dials(now, design.change?.before.world().physics else now, tuner.dial)
     ui.separator()
     if design.change is some(change) {
       losses_list(change.losses, tuner.finding)
@@ -22,12 +20,12 @@ pub fn show(design: Design, tuner: Tuner) {
   })
 }
 
-fn dial_text(design: Design, dial: Dial) -> Text {
-  now = dial.value(design.world().physics)
-  text = " {dial.name.pad_end(8)}{"{now}".pad_start(3)} "
-  change = design.change else return text
-  before = dial.value(change.before.world().physics)
-  if before == now { text } else { "{text} (was {before}) " }
+pub fn dials(now: Physics, before: Physics, chosen: Dial) {
+  for dial in Dial.all {
+    text = " {dial.name.pad_end(8)}{"{dial.value(now)}".pad_start(3)} "
+    was = if dial.value(before) == dial.value(now) { "" } else { " (was {dial.value(before)}) " }
+    ui.label(text + was, style: Style { reverse: dial == chosen })
+  }
 }
 
 fn losses_list(losses: Losses, selected: Size?) {
