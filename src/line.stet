@@ -34,3 +34,8 @@ pub fn Line.job(self, physics: Physics) -> Job? {
 pub fn Line.accept(edit self, take report: Report) {
   if @contents == :level(report.job.saved) { @report = report }
 }
+
+// Takes over the figures from an earlier reading of the file, if it held the same level.
+pub fn Line.inherit(edit self, earlier: Line) {
+  if earlier.report is some(report) { @accept(report) }
+}

@@ -641,3 +641,94 @@ test "the options tune the overview, and its unsaved physics is rescued" with sc
     expect rescued_names().map(name => physics_in(name)) == [high_jump] and physics_in() == standard
   })
 }
+
+fn level_files() -> List<List<u8>?> {
+  ["flat", "gap", "quarry"].map(name => all_files().get("game/{name}.json"))
+}
+
+test "s in the overview writes game.physics and no level" with scenarios {
+  with_game(() => {
+    before = level_files()
+    editor = start_overview("--gravity 44")
+    lines = table_of(editor)[1..6].map(line => Text() + line)
+    expect lines[0] == "1 level can't be finished"
+    expect lines[2..] == [
+      "flat.json 1.2 s 0 0 of 0 0 0",
+      "× gap.json 1.4 s 0 0 of 0 1 0",
+      "× quarry.json no route 0 of 5 16 12",
+    ]
+
+    press(editor, "\rs", "Saved game.physics")
+    quit(editor)
+    expect physics_in() == heavy and level_files() == before and all_files().size == 4
+    expect before.all(file => file is not none) and table_of(start_overview())[1..6] == lines
+  })
+}
+
+test "s asks before overwriting a teammate's physics, and Ctrl-C names the file that keeps mine"
+    with scenarios {
+  with_game(() => {
+    editor = start_overview("--jump 580")
+    press(editor, "\r", "Enter open")
+    write_physics(heavy)
+    for refusal in ["n", "s", "\r"] {
+      press(editor, "s", "Overwrite it?")
+      press(editor, refusal, "1/3 flat.json")
+      expect physics_in() == heavy
+    }
+
+    editor.type_text("\x03")
+    expect editor.wait_for_exit(1s) == 130
+    [name] = rescued_names() else panic("it should have made one file")
+    expect physics_in(name) == high_jump and editor.terminal_output().contains(name)
+  })
+}
+
+test "a yes overwrites a teammate's physics, even if I had changed nothing" with scenarios {
+  with_game(() => {
+    editor = start_overview()
+    write_physics(heavy)
+    press(editor, "s", "Overwrite it?")
+    press(editor, "y", "Saved game.physics")
+    expect physics_in() == standard
+  })
+}
+
+test "with no game.physics, the folder opens with a level's physics, which s saves" with scenarios {
+  with_game(() => {
+    remove_file("game/game.physics")
+    write_file("game/flat.json", level_text(flat, heavy))
+    editor = start_overview()
+    expect table_of(editor)[0] == "game* gravity 44 speed 180 jump 500 spring 720"
+    expect table_of(editor)[5] == "× quarry.json no route 0 of 5 16 12"
+    press(editor, "s", "Saved game.physics")
+    expect physics_in() == heavy
+    quit(editor)
+  })
+}
+
+test "r reads the folder again, and asks first if that drops my physics" with scenarios {
+  with_game(() => {
+    editor = start_overview()
+    write_physics(heavy)
+    write_file("game/cave.json", level_text(gap))
+    press(editor, "r", "Read the folder again.")
+    expect table_of(editor)[3] == "× cave.json 1.4 s 0 0 of 0 1 0"
+
+    press(editor, raise_jump + "r", "drop your change to the physics?")
+    press(editor, "n", "2/4 flat.json")
+    expect screen(editor).contains("jump 580")
+    press(editor, "ry", "game  gravity 44 speed 180 jump 500")
+  })
+}
+
+test "if game.physics is spoiled later, the overview says why and keeps my physics" with scenarios {
+  with_game(() => {
+    editor = start_overview("--jump 580")
+    write_file("game/game.physics", physics_text(standard).replace("40", "0"))
+    before = all_files()
+    press(editor, each("\rs", "\rr"), "can't read game.physics: ")
+    expect all_files() == before
+      and table_of(editor)[0].contains("game* gravity 40 speed 180 jump 580")
+  })
+}

@@ -18,6 +18,8 @@ pub data Panel { original: Physics, dial: Dial = :gravity }
 pub type Mode = choosing | tuning(Panel) | asking(Question) | in_level(App)
 
 pub table Question | text: Str {
+  overwrite        | "game.physics has changed since you read it. Overwrite it? (y/n)"
+  drop_physics     | "Read the folder again, and drop your change to the physics? (y/n)"
   quit             | "Quit without saving the physics? (y/n)"
 }
 
@@ -117,4 +119,40 @@ pub fn Overview.turn_dial(edit self, dial: Dial, amount: Int) {
 
 pub fn Overview.has_unsaved_work(self) -> Bool {
   if @mode is :in_level(app) { app.has_unsaved_work() } else { @game.saved != @physics }
+}
+
+pub fn Overview.save(edit self, overwrites: Bool = false) {
+  {
+    if overwrites { @game.overwrite(@physics) } else { @game.save(@physics) }
+  } catch e {
+    if e is io.Error { reason: :changed, .. } {
+      @mode = :asking(:overwrite)
+    } else {
+      @notice = "Not saved: {e}"
+    }
+
+    return
+  }
+
+  @notice = "Saved game.physics."
+}
+
+// Reads the folder again. The choice stays on its level, and lines that are the same keep their
+// figures.
+pub fn Overview.reload(edit self, may_drop_physics: Bool = false) {
+  var fresh = Overview.open(@folder) catch e { return @notice.add("Nothing has changed: {e}") }
+  if @has_unsaved_work() and fresh.physics != @physics and not may_drop_physics {
+    @mode = :asking(:drop_physics)
+    return
+  }
+
+  positions = Map.of_pairs(List.filled_by(fresh.lines.size, at => (fresh.lines[at].name, at)))
+  fresh.choose(@chosen)
+  for index, line in @lines {
+    position = positions.get(line.name) else continue
+    fresh.lines[position].inherit(line)
+    if index == @chosen { fresh.chosen = position }
+  }
+
+  self = Overview { ..fresh, notice: "Read the folder again." }
 }

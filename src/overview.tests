@@ -83,3 +83,30 @@ test "with no game.physics, the first readable level's is an unsaved change, or 
   overview = Overview.open("game")
   expect overview.physics == heavy and overview.has_unsaved_work()
 }
+
+test "reading again keeps the choice, and the figures of the levels that are the same" {
+  make_game()
+  var overview = Overview.open("game")
+  _ = overview.work_out()
+  overview.choose(2)
+  io.save("game/cave.json", level_text(flat))
+  io.save("game/gap.json", level_text(gap, heavy))
+  overview.reload()
+  expect overview.jobs().map(job => job.name) == ["cave.json", "gap.json"] and overview.chosen == 3
+
+  io.remove("game/quarry.json")
+  overview.reload()
+  expect overview.lines.size == 3 and overview.chosen == 2
+}
+
+test "reading again doesn't ask about unsaved physics that it would keep" {
+  make_game(none)
+  var overview = Overview.open("game")
+  overview.reload()
+  expect overview.mode is :choosing and overview.has_unsaved_work()
+
+  overview.physics = heavy
+  io.save("game/game.physics", physics_text(heavy))
+  overview.reload()
+  expect overview.mode is :choosing and not overview.has_unsaved_work()
+}

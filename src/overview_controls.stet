@@ -6,7 +6,7 @@ import ./overview { Overview, Panel, Question }
 
 pub fn hint(overview: Overview) -> Str {
   match overview.mode {
-    :choosing => "↑↓ choose  Enter open  g physics  q quit"
+    :choosing => "↑↓ choose  Enter open  g physics  s save the physics  r read again  q quit"
     :tuning(_) => "↑↓ dial  ←→ turn  -+ by one  Tab PgUp PgDn levels  Enter keep  Esc cancel"
     :asking(_) => controls.question_hint
     :in_level(app) => controls.hint(app)
@@ -38,6 +38,8 @@ fn press_choosing(edit overview: Overview, key: Key) {
     :page_down => overview.choose(page)
     :enter => overview.open_chosen()
     :char('g') => overview.start_tuning()
+    :char('s') => overview.save()
+    :char('r') => overview.reload()
     :char('q') => if overview.has_unsaved_work() {
       overview.mode = :asking(:quit)
     } else {
@@ -62,6 +64,8 @@ fn answer(edit overview: Overview, question: Question, is_yes: Bool) {
   overview.mode = :choosing
   if not is_yes { return }
   match question {
+    :overwrite => overview.save(overwrites: true)
+    :drop_physics => overview.reload(may_drop_physics: true)
     :quit => ui.quit()
   }
 }
