@@ -1,10 +1,12 @@
 import io
+import json
 import system { FakeDisk }
 import extra/tui { Frame }
 import ./backlog { Backlog, Jobs }
 import ./figures { Report }
+import ./level_file
 import ./physics { standard }
-import ./samples { flat, gap, heavy, level_text, physics_text, quarry }
+import ./samples { Sketch, Tuning, flat, gap, heavy, level_text, physics_text, quarry }
 
 with Fs, Disk, FileInfo, FileControl = FakeDisk.new(), Backlog = Jobs {}
 
@@ -100,4 +102,110 @@ test "the panel has a level's keys, and Enter keeps the change as unsaved work" 
   expect screen.press("\r").contains("game*  gravity 41 speed 179 jump 510 spring 710")
   expect screen.press("g" + "h".repeat(21)).contains("The gravity has to be from 1 to 999.")
   expect screen.press("\x1b").contains("gravity 41")
+}
+
+test "a line's figures are those on the level's own screen" (
+  sketch: Sketch,
+  saved: Tuning,
+  now: Tuning,
+) {
+  var screen = open([("a", level_text(sketch.level().picture(), saved.physics()))], now.physics())
+  _ = screen.work_out()
+  [:ready(figures)] = screen.overview.statuses() else panic("it isn't worked out")
+  text = screen.press("\r")
+  expect text.contains(" {figures.safe_pickups}/{figures.pickups} pickups safe")
+  expect if figures.finish is some(finish) {
+    tight = if finish.tight_jumps > 0 { ", {finish.tight_jumps} tight" } else { "  " }
+    text.contains("Exit in {status_view.seconds(finish.ticks)}{tight}")
+  } else {
+    not text.contains("Exit in")
+  }
+
+  :in_level(app) = screen.overview.mode else panic("it didn't open")
+  losses = app.design.change?.losses else {
+    expect not figures.has_losses()
+    return
+  }
+
+  listed = List.filled_by(losses.finding_count(), index => losses.finding(index))
+  expect figures.lost_links == listed.count(finding => finding is :lost_link(_, _))
+  expect figures.new_problems
+    == listed.count(finding => finding is not :lost_link(_, _) | :working_link(_, _))
+}
+
+// My keys come in runs, so that a short list of steps gets as far as the questions.
+const key_runs = ["\r", "q", "s", "y", "n", "sy", "r", "j", "k", "u", "g+\r", "g-\r", "lj0", "l4"]
+
+type Gravity = Int where 99 <= it <= 101
+
+type Step =
+  | keys(u8)
+  | finish_a_line
+  | they_save_physics(Gravity)
+  | they_save_level(Gravity)
+  | they_spoil_physics
+  | they_remove_physics
+
+// Most steps are mine.
+type Steps = List<(u8, u8, Step)> where it.size <= 12
+
+fn under(gravity: Gravity) -> Physics { Physics { ..standard, gravity } }
+fn on_disk(name: Str) -> List<u8>? { Fs.files.get("game/{name}") }
+
+fn saved_physics() -> Physics? {
+  json.try_decode<Physics>(try on_disk("game.physics")?.utf8())
+}
+
+fn Screen.physics(self) -> Physics {
+  if @overview.mode is :in_level(app) { app.design.world().physics } else { @overview.physics }
+}
+
+// `known` is each physics that I've had on my screen while game.physics held it.
+fn Screen.press_and_check(edit self, key: Char, edit known: Set<Physics>) {
+  (before, was_in_level) = (@press(""), @overview.mode is :in_level(_))
+  (physics_file, physics, level_files) =
+    (on_disk("game.physics"), saved_physics(), ["a.json", "b.json"].map(name => on_disk(name)))
+  mine = @physics()
+  _ = @press("{key}")
+
+  for index, name in ["a.json", "b.json"] {
+    if on_disk(name) == level_files[index] { continue }
+    written = level_file.decode(on_disk(name) else panic("it has gone"))
+    expect was_in_level and written.world.physics == saved_physics()
+  }
+
+  if on_disk("game.physics") != physics_file {
+    expect saved_physics() == mine and (physics_file is none or physics is not none)
+    expect key == if was_in_level or before.contains("(y/n)") { 'y' } else { 's' }
+    is_agreed = before.contains("game.physics has changed since you read it")
+    expect if physics is some(theirs) {
+      known.has(theirs) or theirs == mine or is_agreed
+    } else {
+      true
+    }
+  }
+
+  if saved_physics() == @physics() { known.add(@physics()) }
+}
+
+test "whatever we both do, levels are saved under the game's physics, and theirs isn't lost" (
+  steps: Steps,
+) {
+  ledge: List<Text> = ["S..E", "####"]
+  var screen = open([("a", level_text(ledge)), ("b", level_text(ledge))], under(100))
+  var known = Set.of([under(100)])
+  for (first, second, step) in steps {
+    for each_step in [Step.keys(first), :keys(second), step] {
+      match each_step {
+        :keys(choice) => for key in key_runs[choice % key_runs.size].chars {
+          screen.press_and_check(key, edit known)
+        }
+        :finish_a_line => _ = screen.work_out(1)
+        :they_save_physics(gravity) => io.save("game/game.physics", physics_text(under(gravity)))
+        :they_save_level(gravity) => io.save("game/a.json", level_text(ledge, under(gravity)))
+        :they_spoil_physics => io.save("game/game.physics", "hello")
+        :they_remove_physics => io.remove("game/game.physics")
+      }
+    }
+  }
 }

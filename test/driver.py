@@ -4,6 +4,7 @@ import json
 import os
 import pty
 import random
+import re
 import select
 import struct
 import subprocess
@@ -27,16 +28,19 @@ def scattered_level(seed, width, height):
     return ["".join(line) for line in grid]
 
 
-class Editor:
-    """Has a level open, as level.json in `folder`, for the length of a `with` block."""
+def write_json(path, value):
+    with open(path, "w") as file:
+        json.dump(value, file)
 
-    def __init__(self, rows, physics, folder="."):
-        with open(f"{folder}/level.json", "w") as file:
-            json.dump({"physics": physics, "rows": rows}, file)
+
+class Program:
+    """Runs in `folder` with these arguments, for the length of a `with` block."""
+
+    def __init__(self, arguments, folder="."):
         keyboard, terminal = pty.openpty()
         fcntl.ioctl(terminal, termios.TIOCSWINSZ, struct.pack("4H", 24, 80, 0, 0))
         self.process = subprocess.Popen(
-            [os.environ["PROGRAM"], "level.json"],
+            [os.environ["PROGRAM"], *arguments],
             stdin=terminal,
             stdout=terminal,
             cwd=folder,
@@ -68,8 +72,27 @@ class Editor:
             assert output, f"the editor ended before it showed {text}"
             screen += output
 
+    def wait_for_screen(self, text):
+        """Only changes are drawn, so this asks for the whole screen, by Ctrl-L, until it has `text`."""
+        began, screen = time.monotonic(), b""
+
+        # A space may be drawn by moving the cursor.
+        while text not in re.sub(rb"(\x1b\[[\d;]*[Hm]| )+", b" ", screen):
+            assert time.monotonic() - began < 20, f"the editor doesn't show {text}"
+            time.sleep(0.05)
+            self.keyboard.write(b"\x0c")
+            screen += self.read()
+
     def wait_for_exit(self):
         began = time.monotonic()
         while not self.keyboard.closed and self.read():
             assert time.monotonic() - began < 120, "the editor doesn't end"
         return self.process.wait(120)
+
+
+class Editor(Program):
+    """Has a level open, as level.json in `folder`."""
+
+    def __init__(self, rows, physics, folder="."):
+        write_json(f"{folder}/level.json", {"physics": physics, "rows": rows})
+        super().__init__(["level.json"], folder)
