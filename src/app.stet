@@ -59,6 +59,16 @@ pub fn App.new(take document: Document) -> App {
 
 // `physics` is the game's, with any change that hasn't been saved.
 pub fn App.in_game(take document: Document, take game: Game, physics: Physics) -> App {
+  claim result.design.world() == World { level: (old document).world.level, physics }
+  claim if (old document).is_new() {
+    baseline(result.design) is none
+  } else {
+    identical(result.design, Design.in_game((old document).world.value, physics))
+  }
+
+  // Opening it is neither unsaved work nor a step to undo.
+  claim not result.has_unsaved_level() and result.earlier.is_empty()
+
   design = if document.is_new() {
     Design.new(World { level: document.world.level, physics })
   } else {
@@ -289,6 +299,11 @@ pub fn App.reload_physics(edit self) {
 }
 
 fn App.take_up(edit self, take latest: Game) {
+  claim @level() == (old self).level()
+  claim if @design.world().physics != (old @design).world().physics {
+    baseline(@design) == (old @design).world().physics
+  }
+
   if latest.saved is some(physics) and physics != @design.world().physics {
     @remember(@design.recipe())
     @design = @design.with_physics(physics)

@@ -4,6 +4,7 @@ import extra/tui { Key, Mods }
 import ./app { App, Question }
 import ./design { baseline }
 import ./document { Document }
+import ./game { Game }
 import ./level { Tile }
 import ./tuner { Dial }
 
@@ -26,7 +27,7 @@ pub const page = 10
 // How many tiles the cursor moves while Shift is held.
 const stride = 5
 
-spec fn agrees_to(app: App, question: Question, key: Key) -> Bool {
+pub spec fn agrees_to(app: App, question: Question, key: Key) -> Bool {
   app.mode is :asking(asked) and asked == question and key is :char('y')
 }
 
@@ -37,7 +38,27 @@ pub fn press(edit app: App, key: Key, mods: Mods) -> Bool {
     agrees_to(old app, :quit, key) or not (old app).has_unsaved_work()
   }
 
+  claim if app.mode is :closed and old app.mode is not :closed {
+    agrees_to(old app, :drop_edits, key) or not (old app).has_unsaved_level()
+  }
+
   claim before Document.overwrite(_, _) { agrees_to(old app, :overwrite, key) }
+  claim before Game.overwrite(_, _) { agrees_to(old app, :overwrite_physics, key) }
+
+  // The game's physics is only saved after a yes, and it's the physics on the screen.
+  claim before Game.save(_, physics) {
+    physics == (old app).design.world().physics
+      and (agrees_to(old app, :save_physics, key) or agrees_to(old app, :overwrite_physics, key))
+  }
+
+  // **A level in a game is only saved under the physics that this key has just read from its
+  // file.**
+  claim before Document.save(_, survey) {
+    old app.game is none
+      or (last Game.open returned latest and latest.saved == survey.world().physics)
+  }
+
+  claim (app.game is none) == (old app.game is none)
 
   // What's saved is the level on the screen, and it lacks a route only after a yes.
   claim before Document.save(_, survey) {
@@ -73,6 +94,12 @@ pub fn press(edit app: App, key: Key, mods: Mods) -> Bool {
 }
 
 fn answer(edit app: App, question: Question, is_yes: Bool) {
+  claim (app.game is none) == (old app.game is none)
+  claim if app.mode is :closed { question is :drop_edits and is_yes }
+  claim if app.design.world().physics != (old app).design.world().physics {
+    baseline(app.design) == (old app).design.world().physics
+  }
+
   app.mode = :editing
   if not is_yes { return }
   match question {
@@ -123,6 +150,8 @@ pub fn panel_action(key: Key, mods: Mods, dial: Dial) -> PanelAction? {
 }
 
 fn press_tuning(edit app: App, key: Key, mods: Mods, dial: Dial) {
+  claim if app.mode is :closed { old app.mode is :closed }
+
   action = panel_action(key, mods, dial) else return
   match action {
     :choose_dial(step) => app.choose_dial(step)
@@ -134,6 +163,8 @@ fn press_tuning(edit app: App, key: Key, mods: Mods, dial: Dial) {
 }
 
 fn press_editing(edit app: App, key: Key, mods: Mods) {
+  claim (app.game is none) == (old app.game is none)
+  claim if app.mode is :closed { old app.mode is :closed or not (old app).has_unsaved_level() }
   claim if app.design.world().physics != (old app).design.world().physics {
     baseline(app.design) == (old app).design.world().physics
   }

@@ -23,6 +23,9 @@ pub fn Design.new(take world: World) -> Design {
 
 // A saved level under the game's physics, with what it has lost since it was saved.
 pub fn Design.in_game(saved: World, physics: Physics) -> Design {
+  claim result.survey.network.world == World { level: saved.level, physics }
+  claim baseline(result) == if physics == saved.physics { none } else { some(saved.physics) }
+
   design = Design.new(saved)
   if physics == saved.physics { design } else { design.with_physics(physics) }
 }

@@ -14,6 +14,17 @@ pub data Figures {
 }
 
 pub fn Figures.of(design: Design) -> Figures {
+  claim (result.finish is not none) == design.survey.reaches_exit()
+
+  // A line without losses hides none.
+  claim if not result.has_losses() and design.change is some(change) {
+    change.losses.lost.links.is_empty()
+      and not change.losses.is_exit_lost
+      and change.losses.out_of_reach.is_empty()
+      and change.losses.new_pits.is_empty()
+      and change.losses.pickups.is_empty()
+  }
+
   pickups = design.world().level.pickups()
   Figures {
     finish: design.survey.route().map(route => {
@@ -34,9 +45,14 @@ pub data Job { name: Text, saved: Frozen<World>, physics: Physics }
 // Figures stay with the job that they answer, so they can't be shown for another level or physics.
 // There are none if the work was stopped, as by a lack of memory.
 pub type Report { pub readonly job: Job, pub readonly figures: Figures? }
+  claim if @figures is some(figures) { figures == figures_for(@job.saved.value, @job.physics) }
+
+pub fn figures_for(saved: World, physics: Physics) -> Figures {
+  Figures.of(Design.in_game(saved, physics))
+}
 
 pub fn Report.new(take job: Job) -> Report {
-  Report { figures: Figures.of(Design.in_game(job.saved.value, job.physics)), job }
+  Report { figures: figures_for(job.saved.value, job.physics), job }
 }
 
 pub fn Report.stopped(take job: Job) -> Report { Report { job, figures: none } }

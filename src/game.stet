@@ -31,6 +31,21 @@ pub fn Game.latest(self) -> Game { Game.open(@path) }
 
 // Fails with `changed` if that would lose physics that a teammate has saved since it was read.
 pub fn Game.save(edit self, physics: Physics) {
+  claim never uses files except [read, Snapshot.replace_if_unchanged]
+  claim before Snapshot.replace_if_unchanged(seen, _, bytes, _) {
+    last read returned found
+      and seen == found.0
+      and (found.1 == old @saved or found.1 == physics)
+      and bytes == encode(physics).bytes
+  }
+
+  // The physics only counts as saved once it's in the file.
+  claim if succeeds {
+    Snapshot.replace_if_unchanged returned _ and @saved == physics
+  }
+
+  claim if fails { @saved == old @saved }
+
   (on_disk, held) = read(@path)
   if held != @saved and held != physics { fail io.error(@path, :changed) }
   on_disk.replace_if_unchanged(@path, encode(physics))

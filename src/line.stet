@@ -1,10 +1,11 @@
 // One file in the overview.
-import ./figures { Figures, Job, Report }
+import ./figures { Figures, Job, Report, figures_for }
 import ./physics { Physics, World }
 
 pub type Contents = level(Frozen<World>) | unreadable(reason: Text)
 
 pub type Line { pub readonly name: Text, pub readonly contents: Contents, report: Report? }
+  claim if @report is some(report) { @contents == :level(report.job.saved) }
 
 pub fn Line.new(take name: Text, take contents: Contents) -> Line {
   Line { name, contents, report: none }
@@ -18,6 +19,11 @@ pub fn Line.update(edit self, take contents: Contents) {
 pub type Status = unreadable(reason: Text) | pending | stopped | ready(Figures)
 
 pub fn Line.status(self, physics: Physics) -> Status {
+  // **No figure is out of date.**
+  claim if result is :ready(figures) {
+    @contents is :level(saved) and figures == figures_for(saved.value, physics)
+  }
+
   if @contents is :unreadable(reason) { return :unreadable(reason) }
   report = @report else return :pending
   if report.job.physics != physics { return :pending }

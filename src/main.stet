@@ -25,6 +25,7 @@ import ./view
 // Only a key can quit or overwrite, and any other write leaves alone what someone else has saved.
 claim never uses ui.quit except [controls.press, overview_controls.press]
 claim never uses Document.overwrite except [controls.press]
+claim never uses Document.save except [controls.press]
 claim never uses Game.overwrite except [controls.press, overview_controls.press]
 
 claim never uses files except [

@@ -96,6 +96,13 @@ pub fn Overview.open_chosen(edit self) {
 
 // Comes back from a level, if it has been closed.
 pub fn Overview.take_back(edit self) {
+  claim @shown_physics() == (old self).shown_physics()
+  claim if old @mode is :in_level(app) and @mode is not :in_level(_) {
+    app.mode is :closed
+      and @lines[@chosen].contents == :level(app.document.world)
+      and @has_unsaved_work() == app.has_unsaved_physics()
+  }
+
   :in_level(app) = @mode else return
   if app.mode is not :closed { return }
   @lines[@chosen].update(:level(app.document.world))
@@ -115,6 +122,10 @@ pub fn Overview.propose_physics(edit self, physics: Physics) {
 
 pub fn Overview.turn_dial(edit self, dial: Dial, amount: Int) {
   @physics = dial.turned(@physics, amount) else return @notice.add(dial.range_notice())
+}
+
+pub fn Overview.shown_physics(self) -> Physics {
+  if @mode is :in_level(app) { app.design.world().physics } else { @physics }
 }
 
 pub fn Overview.has_unsaved_work(self) -> Bool {

@@ -2,6 +2,8 @@
 import extra/term_ui as ui
 import extra/tui { Key, Mods }
 import ./controls { page }
+import ./document { Document }
+import ./game { Game }
 import ./overview { Overview, Panel, Question }
 
 pub fn hint(overview: Overview) -> Str {
@@ -13,8 +15,32 @@ pub fn hint(overview: Overview) -> Str {
   }
 }
 
+spec fn agrees_to(overview: Overview, question: Question, key: Key) -> Bool {
+  overview.mode is :asking(asked) and asked == question and key is :char('y')
+}
+
 // Returns false for a key that's left to the terminal library, such as Ctrl-Z.
 pub fn press(edit overview: Overview, key: Key, mods: Mods) -> Bool {
+  // **Nobody's work is lost without a yes.** A level's keys have claims of their own.
+  claim before ui.quit() {
+    old overview.mode is :in_level(_)
+      or agrees_to(old overview, :quit, key)
+      or not (old overview).has_unsaved_work()
+  }
+
+  claim before Game.overwrite(_, _) {
+    old overview.mode is :in_level(_) or agrees_to(old overview, :overwrite, key)
+  }
+
+  // Outside the panel, unsaved physics stays on the screen, even as a level is opened.
+  claim if old overview.mode is :choosing | :asking(_) and (old overview).has_unsaved_work() {
+    overview.shown_physics() == old overview.physics or agrees_to(old overview, :drop_physics, key)
+  }
+
+  // **Saving in the overview never touches a level.**
+  claim if old overview.mode is not :in_level(_) { Document.save never called }
+  claim before Game.save(_, physics) { physics == (old overview).shown_physics() }
+
   if mods is not :plain | :shift { return false }
   overview.notice.clear()
   match edit overview.mode {

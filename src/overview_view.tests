@@ -156,16 +156,12 @@ fn saved_physics() -> Physics? {
   json.try_decode<Physics>(try on_disk("game.physics")?.utf8())
 }
 
-fn Screen.physics(self) -> Physics {
-  if @overview.mode is :in_level(app) { app.design.world().physics } else { @overview.physics }
-}
-
 // `known` is each physics that I've had on my screen while game.physics held it.
 fn Screen.press_and_check(edit self, key: Char, edit known: Set<Physics>) {
   (before, was_in_level) = (@press(""), @overview.mode is :in_level(_))
   (physics_file, physics, level_files) =
     (on_disk("game.physics"), saved_physics(), ["a.json", "b.json"].map(name => on_disk(name)))
-  mine = @physics()
+  mine = @overview.shown_physics()
   _ = @press("{key}")
 
   for index, name in ["a.json", "b.json"] {
@@ -185,7 +181,7 @@ fn Screen.press_and_check(edit self, key: Char, edit known: Set<Physics>) {
     }
   }
 
-  if saved_physics() == @physics() { known.add(@physics()) }
+  if saved_physics() == @overview.shown_physics() { known.add(@overview.shown_physics()) }
 }
 
 test "whatever we both do, levels are saved under the game's physics, and theirs isn't lost" (
