@@ -288,7 +288,7 @@ pub fn App.dismiss_losses(edit self) {
 // Takes up the physics that the game's file holds now, and keeps the level's edits.
 pub fn App.reload_physics(edit self) {
   game = @game else return
-  latest = game.latest() catch e { return @notice.add("Nothing has changed: {e}") }
+  latest = game.latest() catch e { return @notice.add("Not reloaded: {e}") }
   @notice = match latest.saved {
     none => "There's no game.physics, so this physics is unsaved."
     some(physics) if physics == @design.world().physics => "game.physics holds this physics."

@@ -151,7 +151,7 @@ pub fn Overview.save(edit self, overwrites: Bool = false) {
 // Reads the folder again. The choice stays on its level, and lines that are the same keep their
 // figures.
 pub fn Overview.reload(edit self, may_drop_physics: Bool = false) {
-  var fresh = Overview.open(@folder) catch e { return @notice.add("Nothing has changed: {e}") }
+  var fresh = Overview.open(@folder) catch e { return @notice.add("Not reloaded: {e}") }
   if @has_unsaved_work() and fresh.physics != @physics and not may_drop_physics {
     @mode = :asking(:drop_physics)
     return
