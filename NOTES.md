@@ -82,10 +82,14 @@
 - The overview is in the order of the names' bytes, so capitals come first. A folder whose name ends
   in .json isn't listed. A level has losses if a link is lost or there's a new problem.
 - The headline leaves out files that aren't levels, and says how many lines aren't worked out yet.
+- Lines are worked out one at a time, the smallest levels first. One that runs out of memory says
+  that it couldn't be worked out, and isn't tried again until its level or the physics changes.
+- In a folder that's opened as a game, a symbolic link that leads out of it can't be read.
 - Enter reads the level's file again, but not game.physics. If the file has gone or is no longer a
   level, its line says why and nothing opens.
-- The overview has no undo. Its `r` asks only if the physics is unsaved and reading would change it.
-  In a level `r` never asks, since it can be undone.
+- In the overview's panel, Tab and the page keys go through the levels. The overview has no undo.
+- In the overview, `r` asks only if the physics is unsaved and reading would change it. In a level it
+  never asks, since it can be undone.
 - The `*` after a name marks unsaved work of either kind. The physics is unsaved if it isn't what
   game.physics held when I last read or saved it.
 - game.physics has only changed if its values have. Saving it asks first if it now holds neither what

@@ -8,6 +8,7 @@ colors what can be reached, and lists what a change in the physics takes away.
     tmp/main levels/quarry.json                 # the sample level
     tmp/main levels/quarry.json --gravity 44    # what would more gravity lose?
     tmp/main mine.json                          # a new level
+    tmp/main levels                             # a whole game
 
 It needs a UTF-8 terminal, and 80 by 24 is enough. `--speed`, `--jump` and `--spring` work like
 `--gravity`.
@@ -23,6 +24,7 @@ It needs a UTF-8 terminal, and 80 by 24 is enough. `--speed`, `--jump` and `--sp
 | `p` | Replay that link, the route through the pickup at the cursor, or the route to the exit |
 | `g` | Tune the physics. Tab goes through the losses, Enter keeps the change and Esc drops it |
 | `c` | Clear the last change's losses |
+| `r` | In a game, take up the physics that `game.physics` holds now |
 | `u` `U` `s` `q` `?` | Undo, redo, save, quit, help |
 
 | On the map | Means |
@@ -41,6 +43,35 @@ are listed last, faintly.
 
 The whole level is surveyed again at each edit. That takes about 0.06 s for 200 by 30 tiles and 2 s
 for 1,000 by 200, and twice that while a change's losses are shown.
+
+## A game
+A game is a folder. Its levels are the `.json` files directly in it, and its one physics is in
+`game.physics`, which holds the same object as a level's `physics`. Given a folder, the editor shows
+an overview:
+
+    levels*  gravity 44 speed 180 jump 500 spring 720
+    1 level can't be finished
+      Level                 Exit in Tight jumps Safe pickups Links lost New problems
+      flat.json               1.2 s           0       0 of 0          0            0
+    × quarry.json          no route                   0 of 5         16           12
+
+Losses are measured from the physics that each level was last saved under, and `×` marks a level that
+has some. The lines are worked out on another thread, so no key waits for them.
+
+| Key | What it does in the overview |
+|-|-|
+| Up, down, Page Up, Page Down | Choose a level |
+| Enter | Open it. `q` comes back, with any change to the physics |
+| `g` | Tune the physics, as the options do. Every line follows |
+| `s` | Write `game.physics`, and nothing else |
+| `r` `q` | Read the folder again, quit |
+
+With no `game.physics`, the first readable level gives the physics, and `s` makes the file.
+
+A level that's opened by name is in the game if `game.physics` is beside it. A level in a game opens
+under the game's physics, with its losses, and is only saved under what `game.physics` holds. So `s`
+first asks to save your change to the physics, if you have one. Otherwise, if a teammate has changed
+it, `s` takes that up and writes nothing, and the next `s` saves.
 
 ## The file and the physics
 A level is JSON with `physics`, `rows` and `route`. In the rows, `#` is a platform, `=` a spring, `^`
@@ -86,7 +117,7 @@ Each line says where its proof stops. All of them take the editor's own physics 
   reach, the new pits, the pickups that are no longer safe and a lost exit are exactly those whose
   grade has changed that way. That no link is repeated within its group, grading a ledge, and making
   the panel's lines and the headline, are only tested.
-- **What they're compared with.** Outside the panel, a key that changes the physics compares with the
+- **What they're compared with.** In a level, outside the panel, a key that changes the physics compares with the
   physics just before it. In the panel, it compares with the physics that the panel was opened on,
   unless it goes back to that. An edit keeps the comparison. Undo and redo bring back exactly the
   level and the physics that were stored, and if they leave the physics alone, the stored comparison
@@ -94,12 +125,23 @@ Each line says where its proof stops. All of them take the editor's own physics 
 - **Walls.** The start and every standing spot are in the open, and so is the beginning of every run
   that's drawn or replayed. From there the hero never enters or crosses a platform, a spring or a
   wall, whatever is pressed.
-- **Your work.** A key quits only if nothing is unsaved, or if it's a `y` to that question. Only a
-  `y` to the question about overwriting skips the check for a teammate's changes. The only other
-  writes are a save that makes that check, and a new file for rescued work. A key saves the level
-  that's being edited, and saves one with no route only if it's a `y` about a draft or about
-  overwriting. Telling whether there's unsaved work, keeping track of what the file held, and
-  rescuing it are only tested.
+- **Your work.** A key quits only if nothing is unsaved, or if it's a `y` to that question, and the
+  same goes for closing a level with unsaved edits. Only a `y` to the question about overwriting a
+  level, or `game.physics`, skips the check for a teammate's changes to it. The only other writes are
+  a save that makes that check, and a new file for rescued work. A key saves the level that's being
+  edited, and saves one with no route only if it's a `y` about a draft or about overwriting. Unsaved
+  physics goes into a level and comes back, and outside the panel, the overview drops it only after
+  a `y`. Telling whether there's unsaved work, keeping track of what the files held, and rescuing it
+  are only tested.
+- **A game's physics.** A level in a game is only saved if the same key has just read `game.physics`
+  and found the level's physics there. In a level, only a `y` saves the game's physics. What's saved
+  is the physics on the screen, and no key in the overview saves a level. Which levels are in a game,
+  the files' paths and the text of `game.physics` are only tested.
+- **The overview.** A line has figures only for the level that it holds and the physics that's asked
+  for. They come from the same comparison that the level opens with, from its saved physics to the
+  game's. A line has no route exactly if the editor finds none, and one without losses hides none.
+  Counting the figures, drawing them under the physics on the screen, and that a line holds the level
+  as last read are only tested.
 
 ## What's checked at run time
 Each save is checked as it's made, by reading its text back and replaying its route.
@@ -112,6 +154,7 @@ Besides what's named above:
   each move takes.
 - Timing windows, and which ledges are reachable, tight or pits, against plain searches.
 - Undo, the physics panel and saving, against a plain model.
+- Two people in one game, by generated steps. That no key waits for a line, by test/game.py.
 - What's drawn, the other keys, and files after a full disk, a kill or a power loss.
 - That work is rescued when a busy editor is stopped, by test/stop.py.
 
