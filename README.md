@@ -55,8 +55,8 @@ an overview:
       flat.json               1.2 s           0       0 of 0          0            0
     × quarry.json          no route                   0 of 5         16           12
 
-Losses are measured from the physics that each level was last saved under, and `×` marks a level that
-has some. The lines are worked out on another thread, so no key waits for them.
+Losses are measured from the physics that each level was last saved under, and `×` marks a level
+that has some. The lines are worked out on another thread, so no key waits for them.
 
 | Key | What it does in the overview |
 |-|-|
@@ -117,11 +117,11 @@ Each line says where its proof stops. All of them take the editor's own physics 
   reach, the new pits, the pickups that are no longer safe and a lost exit are exactly those whose
   grade has changed that way. That no link is repeated within its group, grading a ledge, and making
   the panel's lines and the headline, are only tested.
-- **What they're compared with.** In a level, outside the panel, a key that changes the physics compares with the
-  physics just before it. In the panel, it compares with the physics that the panel was opened on,
-  unless it goes back to that. An edit keeps the comparison. Undo and redo bring back exactly the
-  level and the physics that were stored, and if they leave the physics alone, the stored comparison
-  too. That each step is stored for undo is only tested.
+- **What they're compared with.** In a level, outside the panel, a key that changes the physics
+  compares with the physics just before it. In the panel, it compares with the physics that the
+  panel was opened on, unless it goes back to that. An edit keeps the comparison. Undo and redo
+  bring back exactly the level and the physics that were stored, and if they leave the physics
+  alone, the stored comparison too. That each step is stored for undo is only tested.
 - **Walls.** The start and every standing spot are in the open, and so is the beginning of every run
   that's drawn or replayed. From there the hero never enters or crosses a platform, a spring or a
   wall, whatever is pressed.

@@ -13,8 +13,8 @@ import ./tuner { Dial }
 // The physics panel, with the physics that it was opened on.
 pub data Panel { original: Physics, dial: Dial = :gravity }
 
-// While a level is open, it has the game and its physics, and the overview's own wait to be
-// replaced.
+// While a level is open, the game and the physics that count are its own. They're copied back as it
+// closes.
 pub type Mode = choosing | tuning(Panel) | asking(Question) | in_level(App)
 
 pub table Question | text: Str {

@@ -73,7 +73,7 @@ class Program:
             screen += output
 
     def wait_for_screen(self, text):
-        """Only changes are drawn, so this asks for the whole screen, by Ctrl-L, until it has `text`."""
+        """Only changes are drawn, so this asks for the whole screen by Ctrl-L until it has `text`."""
         began, screen = time.monotonic(), b""
 
         # A space may be drawn by moving the cursor.
