@@ -119,9 +119,9 @@ fn rescue(what: Literal, text: Str, extension: Literal) {
 // The limits in package.stet allow this one file because its path is read inside `settings.load`.
 fn physics_path_beside_level() -> Path {
   settings.load(() => {
-    options = cli.given<Options>() catch _ { panic("the command line has been read once already") }
-    Path.read("{options.file.setting().parent_folder().path_text()}/game.physics")
-  }) else panic("an argument's folder is a path")
+    folder = cli.given<Options>().file.setting().parent_folder()
+    Path.read("{folder.path_text()}/game.physics")
+  }) else fail game.Unreadable { reason: "its path isn't valid" }
 }
 
 fn open_level(take path: Path) -> App {
@@ -147,6 +147,7 @@ fn main() -> u8 {
   options = cli.read<Options>("jumpreach") catch e { return cli.report(e) }
   var editor = open(options) catch e {
     return match e {
+      cli.Error(problem) => cli.report(problem)
       io.Error(problem) => io.report(1, "jumpreach: {problem}")
       level_file.Unreadable(bad) =>
         io.report(1, "jumpreach: {options.file} isn't a level: {bad.reason}")
