@@ -1,11 +1,9 @@
 # Notes
 
 ## Open questions
-- **Should a yes to saving the physics wait for the level's own questions?** Here it writes
-  game.physics at once. So a no to the draft or to overwriting the level, which come next, leaves the
-  physics saved and the level not.
-- **Should a level join a game that's made while it's open?** Here that's settled as it opens. So one
-  that was opened with no game.physics beside it is still saved under its own physics.
+- **Should a teammate's new physics replace physics that's marked as unsaved?** Here it doesn't, by
+  rule 6: mine stays, and the status line says that game.physics has changed. That goes even for
+  physics that I haven't tuned, and that came from the first level because there was no game.physics.
 
 ## Rules that must always hold
 1. Every jump that's shown as possible really works: its buttons, replayed under the same physics,
@@ -24,6 +22,9 @@
    the physics on the screen.
 9. A level in a game is only saved under the physics that game.physics holds, and saving in the
    overview never touches a level.
+10. Following the folder writes no file.
+11. A line whose level and physics haven't changed keeps its figures, and isn't worked out again.
+12. Watching a folder in which nothing changes doesn't hold up my keys.
 
 ## Other rules
 - The moves, to each side, are a walk, a drop, a jump, a leap from the edge, a short hop, a climb
@@ -85,15 +86,17 @@
 - Lines are worked out one at a time, the smallest levels first. One that runs out of memory says
   that it couldn't be worked out, and isn't tried again until its level or the physics changes.
 - In a folder that's opened as a game, a symbolic link that leads out of it can't be read.
-- Enter reads the level's file again, but not game.physics. If the file has gone or is no longer a
-  level, its line says why and nothing opens.
+- Enter reads the level's file again, but not game.physics. If the file has just gone or is no longer
+  a level, its line says why and nothing opens.
+- Whether a level is in a game is decided as it opens.
 - In the overview's panel, Tab and the page keys go through the levels. The overview has no undo.
 - In the overview, `r` asks only if the physics is unsaved and reading would change it. In a level it
   never asks, since it can be undone.
 - The `*` after a name marks unsaved work of either kind. The physics is unsaved if it isn't what
-  game.physics held when I last read or saved it.
+  game.physics held when I last took it up or saved it.
 - game.physics has only changed if its values have. Saving it asks first if it now holds neither what
   I read nor what I'm saving, even if I've changed nothing, and even if it has been removed.
+- A yes to saving the physics writes it at once, even if the level then isn't saved.
 - game.physics is read again just before a level is written, so also after a yes to a question.
 - If game.physics has been removed, `r` or `s` in a level says so and writes nothing. The physics on
   the screen stays, as an unsaved change.
@@ -101,3 +104,17 @@
   makes it unreadable.
 - Unsaved physics is rescued to a .physics file of its own. The level is rescued only if it has
   unsaved edits.
+
+### Following the folder
+- The overview takes in what's saved in the folder within two seconds, and never asks a question.
+- New physics waits while mine is unsaved, a dial in the panel is turned, or a question is on the
+  screen. Meanwhile the levels are followed, and `s` still asks before overwriting it. It's taken up
+  as soon as nothing of mine is in its way, or if it's the same as mine.
+- The choice stays on its level. If that has gone, it keeps its place, or goes to the last line.
+- The status line names or counts the files that have changed since my last key, each once. A key
+  that answers a question leaves them, since the question hid them. My own saves don't count.
+- A level has only changed if its rows or its physics have, or the reason that it isn't a level.
+- For as long as game.physics is gone, can't be read or is waiting, the status line says so, even
+  after a key. Losing the file doesn't make the physics on the screen unsaved.
+- If the folder can't be listed, the lines stay, and the status line says why.
+- An open level doesn't follow the folder. The overview catches up when it comes back.
