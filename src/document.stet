@@ -5,6 +5,7 @@ import ./level { Level }
 import ./level_file { Loaded, SavedRoute }
 import ./physics { World }
 import ./survey { Survey }
+import ./watch { Fingerprint, fingerprint_of }
 
 // `on_disk` is what the file held when it was last read or written here, and `world` is the level
 // in it. A file that doesn't exist yet counts as a blank level.
@@ -15,8 +16,9 @@ pub type Document {
   pub readonly route: SavedRoute,
 }
 
-pub fn Document.open(take path: Path) -> Document {
-  on_disk = file_changes.snapshot(path)
+pub fn Document.open(take path: Path) -> Document { Document.of(file_changes.snapshot(path), path) }
+
+fn Document.of(take on_disk: Snapshot, take path: Path) -> Document {
   loaded = if on_disk.bytes is some(bytes) {
     level_file.decode(bytes)
   } else {
@@ -29,6 +31,24 @@ pub fn Document.open(take path: Path) -> Document {
     world: Frozen.of(loaded.world),
     route: loaded.route,
   }
+}
+
+pub data NoLevel { reason: Text, fingerprint: Fingerprint }
+
+// Opens one of a game's levels, and says what its file held.
+pub fn read_level(folder: Path, name: Str) -> (Document, Fingerprint) {
+  path: Path = "{folder}/{name}"
+  on_disk = file_changes.snapshot(path) catch e {
+    fail NoLevel { reason: "can't be read: {e.reason}", fingerprint: :unreadable(e.reason) }
+  }
+
+  fingerprint = fingerprint_of(on_disk)
+  if fingerprint is :missing { fail NoLevel { reason: "isn't there any more", fingerprint } }
+  opened = Document.of(on_disk, path) catch e {
+    fail NoLevel { reason: "isn't a level: {e.reason}", fingerprint }
+  }
+
+  (opened, fingerprint)
 }
 
 pub fn Document.is_new(self) -> Bool { @on_disk.bytes is none }

@@ -1,19 +1,35 @@
 // One file in the overview.
 import ./figures { Figures, Job, Report, figures_for }
 import ./physics { Physics, World }
+import ./watch { Fingerprint }
 
 pub type Contents = level(Frozen<World>) | unreadable(reason: Text)
 
-pub type Line { pub readonly name: Text, pub readonly contents: Contents, report: Report? }
+// `fingerprint` is that of the reading that gave the contents, if it's known.
+pub type Line {
+  pub readonly name: Text,
+  pub readonly contents: Contents,
+  pub readonly fingerprint: Fingerprint?,
+  report: Report?,
+}
   claim if @report is some(report) { @contents == :level(report.job.saved) }
 
-pub fn Line.new(take name: Text, take contents: Contents) -> Line {
-  Line { name, contents, report: none }
+pub fn Line.new(
+  take name: Text,
+  take contents: Contents,
+  fingerprint: Fingerprint? = none,
+) -> Line {
+  Line { name, contents, fingerprint, report: none }
 }
 
 // Notes what the file held when it was read again, or saved.
 pub fn Line.update(edit self, take contents: Contents) {
   if contents != @contents { self = Line.new(@name, contents) }
+}
+
+// Whether a scan found just what this line was read from.
+pub fn Line.is_listed_in(self, listed: Map<Text, Fingerprint>) -> Bool {
+  @fingerprint is some(fingerprint) and listed.get(@name) == fingerprint
 }
 
 pub type Status = unreadable(reason: Text) | pending | stopped | ready(Figures)

@@ -4,6 +4,7 @@
 // a folder, lists the levels of the game in it.
 import cli
 import file_changes
+import file_details
 import io
 import screen_io { ScreenIo }
 import settings
@@ -21,6 +22,7 @@ import ./overview_controls
 import ./overview_view
 import ./physics { Physics, Rate }
 import ./view
+import ./watch { Listings, Watch }
 
 // Only a key can quit or overwrite, and any other write leaves alone what someone else has saved.
 claim never uses ui.quit except [controls.press, overview_controls.press]
@@ -30,6 +32,7 @@ claim never uses Game.overwrite except [controls.press, overview_controls.press]
 
 claim never uses files except [
   file_changes.snapshot,
+  file_details.metadata,
   io.list,
   io.stat,
   Document.save,
@@ -68,17 +71,23 @@ fn Editor.show(edit self) {
 
 // Takes over the terminal, runs the view until it ends, and then puts the terminal back.
 fn run_on_screen(edit editor: Editor, edit has_appeared: Bool) -> ui.Ending {
+  folder: Path? = if editor is :game(overview) { overview.folder } else { none }
+
   // A signal sets no deadline, since work can't be rescued until the survey in hand is done.
   (ending, received) = terminal.full_screen(forever, screen => {
     has_appeared = true
-    with ScreenIo = screen.io(), Backlog = Jobs {} {
-      tasks.cancel_when(() => run_view(edit editor), () => backlog.work())
+    with ScreenIo = screen.io(), Backlog = Jobs {}, Watch = Listings {} {
+      tasks.cancel_when(() => run_view(edit editor), () => work_in_background(folder))
     }
   })
 
   // If a signal stopped the program, it exits by that signal once main has returned.
   if received is some(signal) { Signals.exit_with_signal(signal) }
   ending
+}
+
+fn work_in_background(folder: Path?) {
+  _ = tasks.all(() => backlog.work(), () => if folder is some(path) { watch.work(path) })
 }
 
 fn run_view(edit editor: Editor) -> ui.Ending {

@@ -3,8 +3,8 @@ import json
 import tasks
 import extra/tui
 import server/scenarios {
-  HostProcess, becomes_true, main_host, power_loss, read_file, run_command, start_command,
-  write_file,
+  HostProcess, becomes_true, consistently, main_host, power_loss, read_file, run_command,
+  start_command, write_file,
 }
 import ./level_file { Loaded }
 import ./physics { standard }
@@ -16,11 +16,13 @@ fn with_floor(scene: fn()) {
   scenarios.run(main, autostart: false, files: [("level.json", floor)], scene)
 }
 
-fn screen(editor: HostProcess) -> Text {
+fn frame(editor: HostProcess) -> tui.Frame {
   var pane = tui.Pane.new(80, 24, 0)
   _ = pane.push(editor.terminal_output().bytes)
-  pane.frame(0).text()
+  pane.frame(0)
 }
+
+fn screen(editor: HostProcess) -> Text { frame(editor).text() }
 
 // Types the keys, and waits for the screen to show the text.
 fn press(editor: HostProcess, keys: Str, expected: Str) {
@@ -618,19 +620,6 @@ test "physics that's taken up in a level is the overview's too, and isn't unsave
   })
 }
 
-test "Enter opens what the file holds now, or says why it can't" with scenarios {
-  with_game(() => {
-    editor = start_overview()
-    write_file("game/flat.json", level_text(gap))
-    write_file("game/gap.json", "hello")
-    remove_file("game/quarry.json")
-    press(editor, "\r", "Exit in 1.4 s")
-    expect go_back(editor)[3] == "flat.json 1.4 s 0 0 of 0 0 0"
-    press(editor, "j\r", "2/3 gap.json isn't a level")
-    press(editor, "j\r", "3/3 quarry.json isn't there any more")
-  })
-}
-
 test "the options tune the overview, and its unsaved physics is rescued" with scenarios {
   with_game(() => {
     editor = start_overview("--jump 580")
@@ -730,5 +719,73 @@ test "if game.physics is spoiled later, the overview says why and keeps my physi
     press(editor, each("\rs", "\rr"), "can't read game.physics: ")
     expect all_files() == before
       and table_of(editor)[0].contains("game* gravity 40 speed 180 jump 580")
+  })
+}
+
+// With no key pressed, the screen shows this within two seconds.
+fn notices(editor: HostProcess, expected: Str) -> List<Text> {
+  expect becomes_true(2s, () => {
+    screen(editor).lines().any(line => line.words().list().join(" ").contains(expected))
+  })
+
+  table_of(editor)
+}
+
+const status = 22
+
+test "a new level gets its line and a removed one loses it, and the choice stays" with scenarios {
+  with_game(() => {
+    editor = start_overview()
+    press(editor, "j", "2/3 gap.json")
+    write_file("game/cave.json", level_text(flat))
+    expect notices(editor, "cave.json 1.2 s")[3].starts_with("cave.json")
+    expect table_of(editor)[status] == "cave.json has changed." and chosen(editor) == "gap.json"
+
+    remove_file("game/gap.json")
+    expect not notices(editor, "2 files have changed.").any(line => line.contains("gap.json"))
+    expect chosen(editor) == "quarry.json"
+    press(editor, "x", "3/3 quarry.json")
+    remove_file("game/quarry.json")
+    _ = notices(editor, "quarry.json has changed.")
+    expect chosen(editor) == "flat.json"
+    quit(editor)
+  })
+}
+
+fn chosen(editor: HostProcess) -> Text {
+  ui.highlighted_text(frame(editor)).words().first_where(word => word != "×") else ""
+}
+
+test "a level that's rewritten at the same size is worked out again, or says why it can't be"
+    with scenarios {
+  with_game(() => {
+    editor = start_overview()
+    scenarios.wait(each(0s, 10s))
+    write_file("game/flat.json", level_text(flat).replace("S......E", "S...E..."))
+    expect notices(editor, "flat.json 0.6 s")[status] == "flat.json has changed."
+    write_file("game/flat.json", "hello")
+    expect notices(editor, "flat.json isn't a level: ")[status] == "flat.json has changed."
+  })
+}
+
+test "a level that I save isn't announced, and nor is one that's saved as it was" with scenarios {
+  with_game(() => {
+    editor = start_overview()
+    press(editor, "j\r" + bridge + "s", "Saved")
+    write_file("game/flat.json", level_text(flat) + " ")
+    scenarios.wait(each(0s, 1s))
+    expect go_back(editor)[status] == "2/3 gap.json"
+    expect consistently(3s, () => table_of(editor)[status] == "2/3 gap.json")
+  })
+}
+
+test "a disk that has hung holds up no key" with scenarios {
+  with_game(() => {
+    editor = start_overview()
+    scenarios.wait(100ms * each(0..10))
+    scenarios.set_disk_fault(:stalled("game"))
+    scenarios.wait(2s)
+    press(editor, "j", "2/3 gap.json")
+    quit(editor)
   })
 }

@@ -2,13 +2,13 @@
 // screen.
 import io
 import ./app { App }
-import ./document { Document }
+import ./document
 import ./figures { Job, Report }
 import ./game { Game }
-import ./level_file
 import ./line { Contents, Line, Status }
 import ./physics { Physics }
 import ./tuner { Dial }
+import ./watch { Fingerprint, Listing }
 
 // The physics panel, with the physics that it was opened on.
 pub data Panel { original: Physics, dial: Dial = :gravity }
@@ -32,11 +32,15 @@ pub data Overview {
   mode: Mode = :choosing,
   // What the last key had to say. The next key clears it.
   notice: Text = "",
+  // The files that someone else has changed since the last key.
+  changed_files: Set<Text> = Set(),
+  // Why the levels can't be followed.
+  folder_problem: Text? = none,
 }
 
 pub fn Overview.open(take folder: Path) -> Overview {
   opened = Game.open("{folder}/game.physics")
-  lines = game.level_names(folder).map(name => Line.new(name, contents_of(folder, name)))
+  lines = game.level_names(folder).map(name => read_line(folder, name))
   Overview { physics: opened.saved else first_physics(lines), folder, game: opened, lines }
 }
 
@@ -48,23 +52,12 @@ fn first_physics(lines: [Line]) -> Physics {
   physics.standard
 }
 
-data NoLevel { reason: Text }
-
-fn read_level(folder: Path, name: Str) -> Document {
-  opened = Document.open("{folder}/{name}") catch e {
-    fail match e {
-      io.Error(problem) => NoLevel { reason: "can't be read: {problem.reason}" }
-      level_file.Unreadable(bad) => NoLevel { reason: "isn't a level: {bad.reason}" }
-    }
+fn read_line(folder: Path, name: Str) -> Line {
+  (opened, fingerprint) = document.read_level(folder, name) catch e {
+    return Line.new(name, :unreadable(e.reason), e.fingerprint)
   }
 
-  if opened.is_new() { fail NoLevel { reason: "isn't there any more" } }
-  opened
-}
-
-fn contents_of(folder: Path, name: Str) -> Contents {
-  opened = read_level(folder, name) catch e { return :unreadable(e.reason) }
-  :level(opened.world)
+  Line.new(name, :level(opened.world), fingerprint)
 }
 
 pub fn Overview.statuses(self) -> List<Status> { @lines.map(line => line.status(@physics)) }
@@ -90,7 +83,10 @@ pub fn Overview.choose(edit self, step: Int) {
 // The file is read again, so that the designer doesn't edit what a teammate has since replaced.
 pub fn Overview.open_chosen(edit self) {
   edit line = @lines.get(@chosen) else return
-  opened = read_level(@folder, line.name) catch e { return line.update(:unreadable(e.reason)) }
+  (opened, _) = document.read_level(@folder, line.name) catch e {
+    return line.update(:unreadable(e.reason))
+  }
+
   @mode = :in_level(App { ..App.in_game(opened, @game, @physics), is_from_overview: true })
 }
 
@@ -148,8 +144,7 @@ pub fn Overview.save(edit self, overwrites: Bool = false) {
   @notice = "Saved game.physics."
 }
 
-// Reads the folder again. The choice stays on its level, and lines that are the same keep their
-// figures.
+// Reads the whole folder again.
 pub fn Overview.reload(edit self, may_drop_physics: Bool = false) {
   var fresh = Overview.open(@folder) catch e { return @notice.add("Not reloaded: {e}") }
   if @has_unsaved_work() and fresh.physics != @physics and not may_drop_physics {
@@ -157,13 +152,57 @@ pub fn Overview.reload(edit self, may_drop_physics: Bool = false) {
     return
   }
 
-  positions = Map.of_pairs(List.filled_by(fresh.lines.size, at => (fresh.lines[at].name, at)))
-  fresh.choose(@chosen)
-  for index, line in @lines {
-    position = positions.get(line.name) else continue
-    fresh.lines[position].inherit(line)
-    if index == @chosen { fresh.chosen = position }
+  _ = @replace_lines(fresh.lines)
+  self = Overview { ..fresh, lines: @lines, chosen: @chosen, notice: "Read the folder again." }
+}
+
+fn positions_of(lines: [Line]) -> Map<Text, Int> {
+  Map.of_pairs(List.filled_by(lines.size, at => (lines[at].name, at)))
+}
+
+// Returns the names of the files that are new, changed or gone. The others keep their figures, and
+// the choice stays on its level.
+fn Overview.replace_lines(edit self, take lines: List<Line>) -> List<Text> {
+  (before, after) = (positions_of(@lines), positions_of(lines))
+  var changed = before.keys().filter(name => not after.has(name))
+  for edit line in lines {
+    if before.get(line.name) is some(at) and @lines[at].contents == line.contents {
+      line.inherit(@lines[at])
+    } else {
+      changed.push(line.name)
+    }
   }
 
-  self = Overview { ..fresh, notice: "Read the folder again." }
+  position = if @lines.get(@chosen) is some(line) { after.get(line.name) } else { none }
+  @lines = lines
+  if position is some(at) { @chosen = at } else { @choose(0) }
+  changed
+}
+
+// Takes in what has been saved in the folder, unless a level is open.
+pub fn Overview.follow(edit self, listing: Listing) {
+  if @mode is :in_level(_) { return }
+  @folder_problem = none
+  {
+    match listing.levels {
+      :listed(fingerprints) => @follow_levels(fingerprints)
+      :unlisted(reason) => fail io.error(@folder, reason)
+    }
+  } catch e {
+    @folder_problem = "The folder can't be read: {e.reason}."
+  }
+}
+
+fn Overview.follow_levels(edit self, listed: Map<Text, Fingerprint>) {
+  if listed.size == @lines.size and @lines.all(line => line.is_listed_in(listed)) { return }
+  positions = positions_of(@lines)
+  lines = game.level_names(@folder).map(name => {
+    if positions.get(name) is some(at) and @lines[at].is_listed_in(listed) {
+      @lines[at]
+    } else {
+      read_line(@folder, name)
+    }
+  })
+
+  @changed_files.extend(@replace_lines(lines))
 }

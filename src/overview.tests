@@ -110,3 +110,54 @@ test "reading again doesn't ask about unsaved physics that it would keep" {
   overview.reload()
   expect overview.mode is :choosing and not overview.has_unsaved_work()
 }
+
+fn scan() -> Listing { watch.list("game", Map()).0 }
+
+test "following keeps the figures of the levels that are the same, and counts the others" {
+  make_game()
+  var overview = Overview.open("game")
+  _ = overview.work_out()
+  io.save("game/cave.json", level_text(flat))
+  io.save("game/gap.json", level_text(gap, heavy))
+  io.save("game/quarry.json", level_text(quarry()) + " ")
+  io.remove("game/flat.json")
+  overview.follow(scan())
+  expect overview.jobs().map(job => job.name) == ["cave.json", "gap.json"]
+  expect overview.changed_files == Set.of(["cave.json", "flat.json", "gap.json"])
+}
+
+test "a listing that's out of date doesn't bring back what it saw" {
+  make_game()
+  var overview = Overview.open("game")
+  stale = scan()
+  io.save("game/cave.json", level_text(flat))
+  io.save("game/gap.json", level_text(flat))
+  io.remove("game/quarry.json")
+  overview.reload()
+  statuses = overview.work_out()
+  overview.follow(stale)
+  expect overview.jobs().is_empty() and overview.work_out() == statuses
+  expect overview.changed_files.is_empty()
+}
+
+test "a line that Enter couldn't open is mended, even if its file comes back as it was" {
+  make_game()
+  var overview = Overview.open("game")
+  io.rename("game/flat.json", "flat.json")
+  overview.open_chosen()
+  io.rename("flat.json", "game/flat.json")
+  overview.follow(scan())
+  expect overview.lines[0].contents is :level(_)
+}
+
+test "while the folder can't be listed, the lines stay, and the reason is given" {
+  make_game()
+  var overview = Overview.open("game")
+  io.rename("game", "elsewhere")
+  overview.follow(scan())
+  expect overview.lines.size == 3
+  expect overview.folder_problem == "The folder can't be read: no such file or folder."
+  io.rename("elsewhere", "game")
+  overview.follow(scan())
+  expect overview.folder_problem is none and overview.changed_files.is_empty()
+}

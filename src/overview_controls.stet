@@ -43,6 +43,9 @@ pub fn press(edit overview: Overview, key: Key, mods: Mods) -> Bool {
 
   if mods is not :plain | :shift { return false }
   overview.notice.clear()
+
+  // A question hides the rest of the status line, so its answer doesn't dismiss that.
+  if overview.mode is not :asking(_) { overview.changed_files.clear() }
   match edit overview.mode {
     :in_level(app) => {
       _ = controls.press(edit app, key, mods)

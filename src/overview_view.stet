@@ -11,15 +11,23 @@ import ./physics { Physics }
 import ./status_view
 import ./tuner_view
 import ./view
+import ./watch { Watch }
 
 pub fn show(edit overview: Overview) {
   view.on_key((key, mods) => {
+    was_choosing = overview.mode is :choosing
     is_taken = overview_controls.press(edit overview, key, mods)
+    if overview.mode is :choosing and not was_choosing { follow(edit overview) }
     backlog.exchange(edit overview)
     is_taken
   })
 
   if edit overview.mode is :in_level(app) { return view.draw(edit app) }
+  if ui.every("folder", 250ms) {
+    follow(edit overview)
+    backlog.exchange(edit overview)
+  }
+
   if overview.is_working() and ui.every("reports", 20ms) { backlog.exchange(edit overview) }
   status_view.title(overview.folder.display(), overview.has_unsaved_work(), overview.physics)
   headline(overview)
@@ -32,6 +40,10 @@ pub fn show(edit overview: Overview) {
 
   status_line(overview)
   ui.label(overview_controls.hint(overview), style: looks.faint)
+}
+
+fn follow(edit overview: Overview) {
+  if Watch.latest() is some(listing) { overview.follow(listing.value) }
 }
 
 fn headline(overview: Overview) {
@@ -113,11 +125,31 @@ fn table_row(name: Str, figures: Str, style: Style) {
   })
 }
 
-// The table may cut a name or a reason short, so the chosen one is given in full.
 fn status_line(overview: Overview) {
   if overview.mode is :asking(question) { return ui.label(question.text, style: looks.question) }
-  if not overview.notice.is_empty() { return ui.text(overview.notice, style: looks.strong) }
-  line = overview.lines.get(overview.chosen) else return ui.label("")
+  news = joined([overview.notice, change_notice(overview.changed_files.keys())])
+  problems = overview.folder_problem else ""
+  text = joined([if news.is_empty() { choice(overview) } else { news }, problems])
+  if text.is_empty() { return ui.label("") }
+  ui.text(
+    text,
+    style: if news.is_empty() and problems.is_empty() { Style {} } else { looks.strong },
+  )
+}
+
+fn joined(parts: [Text]) -> Text { parts.filter(part => not part.is_empty()).join("  ") }
+
+fn change_notice(names: [Text]) -> Text {
+  match names {
+    [] => ""
+    [name] => "{name} has changed."
+    else => "{names.size} files have changed."
+  }
+}
+
+// The table may cut a name or a reason short, so the chosen one is given in full.
+fn choice(overview: Overview) -> Text {
+  line = overview.lines.get(overview.chosen) else return ""
   reason = if line.contents is :unreadable(why) { " {why}" } else { "" }
-  ui.text("{overview.chosen + 1}/{overview.lines.size} {line.name}{reason}")
+  "{overview.chosen + 1}/{overview.lines.size} {line.name}{reason}"
 }

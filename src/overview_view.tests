@@ -7,8 +7,9 @@ import ./figures { Report }
 import ./level_file
 import ./physics { standard }
 import ./samples { Sketch, Tuning, flat, gap, heavy, level_text, physics_text, quarry }
+import ./watch { Listings }
 
-with Fs, Disk, FileInfo, FileControl = FakeDisk.new(), Backlog = Jobs {}
+with Fs, Disk, FileInfo, FileControl = FakeDisk.new(), Backlog = Jobs {}, Watch = Listings {}
 
 // Nothing works on the backlog here, so a line is only worked out when the test says.
 type Screen { overview: Overview, session: ui.Session }
@@ -102,6 +103,19 @@ test "the panel has a level's keys, and Enter keeps the change as unsaved work" 
   expect screen.press("\r").contains("game*  gravity 41 speed 179 jump 510 spring 710")
   expect screen.press("g" + "h".repeat(21)).contains("The gravity has to be from 1 to 999.")
   expect screen.press("\x1b").contains("gravity 41")
+}
+
+// Nothing watches the folder here either, so these keys come before it's followed.
+test "Enter opens what the file holds now, or says why it can't" {
+  var screen = open(three_levels())
+  io.save("game/flat.json", level_text(gap))
+  io.save("game/gap.json", "hello")
+  io.remove("game/quarry.json")
+  expect screen.press("\r").contains("Exit in 1.4 s")
+  _ = screen.press("q")
+  expect screen.work_out().lines()[3].words().list().join(" ") == "flat.json 1.4 s 0 0 of 0 0 0"
+  expect screen.press("j\r").contains("2/3 gap.json isn't a level")
+  expect screen.press("j\r").contains("3/3 quarry.json isn't there any more")
 }
 
 test "a line's figures are those on the level's own screen" (

@@ -3,14 +3,12 @@ import tasks
 
 with Fs, Disk, FileInfo, FileControl = FakeDisk.new()
 
-fn scan_times(count: Int, take sightings: Map<Text, Sighting> = Map()) -> Map<Text, Sighting> {
+fn scan_times(count: Int, take sightings: Sightings = Map()) -> Sightings {
   for _ in 0..count { sightings = scan("game", sightings) }
   sightings
 }
 
-fn fingerprint_in(sightings: Map<Text, Sighting>) -> Fingerprint? {
-  sightings.get("a.json")?.fingerprint
-}
+fn fingerprint_in(sightings: Sightings) -> Fingerprint? { sightings.get("a.json")?.fingerprint }
 
 fn of_text(text: Str) -> Fingerprint { fingerprint_of(Snapshot { bytes: copy text.bytes }) }
 
