@@ -4,8 +4,11 @@ import io
 import json
 import ./physics { Physics }
 
-// `saved` is what the file held when it was last read or written here, or none if it was missing.
-pub type Game { path: Path, pub readonly saved: Physics? }
+// `saved` is the physics that was last taken from the file or written to it here, or none if the
+// file was missing. `found` is what it held at the latest look, which needn't have been taken up.
+pub type Game { path: Path, pub readonly saved: Physics?, pub readonly found: Found }
+
+pub type Found = held(Physics) | missing | unreadable(message: Text)
 
 pub data Unreadable { reason: LogLine }
 
@@ -24,7 +27,29 @@ fn read(path: Path) -> (Snapshot, Physics?) {
   (on_disk, physics)
 }
 
-pub fn Game.open(take path: Path) -> Game { Game { saved: read(path).1, path } }
+pub fn Game.open(take path: Path) -> Game {
+  saved = read(path).1
+  Game { path, saved, found: if saved is some(physics) { :held(physics) } else { :missing } }
+}
+
+pub fn physics_path(folder: Path) -> Path { "{folder}/game.physics" }
+
+pub fn look_at(path: Path) -> Found {
+  opened = Game.open(path) catch e { return :unreadable("{e}") }
+  opened.found
+}
+
+// This leaves `saved` alone, so saving still asks before it overwrites what was found.
+pub fn Game.look_again(edit self) { @found = look_at(@path) }
+
+// Physics that a teammate has saved, and that hasn't been taken up.
+pub fn Game.waiting(self) -> Physics? {
+  if @found is :held(physics) and physics != @saved { physics } else { none }
+}
+
+pub fn Game.take_up_waiting(edit self) {
+  if @waiting() is some(physics) { @saved = physics }
+}
 
 // Reads the file again, since a teammate may have saved it.
 pub fn Game.latest(self) -> Game { Game.open(@path) }
@@ -49,7 +74,7 @@ pub fn Game.save(edit self, physics: Physics) {
   (on_disk, held) = read(@path)
   if held != @saved and held != physics { fail io.error(@path, :changed) }
   on_disk.replace_if_unchanged(@path, encode(physics))
-  @saved = physics
+  (@saved, @found) = (physics, :held(physics))
 }
 
 // Saves over whatever physics the file holds now.

@@ -789,3 +789,110 @@ test "a disk that has hung holds up no key" with scenarios {
     quit(editor)
   })
 }
+
+test "a teammate's physics appears on the top line, and every line follows" with scenarios {
+  with_game(() => {
+    editor = start_overview()
+    write_physics(heavy)
+    before = all_files()
+    lines = notices(editor, "game gravity 44 speed 180 jump 500 spring 720")
+    expect lines[1] == "1 level can't be finished" and lines[status] == "game.physics has changed."
+    expect lines[4..6] == ["× gap.json 1.4 s 0 0 of 0 1 0", "× quarry.json no route 0 of 5 16 12"]
+    quit(editor)
+    expect all_files() == before
+  })
+}
+
+test "a line keeps its figures while another level is worked out again" with scenarios {
+  with_game(() => {
+    editor = start_overview()
+    heavier = Physics { ..standard, gravity: 60 }
+    write_physics(heavier)
+    expect notices(editor, "× gap.json no route 0 of 0 4 2")[1] == "2 levels can't be finished"
+
+    // This watches every frame that's drawn.
+    var pane = tui.Pane.new(80, 24, 0)
+    _ = pane.push(editor.terminal_output().bytes)
+    drawn = editor.terminal_output().size
+    write_file("game/gap.json", level_text(bridged_gap, heavier))
+    lines = notices(editor, "gap.json 1.4 s 0 0 of 0 0 0")
+    expect lines[1] == "1 level can't be finished"
+    expect lines[5] == "× quarry.json no route 0 of 5 55 17"
+    quarry_line = Text() + screen(editor).lines()[5]
+    for byte in editor.terminal_output().bytes[drawn..] {
+      _ = pane.push([byte])
+      expect pane.frame(0).text().lines()[5] == quarry_line
+    }
+  })
+}
+
+test "while game.physics is spoiled or gone, the physics stays and the levels are followed"
+    with scenarios {
+  with_game(() => {
+    editor = start_overview()
+    is_removed = each(true, false)
+    if is_removed {
+      remove_file("game/game.physics")
+    } else {
+      write_file("game/game.physics", physics_text(standard).replace("40", "0"))
+    }
+
+    reason = if is_removed { "game.physics isn't there" } else { "can't read game.physics: " }
+    expect notices(editor, reason)[0] == "game gravity 40 speed 180 jump 500 spring 720"
+    write_file("game/cave.json", level_text(flat))
+    _ = notices(editor, "cave.json 1.2 s")
+    expect screen(editor).contains("cave.json has changed.  {reason}")
+    press(editor, "j", "3/4 gap.json  {reason}")
+
+    write_physics(high_jump)
+    lines = notices(editor, "game gravity 40 speed 180 jump 580 spring 720")
+    expect lines[6].starts_with("× quarry.json 13.1 s 1 4 of 5 4 ")
+    expect lines[status] == "game.physics has changed."
+  })
+}
+
+test "an open level doesn't follow the folder, and the overview catches up at once" with scenarios {
+  with_game(() => {
+    editor = start_overview()
+    press(editor, "\r", "ledges reached")
+    write_physics(heavy)
+    write_file("game/cave.json", level_text(flat))
+    expect consistently(3s, () => screen(editor).contains("flat.json  gravity 40"))
+    editor.type_text("q")
+    scenarios.wait(100ms)
+    expect screen(editor).contains("game  gravity 44") and screen(editor).contains("cave.json")
+    expect table_of(editor)[status] == "2 files have changed."
+  })
+}
+
+test "physics that I save isn't announced" with scenarios {
+  with_game(() => {
+    editor = start_overview()
+    before = level_files()
+    scenarios.wait(150ms * each(0..5))
+    press(editor, raise_jump + "s", "Saved game.physics")
+    expect consistently(3s, () => {
+      lines = table_of(editor)
+      lines[0] == "game gravity 40 speed 180 jump 580 spring 720"
+        and lines[status] == "Saved game.physics."
+    })
+
+    expect level_files() == before and physics_in() == high_jump
+  })
+}
+
+test "my unsaved physics stays when a teammate saves theirs, and s still asks" with scenarios {
+  with_game(() => {
+    editor = start_overview()
+    press(editor, raise_jump, "game*")
+    write_physics(heavy)
+    write_file("game/cave.json", level_text(flat))
+    lines = notices(editor, "game.physics has changed. Your unsaved physics stays.")
+    expect lines[0] == "game* gravity 40 speed 180 jump 580 spring 720"
+    expect lines[3].starts_with("cave.json")
+    press(editor, "s", "Overwrite it?")
+    press(editor, "nr", "drop your change to the physics?")
+    press(editor, "y", "game  gravity 44 speed 180 jump 500")
+    expect table_of(editor)[status] == "Read the folder again." and physics_in() == heavy
+  })
+}

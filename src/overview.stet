@@ -8,7 +8,7 @@ import ./game { Game }
 import ./line { Contents, Line, Status }
 import ./physics { Physics }
 import ./tuner { Dial }
-import ./watch { Fingerprint, Listing }
+import ./watch { Levels, Listing }
 
 // The physics panel, with the physics that it was opened on.
 pub data Panel { original: Physics, dial: Dial = :gravity }
@@ -39,7 +39,7 @@ pub data Overview {
 }
 
 pub fn Overview.open(take folder: Path) -> Overview {
-  opened = Game.open("{folder}/game.physics")
+  opened = Game.open(game.physics_path(folder))
   lines = game.level_names(folder).map(name => read_line(folder, name))
   Overview { physics: opened.saved else first_physics(lines), folder, game: opened, lines }
 }
@@ -182,18 +182,50 @@ fn Overview.replace_lines(edit self, take lines: List<Line>) -> List<Text> {
 // Takes in what has been saved in the folder, unless a level is open.
 pub fn Overview.follow(edit self, listing: Listing) {
   if @mode is :in_level(_) { return }
+  if listing.physics != @game.found { @game.look_again() }
+  @take_up_physics()
   @folder_problem = none
-  {
-    match listing.levels {
-      :listed(fingerprints) => @follow_levels(fingerprints)
-      :unlisted(reason) => fail io.error(@folder, reason)
-    }
-  } catch e {
+  @follow_levels(listing.levels) catch e {
     @folder_problem = "The folder can't be read: {e.reason}."
   }
 }
 
-fn Overview.follow_levels(edit self, listed: Map<Text, Fingerprint>) {
+fn Overview.take_up_physics(edit self) {
+  theirs = @game.waiting() else return
+  if not @has_room_for(theirs) { return }
+  @game.take_up_waiting()
+  @physics = theirs
+  if edit @mode is :tuning(panel) { panel.original = theirs }
+  @changed_files.add("game.physics")
+}
+
+// A teammate's physics mustn't replace mine, or what Esc would bring back. Nor may it change what a
+// question is about.
+fn Overview.has_room_for(self, theirs: Physics) -> Bool {
+  match @mode {
+    :choosing => not @has_unsaved_work() or @physics == theirs
+    :tuning(panel) => not @has_unsaved_work() and panel.original == @physics
+    :asking(_) | :in_level(_) => false
+  }
+}
+
+// Why the physics on the screen can't follow game.physics.
+pub fn Overview.physics_problem(self) -> Text? {
+  match @game.found {
+    :unreadable(message) => message
+    :missing if @game.saved is not none => "game.physics isn't there any more."
+    :held(_) if @game.waiting() is not none =>
+      "game.physics has changed. Your unsaved physics stays."
+    else => none
+  }
+}
+
+fn Overview.follow_levels(edit self, levels: Levels) {
+  listed = match levels {
+    :listed(fingerprints) => fingerprints
+    :unlisted(reason) => fail io.error(@folder, reason)
+  }
+
   if listed.size == @lines.size and @lines.all(line => line.is_listed_in(listed)) { return }
   positions = positions_of(@lines)
   lines = game.level_names(@folder).map(name => {

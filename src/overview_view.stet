@@ -128,7 +128,14 @@ fn table_row(name: Str, figures: Str, style: Style) {
 fn status_line(overview: Overview) {
   if overview.mode is :asking(question) { return ui.label(question.text, style: looks.question) }
   news = joined([overview.notice, change_notice(overview.changed_files.keys())])
-  problems = overview.folder_problem else ""
+
+  // The last key may have run into the same problem, and said so.
+  problems = joined(
+    [overview.folder_problem else "", overview.physics_problem() else ""].filter(
+      problem => not overview.notice.contains(problem)
+    )
+  )
+
   text = joined([if news.is_empty() { choice(overview) } else { news }, problems])
   if text.is_empty() { return ui.label("") }
   ui.text(

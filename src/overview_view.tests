@@ -219,3 +219,79 @@ test "whatever we both do, levels are saved under the game's physics, and theirs
     }
   }
 }
+
+// Scans the folder, and lets the view's timer fall due.
+fn Screen.follow(edit self) -> Text {
+  _ = @frame()
+  Watch.post(watch.list("game", Map()).0)
+  @session.advance(250ms)
+  @frame().text()
+}
+
+fn they_save(physics: Physics) { io.save("game/game.physics", physics_text(physics)) }
+
+test "a panel with no dial turned follows the physics, and Esc doesn't bring the old one back" {
+  var screen = open(three_levels())
+  _ = screen.press("g")
+  they_save(heavy)
+  text = screen.follow()
+  expect text.contains("gravity  44") and not text.contains("(was")
+  expect screen.press("\x1b").contains("game  gravity 44")
+}
+
+test "a turned dial stays, and a teammate's physics is taken up if I drop mine or it's the same" {
+  var screen = open(three_levels())
+  (dials, key, top_line) = each(
+    ("gl", "\x1b", "game  gravity 44"),
+    ("gl", "\r", "game*  gravity 42"),
+    ("gll", "\x1b", "game  gravity 44"),
+    ("gll", "\r", "game  gravity 44"),
+    // The dial is back at the saved value, but Esc goes to my earlier change.
+    ("gl\rgh", "\x1b", "game*  gravity 42"),
+  )
+
+  before = Text() + screen.press(dials).lines()[0]
+  they_save(heavy)
+  text = screen.follow()
+  expect text.lines()[0] == before and text.contains("Your unsaved physics stays")
+  expect screen.press(key).starts_with(top_line)
+}
+
+test "a question keeps its physics, and what changed behind it is announced after the answer" {
+  var screen = open(three_levels())
+  they_save(heavy)
+  expect screen.press("s").contains("Overwrite it?")
+  io.remove("game/gap.json")
+  text = screen.follow()
+  expect text.contains("Overwrite it?") and text.contains("gravity 40")
+  expect not text.contains("gap.json")
+  if each(true, false) {
+    expect screen.press("y").contains("Saved game.physics.  gap.json has changed.")
+    expect saved_physics() == standard and screen.follow().contains("game  gravity 40")
+  } else {
+    expect screen.press("n").contains("2 files have changed.")
+    expect saved_physics() == heavy and screen.press("").contains("game  gravity 44")
+  }
+}
+
+test "a key that runs into a spoiled game.physics doesn't repeat the reason" {
+  var screen = open(three_levels())
+  io.save("game/game.physics", "hello")
+  expect screen.follow().contains("1/3 flat.json  can't read game.physics: ")
+  expect screen.press(each("r", "s")).count("can't read game.physics") == 1
+  they_save(standard)
+  _ = screen.press("x")
+  expect not screen.follow().contains("game.physics")
+}
+
+test "a folder that never had game.physics isn't said to have lost it, and its physics is mine" {
+  var screen = open(three_levels())
+  io.remove("game/game.physics")
+  _ = screen.press("r")
+  _ = screen.press("x")
+  expect not screen.follow().contains("game.physics")
+  they_save(heavy)
+  expect screen.follow().contains("game*  gravity 40")
+  they_save(standard)
+  expect screen.follow().contains("game  gravity 40")
+}

@@ -7,7 +7,7 @@ import io
 import system { FileTime, FsError }
 import tasks
 import xxh
-import ./game
+import ./game { Found }
 
 // Tells whether two readings of a file found the same thing.
 pub type Fingerprint = missing | unreadable(FsError) | hash(u64)
@@ -19,7 +19,7 @@ pub fn fingerprint_of(on_disk: Snapshot) -> Fingerprint {
 pub type Levels = listed(Map<Text, Fingerprint>) | unlisted(FsError)
 
 // What a scan found. It may be out of date when it's used, so it only says what to read again.
-pub data Listing { levels: Levels }
+pub data Listing { physics: Found, levels: Levels }
 
 pub shared port Watch = Listings { post, latest }
 
@@ -74,12 +74,13 @@ fn scan(folder: Path, earlier: Sightings) -> Sightings {
 
 // Returns what the folder holds, and what the next call needs in order to read less.
 pub fn list(folder: Path, earlier: Sightings) -> (Listing, Sightings) {
+  physics = game.look_at(game.physics_path(folder))
   sightings = scan(folder, earlier) catch e {
-    return (Listing { levels: :unlisted(e.reason) }, earlier)
+    return (Listing { physics, levels: :unlisted(e.reason) }, earlier)
   }
 
   levels = Map.of_pairs(sightings.map((name, sighting) => (name, sighting.fingerprint)))
-  (Listing { levels: :listed(levels) }, sightings)
+  (Listing { physics, levels: :listed(levels) }, sightings)
 }
 
 // Posts a listing after each pause, until it's canceled. Other threads wait for the disk, so even
