@@ -159,6 +159,10 @@ type Step =
   | they_save_level(Gravity)
   | they_spoil_physics
   | they_remove_physics
+  | they_spoil_level
+  | they_remove_level
+  | scan
+  | tick
 
 // Most steps are mine.
 type Steps = List<(u8, u8, Step)> where it.size <= 12
@@ -198,6 +202,42 @@ fn Screen.press_and_check(edit self, key: Char, edit known: Set<Physics>) {
   if saved_physics() == @overview.shown_physics() { known.add(@overview.shown_physics()) }
 }
 
+fn scan() { Watch.post(watch.list("game", Map()).0) }
+
+// Lets the view's timer fall due.
+fn Screen.tick(edit self) -> Text {
+  _ = @frame()
+  @session.advance(250ms)
+  @frame().text()
+}
+
+fn Screen.tick_and_check(edit self, edit known: Set<Physics>) {
+  (before, changes) = (copy @overview, Fs.changes_tried)
+  _ = @tick()
+  expect Fs.changes_tried == changes
+  if before.has_unsaved_work() { expect @overview.shown_physics() == before.shown_physics() }
+  if @overview.physics != before.physics {
+    known.add(@overview.physics)
+    return
+  }
+
+  for line in @overview.lines {
+    earlier = before.lines.first_where(earlier => earlier.name == line.name) else continue
+    if earlier.contents != line.contents { continue }
+    expect line.status(before.physics) == earlier.status(before.physics)
+  }
+}
+
+// Opening needs a game.physics that can be read.
+fn lines_on_disk() -> List<Line> {
+  io.make_folders("copy")
+  for name in ["a.json", "b.json"] {
+    if on_disk(name) is some(bytes) { io.save("copy/{name}", bytes) }
+  }
+
+  Overview.open("copy").lines
+}
+
 test "whatever we both do, levels are saved under the game's physics, and theirs isn't lost" (
   steps: Steps,
 ) {
@@ -215,17 +255,28 @@ test "whatever we both do, levels are saved under the game's physics, and theirs
         :they_save_level(gravity) => io.save("game/a.json", level_text(ledge, under(gravity)))
         :they_spoil_physics => io.save("game/game.physics", "hello")
         :they_remove_physics => io.remove("game/game.physics")
+        :they_spoil_level => io.save("game/a.json", "hello")
+        :they_remove_level => io.remove("game/a.json")
+        :scan => scan()
+        :tick => screen.tick_and_check(edit known)
       }
     }
   }
+
+  // However out of date the earlier scans were, one more brings the overview up to date.
+  scan()
+  screen.tick_and_check(edit known)
+  if screen.overview.mode is :in_level(_) { return }
+  expect screen.overview.lines.map(line => (line.name, line.contents))
+    == lines_on_disk().map(line => (line.name, line.contents))
+  if screen.overview.mode is :choosing and not screen.overview.has_unsaved_work() {
+    expect saved_physics() is none or saved_physics() == screen.overview.physics
+  }
 }
 
-// Scans the folder, and lets the view's timer fall due.
 fn Screen.follow(edit self) -> Text {
-  _ = @frame()
-  Watch.post(watch.list("game", Map()).0)
-  @session.advance(250ms)
-  @frame().text()
+  scan()
+  @tick()
 }
 
 fn they_save(physics: Physics) { io.save("game/game.physics", physics_text(physics)) }
