@@ -156,13 +156,38 @@ pub fn Overview.reload(edit self, may_drop_physics: Bool = false) {
   self = Overview { ..fresh, lines: @lines, chosen: @chosen, notice: "Read the folder again." }
 }
 
+spec fn keeps_figures(earlier: [Line], later: [Line], physics: Physics) -> Bool {
+  every before in earlier {
+    every after in later {
+      if after.name == before.name
+          and after.contents == before.contents
+          and before.status(physics) is not :pending
+          and is_named_once(earlier, before.name) {
+        after.status(physics) == before.status(physics)
+      }
+    }
+  }
+}
+
+spec fn is_named_once(lines: [Line], name: Str) -> Bool {
+  every i in 0..lines.size {
+    every j in 0..i { lines[i].name != name or lines[j].name != name }
+  }
+}
+
 fn positions_of(lines: [Line]) -> Map<Text, Int> {
+  claim every line in lines {
+    result.get(line.name) is some(at) and 0 <= at < lines.size and lines[at].name == line.name
+  }
+
   Map.of_pairs(List.filled_by(lines.size, at => (lines[at].name, at)))
 }
 
 // Returns the names of the files that are new, changed or gone. The others keep their figures, and
 // the choice stays on its level.
 fn Overview.replace_lines(edit self, take lines: List<Line>) -> List<Text> {
+  claim keeps_figures(old @lines, @lines, @physics)
+
   (before, after) = (positions_of(@lines), positions_of(lines))
   var changed = before.keys().filter(name => not after.has(name))
   for edit line in lines {
@@ -181,6 +206,32 @@ fn Overview.replace_lines(edit self, take lines: List<Line>) -> List<Text> {
 
 // Takes in what has been saved in the folder, unless a level is open.
 pub fn Overview.follow(edit self, listing: Listing) {
+  // **Following the folder writes no file.**
+  claim never uses files except [files.read]
+  claim if old @mode is :in_level(_) { identical(self, old self) }
+
+  // **It drops none of my work:** neither unsaved physics, nor what Esc would bring back.
+  claim if (old self).has_unsaved_work() { @physics == old @physics }
+  claim if old @mode is :tuning(panel) and panel.original != old @physics {
+    @physics == old @physics and @mode is :tuning(kept) and kept.original == panel.original
+  }
+
+  claim if old @mode is :asking(question) {
+    @physics == old @physics and @mode is :asking(still) and still == question
+  }
+
+  // A teammate's physics only counts as read once it's on the screen. Until then, `s` asks.
+  claim @game.saved == (old @game).saved or @game.saved == @physics
+
+  // If nothing of mine is in its way, the physics that was found is taken up, as saved.
+  claim if old @mode is :choosing and not (old self).has_unsaved_work() {
+    not @has_unsaved_work()
+      and @physics == if @game.found is :held(theirs) { theirs } else { old @physics }
+  }
+
+  // **A line whose level and physics are the same keeps its figures.**
+  claim keeps_figures(old @lines, @lines, @physics)
+
   if @mode is :in_level(_) { return }
   if listing.physics != @game.found { @game.look_again() }
   @take_up_physics()
