@@ -66,6 +66,11 @@ that has some. The lines are worked out on another thread, so no key waits for t
 | `s` | Write `game.physics`, and nothing else |
 | `r` `q` | Read the folder again, quit |
 
+The overview keeps itself up to date. Within two seconds of a save in the folder, it takes in new,
+changed and removed levels and new physics, and the status line says what changed. Your own unsaved
+physics stays on the screen, and so does the last good physics while `game.physics` is gone or can't
+be read. An open level doesn't follow the folder, and the overview catches up when you come back.
+
 With no `game.physics`, the first readable level gives the physics, and `s` makes the file.
 
 A level that's opened by name is in the game if `game.physics` is beside it. A level in a game opens
@@ -142,6 +147,12 @@ Each line says where its proof stops. All of them take the editor's own physics 
   game's. A line has no route exactly if the editor finds none, and one without losses hides none.
   Counting the figures, drawing them under the physics on the screen, and that a line holds the level
   as last read are only tested.
+- **Following the folder.** Taking in what was saved writes no file, and changes nothing while a
+  level is open. It leaves alone unsaved physics, a change in the panel, and a question with its
+  physics. A teammate's physics only counts as read once it's on the screen. With no panel, question
+  or unsaved physics, the physics last found in `game.physics` is taken up. A line that's worked out
+  keeps its figures if its level and physics are the same, given that no two files have one name.
+  Noticing a save, which lines are read again, the choice and the status line are only tested.
 
 ## What's checked at run time
 Each save is checked as it's made, by reading its text back and replaying its route.
@@ -155,6 +166,8 @@ Besides what's named above:
 - Timing windows, and which ledges are reachable, tight or pits, against plain searches.
 - Undo, the physics panel and saving, against a plain model.
 - Two people in one game, by generated steps. That no key waits for a line, by test/game.py.
+- That saves are noticed within two seconds, and that watching 100 huge levels holds up no key, by
+  test/follow.py.
 - What's drawn, the other keys, and files after a full disk, a kill or a power loss.
 - That work is rescued when a busy editor is stopped, by test/stop.py.
 
