@@ -128,20 +128,17 @@ fn table_row(name: Str, figures: Str, style: Style) {
 fn status_line(overview: Overview) {
   if overview.mode is :asking(question) { return ui.label(question.text, style: looks.question) }
   news = joined([overview.notice, change_notice(overview.changed_files.keys())])
-
-  // The last key may have run into the same problem, and said so.
-  problems = joined(
-    [overview.folder_problem else "", overview.physics_problem() else ""].filter(
-      problem => not overview.notice.contains(problem)
-    )
-  )
-
+  problems = problems_notice(overview)
   text = joined([if news.is_empty() { choice(overview) } else { news }, problems])
   if text.is_empty() { return ui.label("") }
-  ui.text(
-    text,
-    style: if news.is_empty() and problems.is_empty() { Style {} } else { looks.strong },
-  )
+  is_quiet = news.is_empty() and problems.is_empty()
+  ui.text(text, style: if is_quiet { Style {} } else { looks.strong })
+}
+
+// The last key may have run into one of these, and said so already.
+fn problems_notice(overview: Overview) -> Text {
+  problems = [overview.folder_problem else "", overview.physics_problem() else ""]
+  joined(problems.filter(problem => not overview.notice.contains(problem)))
 }
 
 fn joined(parts: [Text]) -> Text { parts.filter(part => not part.is_empty()).join("  ") }
