@@ -100,62 +100,69 @@ under its middle, or else the one under its toes. In each tick:
    takes any pickup that it touches, and touching the exit ends the level.
 
 ## What's proved
-Each line says where its proof stops. All of them take the editor's own physics as given.
+A standing spot is a tile where the hero can stand, and a ledge is a row of them. A link is a move
+that works, from a standing spot to another or to the exit, with the buttons that it takes.
+
+All the proofs take the editor's own physics as given. They stop short of the screen, so how a
+result is drawn or worded is only tested. Each rule says where else its proof stops.
 
 - **Links.** Every link works: its buttons, replayed from its spot, take the hero to its end and
-  collect its pickups. It begins on a standing spot, and ends on one or in the exit. Every move that
-  gets from a standing spot to another place has a link that does as much. Which moves are tried
-  there, and which buttons they press, is only tested.
-- **Arcs and replays.** While you edit or tune, every solid arc is the real path, under the present
-  physics, of a link or of an earlier one that still works, and gets to its end. A replay ends at its
-  link's end or in the exit. Plotting them on the screen is only tested.
+  collect its pickups. It begins on a standing spot, and ends on one or in the exit. Every move
+  that's seen to arrive somewhere else has a link to that place, with all of its pickups. Which
+  moves are tried, which buttons they press, and seeing that one has arrived are only tested.
+- **Arcs and replays.** While you edit or tune, every solid arc is the hero's real path under the
+  present physics. It follows a link, or an earlier one that still works, to its end. A replay ends
+  at its link's end or in the exit.
 - **Routes.** The route to the exit replays from the start, as one unbroken run, and a run only
   finishes by touching the exit. The searches from the start, back to it and on to the exit overlook
   no link. That a route has the fewest tight jumps is only tested.
 - **Pickups.** A move takes just the pickups that the hero touches alive. A pickup is safe exactly if
   a link takes it on a way from the start to the exit, and then one run does both. One that a
-  reachable link takes is never called out of reach, and a trap is taken by such a link or noted for
-  a fatal move from a reachable spot. Noting those moves is only tested.
-- **Losses.** After a change in the physics, an earlier link is listed exactly if no link now joins
-  the same places and takes all of its pickups. It's listed as still working if its own buttons
-  replay to its end with its pickups, and as lost if they don't, never as both. The ledges put out of
-  reach, the new pits, the pickups that are no longer safe and a lost exit are exactly those whose
-  grade has changed that way. That no link is repeated within its group, grading a ledge, and making
-  the panel's lines and the headline, are only tested.
-- **What they're compared with.** In a level, outside the panel, a key that changes the physics
-  compares with the physics just before it. In the panel, it compares with the physics that the
-  panel was opened on, unless it goes back to that. An edit keeps the comparison. Undo and redo
-  bring back exactly the level and the physics that were stored, and if they leave the physics
-  alone, the stored comparison too. That each step is stored for undo is only tested.
+  reachable link takes is never called out of reach. A trap is taken by such a link, or by a fatal
+  move from a reachable spot. Finding those fatal moves is only tested.
+- **Losses.** After a change in the physics, a link from just before it is listed exactly if no link
+  now joins the same places and takes all of its pickups. It's listed as still working if its own
+  buttons still get to its end with its pickups, and otherwise as lost. The list also has just the
+  ledges that went out of reach or became pits, the pickups that are no longer safe, and the exit if
+  that was lost. Whether a ledge is reachable, tight or a pit, and that no link is listed twice, are
+  only tested.
+- **What losses are measured from.** In a level, a key that changes the physics is compared with the
+  physics just before that key. In the physics panel, it's compared with the physics that the panel
+  was opened on, unless it goes back to that. Editing the level doesn't change what's compared.
+- **Undo.** Undo and redo bring back exactly the level and the physics that were stored. If they
+  leave the physics alone, they bring back that step's losses too. That each step is stored is only
+  tested.
 - **Walls.** The start and every standing spot are in the open, and so is the beginning of every run
   that's drawn or replayed. From there the hero never enters or crosses a platform, a spring or a
   wall, whatever is pressed.
-- **Your work.** A key quits only if nothing is unsaved, or if it's a `y` to that question, and the
-  same goes for closing a level with unsaved edits. Only a `y` to the question about overwriting a
-  level, or `game.physics`, skips the check for a teammate's changes to it. The only other writes are
-  a save that makes that check, and a new file for rescued work. A key saves the level that's being
-  edited, and saves one with no route only if it's a `y` about a draft or about overwriting. Unsaved
-  physics goes into a level and comes back, and outside the panel, the overview drops it only after
-  a `y`. Telling whether there's unsaved work, keeping track of what the files held, and rescuing it
-  are only tested.
+- **Unsaved work.** Quitting with unsaved work takes a `y`, and so does closing a level with unsaved
+  edits. Unsaved physics goes with you into a level, and the level's physics comes back with you.
+  Outside its panel, the overview drops unsaved physics only after a `y`. In a level, `r` replaces
+  it without asking. Ctrl-C doesn't ask either, but rescues your work to a new file. That rescue,
+  and telling whether anything is unsaved, are only tested.
+- **Saving.** A save first checks for a teammate's changes to that level, or to `game.physics`. Only
+  a `y` to overwriting skips the check, and nothing else is written but rescued work. The level
+  that's saved is the one that you're editing. Saving one with no route takes a `y`, to a draft or
+  to overwriting. Remembering what the files held, for that check, is only tested.
 - **A game's physics.** A level in a game is only saved if the same key has just read `game.physics`
-  and found the level's physics there. In a level, only a `y` saves the game's physics. What's saved
-  is the physics on the screen, and no key in the overview saves a level. Which levels are in a game,
-  the files' paths and the text of `game.physics` are only tested.
-- **The overview.** A line has figures only for the level that it holds and the physics that's asked
-  for. They come from the same comparison that the level opens with, from its saved physics to the
-  game's. A line has no route exactly if the editor finds none, and one without losses hides none.
-  Counting the figures, drawing them under the physics on the screen, and that a line holds the level
-  as last read are only tested.
-- **Following the folder.** Taking in what was saved writes no file, and changes nothing while a
-  level is open. It leaves alone unsaved physics, a change in the panel, and a question with its
-  physics. A teammate's physics only counts as read once it's on the screen. With no panel, question
-  or unsaved physics, the physics last found in `game.physics` is taken up. A line that's worked out
-  keeps its figures if its level and physics are the same, given that no two files have one name.
-  Noticing a save, which lines are read again, the choice and the status line are only tested.
+  and found the level's physics there. A key only saves the physics that's on the screen, and in a
+  level that takes a `y`. No key in the overview saves a level. Which levels are in a game, the
+  files' paths and the text of `game.physics` are only tested.
+- **The overview.** A line never gives figures that were worked out for another level or other
+  physics. Its losses are those that the level opens with, from its saved physics to the game's. It
+  has no route exactly if the editor finds none, and if it has no losses, nothing was lost. That
+  every level has a line, from its file as last read and under the physics on the screen, is only
+  tested. So are the counts, and the headline "Every level can be finished".
+- **Following the folder.** Taking in a teammate's save writes no file, and changes nothing while a
+  level is open. It never replaces your physics while that's unsaved, a dial is turned or a question
+  is up. Their physics only counts as read once it's on the screen. With nothing unsaved, and no
+  panel or question, the physics last found in `game.physics` is taken up. A line keeps its figures
+  if its level and physics are the same. The scan that notices saves is only tested, including that
+  it writes nothing. So are which files are read again, and which line stays chosen.
 
 ## What's checked at run time
-Each save is checked as it's made, by reading its text back and replaying its route.
+Before a level is saved, its text is read back and its route is replayed. The text of `game.physics`
+has no such check.
 
 ## What's only tested
 Besides what's named above:
