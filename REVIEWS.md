@@ -70,3 +70,68 @@ All in the built program, on a terminal.
   panicked, and the 40 saved routes that were sampled replay in test/engine.py.
 
 Not tried: a network disk, a full disk, and files that the user has no right to read or write.
+
+## 2027-01-08, a second look, at 8031373
+Four more bugs, from where the review above didn't look: timing windows, stopping the editor, and
+file permissions. The code hasn't changed since, so its three still stand. Physics is standard, and
+rows are given from the top.
+
+### Bugs, worst first
+1. **Holding Ctrl-C while the editor is busy can lose the unsaved work, without a word.**
+   - Input: open `scattered_level(1, 200, 30)` from test/driver.py, press `k`, `4` and twenty `>`,
+     and while it catches up, hold Ctrl-C (30 a second) until it ends.
+   - Right: the level is in jumpreach-unsaved/, or is printed (rule 6). README.md says that Ctrl-C
+     "rescues your work to a new file". A busy editor seems to ignore it, so people will repeat it.
+   - Seen: in 7 runs of 65, it died by SIGINT with no rescued level. Two of those left a hidden
+     `.saving~` file. Once, in a game, the level was rescued and the physics wasn't. Nothing was
+     lost at 7 presses a second (65 runs), or when the editor was idle (10).
+2. **A drop or a bounce that has to be timed to two ticks is shown as comfortable.**
+   - Input: `S.......`, `#.......`, five rows of `........`, `^^^^.^.E` and `########`. Press Tab,
+     and then put the cursor on 4,1.
+   - Right: the link is tight, and the ledge is yellow. By README.md, that's so for whatever "has to
+     be timed to three ticks or less". In test/engine.py, holding right for 22 or 23 ticks lands
+     there, and every other hold that leaves the edge dies. With a sixth empty row, the same two
+     holds work, and the editor does say "tight: a window of 2 ticks".
+   - Seen: "0,8 → 4,1: drop 4 right", not tight, and "The ledge 4,1 is reachable". The saved route
+     takes that drop, and counts 1 tight jump where it has 2. Other heights, speed 200, and bounces
+     from a spring gave 16 more such links, each with two or three holds that work.
+3. **A move with nothing to time is called tight.**
+   - Input: `.E.`, `...`, `^.^`, `.S.` and `.=.`, where a spring throws the hero between two spikes.
+   - Right: no tight jump. The saved route is `....`, so the level is won with no button at all.
+   - Seen: "Exit in 0.1 s, 1 tight jump", and "bounce straight up, tight: a window of 3 ticks". The
+     overview counts it too. So it is with `.E.`, `...`, `^S^` and `###`, whose route, `JJJ`, wins
+     after each of the 60 waits that I tried.
+4. **After `r` in a level, the overview stops saying that game.physics is gone.** This is near the
+   first bug above, but by another key.
+   - Input: open the game, remove game.physics, and wait for "isn't there any more". Press Enter,
+     `r` and `q`.
+   - Right: by NOTES.md, the status line says so "for as long as game.physics is gone".
+   - Seen: only "1/3 flat.json", and a `*` on the top line.
+
+### For the owner to decide
+- **A saved route can die under the game's physics, with no mark on its level.** Save gap.json, and
+  put speed 200 in game.physics. Its line has no `×`, and the level says "No link is lost", but the
+  route in its file now kills the hero. Rule 4 only covers the physics saved with it. Should the
+  overview say which levels need saving again?
+- **Ctrl-C waits behind every key that was typed ahead.** In a level of 1,000 by 200, I held Right
+  for two seconds with the pen down. Ctrl-C then took three minutes. A signal drops such keys.
+- **"2/2 pickups safe" doesn't mean that one run takes both.** Try `...S...`, `.#####.`, `o#####o`,
+  three of `.#####.`, `...E...` and `#######`. Each shaft has a pickup, and there's no way back up.
+- **A long path hides why a save failed.** At 80 columns, a path of 69 characters leaves only
+  `Not saved: "projects/platformer/…`. It also fills the top line, which loses the level's name.
+- **An unknown field isn't named.** A level with `"name"` in it gets `"*": isn't known to this
+  version of the program`, and so does a game.physics with `"friction"`.
+
+### Tried, with nothing found
+All in the built program, on a terminal.
+- Levels, game.physics and folders that may not be read or written, before and during a session. A
+  save keeps a file's owner and mode. Under a limit on the size of files, which stood in for a full
+  disk, a save is refused and the rescued work is printed.
+- Rescuing a level and its physics together, after a closed window, SIGQUIT, and repeated SIGHUP or
+  SIGTERM. A file or a link in place of jumpreach-unsaved/. Folders with odd names.
+- 400 random levels have the same figures when mirrored. All 260 routes saved from them replay in
+  test/engine.py. Under eight other physics, none had "no route" while its saved route still won.
+- 1,400 arrow keys typed ahead in the panel, and Esc run together with the next key. At 1,000 by
+  200, a replay keeps time, and `q` in the overview doesn't wait for the line in hand.
+
+Not tried: a network disk, a disk that's really full, and two different users.
