@@ -36,13 +36,14 @@ def write_json(path, value):
 class Program:
     """Runs in `folder` with these arguments, for the length of a `with` block."""
 
-    def __init__(self, arguments, folder="."):
+    def __init__(self, arguments, folder=".", shows_messages=False):
         keyboard, terminal = pty.openpty()
         fcntl.ioctl(terminal, termios.TIOCSWINSZ, struct.pack("4H", 24, 80, 0, 0))
         self.process = subprocess.Popen(
             [os.environ["PROGRAM"], *arguments],
             stdin=terminal,
             stdout=terminal,
+            stderr=terminal if shows_messages else None,
             cwd=folder,
             # As in a window, it's the controlling terminal, so closing it sends SIGHUP.
             start_new_session=True,

@@ -1,0 +1,60 @@
+#!/usr/bin/env python3
+"""Holds Ctrl-C down while the built program, $PROGRAM, catches up with its keys.
+
+On a real terminal, that key turns into a signal as soon as the editor leaves the screen, and it
+throws away any output that hasn't been shown yet.
+"""
+import glob
+import json
+import os
+import select
+import tempfile
+import time
+
+from driver import STANDARD, Program, write_json
+
+ROWS = ["." * 200] * 28 + ["S" + "." * 198 + "E", "#" * 200]
+
+
+def hold_ctrl_c(editor, presses_a_second):
+    """Returns what the terminal shows from now until the editor has ended."""
+    began, shown = time.monotonic(), b""
+    while editor.process.poll() is None:
+        assert time.monotonic() - began < 120, "the editor doesn't end"
+        editor.keyboard.write(b"\x03")
+        time.sleep(1 / presses_a_second)
+        if select.select([editor.keyboard], [], [], 0)[0]:
+            shown += editor.read()
+    return shown + b"".join(iter(editor.read, b""))
+
+
+def expect_rescue(presses_a_second, is_tuned):
+    folder = tempfile.mkdtemp(dir=".")
+    write_json(f"{folder}/level.json", {"physics": STANDARD, "rows": ROWS})
+    if is_tuned:
+        write_json(f"{folder}/game.physics", STANDARD)
+    before = set(os.listdir(folder))
+    with Program(["level.json"], folder, shows_messages=True) as editor:
+        editor.wait_for(b"reached")
+        editor.keyboard.write((b"g+\r" if is_tuned else b"") + b"k4" + b">" * 20)
+        shown = hold_ctrl_c(editor, presses_a_second)
+
+    assert set(os.listdir(folder)) == before | {"jumpreach-unsaved"}, "nothing was rescued"
+    names = os.listdir(f"{folder}/jumpreach-unsaved")
+    assert len(names) == 1 + is_tuned, names
+    assert all(f"jumpreach-unsaved/{name}".encode() in shown for name in names), shown[-300:]
+
+    def rescued(extension):
+        [path] = glob.glob(f"{folder}/jumpreach-unsaved/*.{extension}")
+        with open(path) as file:
+            return json.load(file)
+
+    edited = ROWS[:-3] + ["o" + "." * 199] + ROWS[-2:]
+    assert rescued("json")["rows"] == [row + "." * 20 for row in edited]
+    if is_tuned:
+        assert rescued("physics") == {**STANDARD, "gravity": 41}
+
+
+for presses_a_second in [30, 500]:
+    for is_tuned in [False, True] * 3:
+        expect_rescue(presses_a_second, is_tuned)
