@@ -8,6 +8,7 @@ import file_details
 import io
 import screen_io { ScreenIo }
 import settings
+import sockets
 import tasks
 import terminal
 import extra/term_ui as ui
@@ -29,6 +30,10 @@ claim never uses ui.quit except [controls.press, overview_controls.press]
 claim never uses Document.overwrite except [controls.press]
 claim never uses Document.save except [controls.press]
 claim never uses Game.overwrite except [controls.press, overview_controls.press]
+
+// Work that's on the screen, or is being rescued, is always shielded from signals.
+claim before run_view(_) inside sockets.ignore_signals { true }
+claim before document.rescue(_, _) inside sockets.ignore_signals { true }
 
 claim never uses files except [
   file_changes.snapshot,

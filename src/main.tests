@@ -1,6 +1,7 @@
 // These tests run the real main on a simulated machine, with a terminal, a disk and signals.
 import json
 import tasks
+import unix
 import extra/tui
 import server/scenarios {
   HostProcess, becomes_true, consistently, main_host, power_loss, read_file, run_command,
@@ -516,6 +517,28 @@ test "in a game, unsaved edits and unsaved physics are each rescued to a file" w
     expect levels.size == Int(is_edited) and tunings.size == Int(is_tuned)
     expect levels.all(name => saved(name).world.level.picture() == bridged_gap)
     expect tunings.all(name => physics_in(name) == high_jump) and physics_in() == standard
+  })
+}
+
+test "however the editor is stopped, no later signal costs it the work or the message"
+    with scenarios {
+  with_game(() => {
+    editor = start("game/gap.json")
+    press(editor, bridge + raise_jump, "jump 580")
+    if each<unix.SignalKind?>(none, :int, :term, :hup) is some(first) {
+      editor.signal(first)
+    } else {
+      editor.type_text("\x03")
+    }
+
+    // The signal comes again and again, so it meets each step of the rescue.
+    later = each<unix.SignalKind>(:int, :term, :hup, :quit)
+    while editor.wait_for_exit(200us) is none { editor.signal(later) }
+
+    [level, tuning] = rescued_names().sorted_by(name => name.ends_with(".physics"))
+      else panic("it should have left two files")
+    expect saved(level).world.level.picture() == bridged_gap and physics_in(tuning) == high_jump
+    expect [level, tuning].all(name => editor.terminal_output().contains(name))
   })
 }
 

@@ -58,3 +58,15 @@ def expect_rescue(presses_a_second, is_tuned):
 for presses_a_second in [30, 500]:
     for is_tuned in [False, True] * 3:
         expect_rescue(presses_a_second, is_tuned)
+
+# Work that can't go to a file is printed, and all of it gets to the terminal.
+folder = tempfile.mkdtemp(dir=".")
+write_json(f"{folder}/level.json", {"physics": STANDARD, "rows": ["." * 200] * 170 + ROWS})
+write_json(f"{folder}/jumpreach-unsaved", "not a folder")
+with Program(["level.json"], folder, shows_messages=True) as editor:
+    editor.wait_for(b"reached")
+    editor.keyboard.write(b"k4")
+    shown = hold_ctrl_c(editor, 500)
+printed = json.loads(shown[shown.index(b"{") : shown.rindex(b"}") + 1])
+assert len(printed["rows"]) == 200 and printed["rows"][-3].startswith("o")
+assert b"printed above" in shown and b"\n" not in shown[: shown.rindex(b"}")].replace(b"\r\n", b"")

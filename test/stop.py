@@ -5,6 +5,7 @@ A scenario test can't show this, since no simulated time passes during a survey.
 """
 import glob
 import json
+import select
 import signal
 import tempfile
 import time
@@ -47,6 +48,13 @@ def starve(editor):
     editor.process.send_signal(signal.SIGCONT)
 
 
+def keep_interrupting(editor):
+    while editor.process.poll() is None:
+        editor.process.send_signal(signal.SIGINT)
+        if select.select([editor.keyboard], [], [], 0.03)[0]:
+            editor.read()
+
+
 # Each of these keys takes a survey, so together they'd take longer than the driver waits.
 rows = scattered_level(1, 150, 30)
 for held in [b"g" + b"+-" * 1500, b"><" * 1500, b">" + b"uU" * 1500]:
@@ -58,3 +66,4 @@ expect_rescue(scattered_level(1, 300, 40), STANDARD, b"><" * 10, starve, signal.
 # Turning the speed down to 1 makes for one very long survey.
 slow = {**STANDARD, "speed": 11}
 expect_rescue(scattered_level(1, 600, 60), slow, b"gjh", close_window, signal.SIGHUP)
+expect_rescue(scattered_level(1, 300, 40), slow, b"gjh", keep_interrupting, signal.SIGINT)
