@@ -25,6 +25,7 @@
 10. Following the folder writes no file.
 11. A line whose level and physics haven't changed keeps its figures, and isn't worked out again.
 12. Watching a folder in which nothing changes doesn't hold up my keys.
+13. Once the editor has appeared, no number of Ctrl-Cs loses unsaved work.
 
 ## Other rules
 - The moves, to each side, are a walk, a drop, a jump, a leap from the edge, a short hop, a climb
@@ -76,7 +77,8 @@
   jumpreach-unsaved/, in the working folder, or is printed if it can't. It has the physics on the
   screen, even if the panel is still open.
 - After a signal, keys that were typed ahead are dropped. The editor waits as long as it takes for
-  the survey in hand, and for a terminal that has stalled, so that it can rescue the work.
+  the survey in hand, and for a terminal that has stalled, so that it can rescue the work. No
+  further Ctrl-C, SIGINT, SIGTERM, SIGHUP or SIGQUIT ends it sooner.
 - A file with an unknown field isn't opened, since saving would drop that field.
 
 ### In a game

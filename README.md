@@ -176,6 +176,7 @@ Besides what's named above:
 - That saves are noticed within two seconds, and that watching 100 huge levels holds up no key, by
   test/follow.py.
 - What's drawn, the other keys, and files after a full disk, a kill or a power loss.
-- That work is rescued when a busy editor is stopped, by test/stop.py.
+- That work is rescued when a busy editor is stopped, by test/stop.py, and however often Ctrl-C is
+  pressed, by test/interrupt.py.
 
 "Out of reach" means that none of the fixed moves gets there. A player may still find a way.

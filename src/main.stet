@@ -11,6 +11,7 @@ import settings
 import sockets
 import tasks
 import terminal
+import unix { SignalKind, Terminal }
 import extra/term_ui as ui
 import ./app { App }
 import ./backlog { Backlog, Jobs }
@@ -74,21 +75,29 @@ fn Editor.show(edit self) {
   }
 }
 
-// Takes over the terminal, runs the view until it ends, and then puts the terminal back.
-fn run_on_screen(edit editor: Editor, edit has_appeared: Bool) -> ui.Ending {
+// Takes over the terminal, runs the view until it ends, and then puts the terminal back. Also
+// returns the signal that ended it, if one did.
+fn run_on_screen(edit editor: Editor, edit has_appeared: Bool) -> (ui.Ending, SignalKind?) {
   folder: Path? = if editor is :game(overview) { overview.folder } else { none }
 
   // A signal sets no deadline, since work can't be rescued until the survey in hand is done.
-  (ending, received) = terminal.full_screen(forever, screen => {
+  ((ending, interrupt), received) = terminal.full_screen(forever, screen => {
     has_appeared = true
     with ScreenIo = screen.io(), Backlog = Jobs {}, Watch = Listings {} {
-      tasks.cancel_when(() => run_view(edit editor), () => work_in_background(folder))
+      until_interrupt(() => {
+        tasks.cancel_when(() => run_view(edit editor), () => work_in_background(folder))
+      })
     }
   })
 
-  // If a signal stopped the program, it exits by that signal once main has returned.
-  if received is some(signal) { Signals.exit_with_signal(signal) }
-  ending
+  (ending, received else interrupt)
+}
+
+// Cancels `run` at a SIGINT. The screen would do that too, but would end the program at a second.
+fn until_interrupt(run: fn() -> ui.Ending) -> (ui.Ending, SignalKind?) {
+  sockets.ignore_signals([:int], () => {
+    sockets.receive_signals([:int], signals => tasks.race(run, () => signals.next()))
+  })
 }
 
 fn work_in_background(folder: Path?) {
@@ -101,6 +110,31 @@ fn run_view(edit editor: Editor) -> ui.Ending {
     ui.Options { uses_mouse: false, uses_alt: false },
     (edit draft, edit provider) => with ui.View = edit provider { draft.show() },
   )
+}
+
+// Returns the exit code, and the signal that stopped the editor, if one did.
+fn run_and_rescue(edit editor: Editor) -> (u8, SignalKind?) {
+  var has_appeared = false
+  (ending, received) = run_on_screen(edit editor, edit has_appeared) catch e {
+    // Physics from the command line isn't work to keep, if the editor never appeared.
+    if has_appeared { rescue_unsaved_work(editor) }
+    return (io.report(1, "jumpreach: can't use the terminal: {e}"), none)
+  }
+
+  if ending is :quit { return (0, received) }
+
+  // After a signal the editor may be in the background, where setting the mode would suspend it.
+  if received is none { rescue_in_raw_mode(editor) } else { rescue_unsaved_work(editor) }
+  (130, received)  // as a shell reports Ctrl-C
+}
+
+// Ctrl-C may still be held down, and in the terminal's normal mode, it throws away whatever hasn't
+// been shown yet. The pause lets the terminal take the last line.
+fn rescue_in_raw_mode(editor: Editor) {
+  earlier = Terminal.set_input_mode(:raw)
+  rescue_unsaved_work(editor)
+  _ = tasks.sleep(50ms)
+  if earlier is :done(mode) { _ = Terminal.set_input_mode(mode) }
 }
 
 fn rescue_unsaved_work(editor: Editor) {
@@ -121,13 +155,20 @@ fn rescue_from_level(app: App) {
 
 fn rescue_physics(physics: Physics) { rescue("physics", game.encode(physics), "physics") }
 
+// In raw mode, a new line doesn't go back to the margin by itself.
 fn rescue(what: Literal, text: Str, extension: Literal) {
   path = document.rescue(text, extension) catch e {
-    Console.print(text)
-    return Log.line("jumpreach: can't keep your unsaved {what}, so it's printed above: {e}")
+    Console.print(text.replace("\n", "\r\n"))
+    return tell("jumpreach: can't keep your unsaved {what}, so it's printed above: {e}")
   }
 
-  Log.line("jumpreach: your unsaved {what} is in {path.display()}")
+  tell("jumpreach: your unsaved {what} is in {path.display()}")
+}
+
+fn tell(message: LogLine) {
+  Log.line(message)
+  Stdout.write("\r")
+  _ = Stdout.flush()
 }
 
 // The limits in package.stet allow this one file because its path is read inside `settings.load`.
@@ -169,14 +210,11 @@ fn main() -> u8 {
     }
   }
 
-  var has_appeared = false
-  ending = run_on_screen(edit editor, edit has_appeared) catch e {
-    // Physics from the command line isn't work to keep, if the editor never appeared.
-    if has_appeared { rescue_unsaved_work(editor) }
-    return io.report(1, "jumpreach: can't use the terminal: {e}")
-  }
+  // The screen catches these while it's shown. After that, they would cut the rescue short.
+  (exit_code, received) =
+    sockets.ignore_signals([:int, :term, :hup, :quit], () => run_and_rescue(edit editor))
 
-  if ending is :quit { return 0 }
-  rescue_unsaved_work(editor)
-  130  // as a shell reports Ctrl-C
+  // If a signal stopped the editor, the program exits by that signal once main has returned.
+  if received is some(signal) { Signals.exit_with_signal(signal) }
+  exit_code
 }
