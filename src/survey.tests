@@ -1,3 +1,4 @@
+import ./level { Level }
 import ./samples { Sketch, Tuning, at, outdoors }
 
 fn standing_at(survey: Survey, cell: Cell) -> Standing? {
@@ -24,6 +25,56 @@ test "ledges are reachable, tight, pits or out of reach" {
   expect survey.route()?.tight_jumps == 1
   expect survey.needed_tight_links().map(link => (link.from, link.to))
     == [(at(6, 5), :spot(at(12, 5)))]
+}
+
+// The picture as it is, with no sky above it.
+fn survey_of(picture: [Text]) -> Survey {
+  Survey.new(World { level: Level.from_picture(picture), physics: physics.standard })
+}
+
+fn shaft(spikes: Text) -> List<Text> {
+  [Text() + "S.......", "#......."] + List.filled(5, "........") + [spikes, "########"]
+}
+
+const bounce: List<Text> = List.filled(3, ".......") + ["S^^.^.E", "=######"]
+
+test "a drop or a bounce that has to be let go within two ticks is tight, and so is its ledge" {
+  (picture, landing) = each((shaft("^^^^.^.E"), at(4, 1)), (bounce, at(3, 1)))
+  survey = survey_of(picture)
+  links =
+    survey.network.links_from(survey.world().level.start).filter(link => link.to == :spot(landing))
+  expect links.map(link => link.is_tight()) == [true]
+  expect standing_at(survey, landing) == :tight and survey.route()?.tight_jumps == 2
+}
+
+test "a drop that can be let go within eight ticks is comfortable" {
+  survey = survey_of(shaft("^^^..^.E"))
+  expect standing_at(survey, at(3, 1)) == :reachable and survey.route()?.tight_jumps == 0
+}
+
+test "the quarry's exit takes two tight jumps, and each of its ledges has its color" {
+  survey = survey_of(samples.quarry())
+  expect survey.route().map(route => (route.inputs.size, route.tight_jumps)) == (396, 2)
+  expect survey.network.ledges.map(ledge => "{ledge} {survey.standing(ledge).name}") == [
+    "spring 12,1 reachable",
+    "ledge 16-19,1 pit",
+    "ledge 0-3,5 reachable",
+    "ledge 7-8,5 reachable",
+    "ledge 15,5 reachable",
+    "ledge 20-23,5 reachable",
+    "ledge 26-27,5 reachable",
+    "ledge 33-37,5 tight",
+    "spring 38,5 tight",
+    "ledge 9-11,7 reachable",
+    "ledge 18-19,7 reachable",
+    "ledge 35-36,11 tight",
+    "ledge 23-25,12 tight",
+    "ledge 30-32,12 tight",
+    "ledge 8-9,13 tight",
+    "ledge 11,13 tight",
+    "ledge 17-19,13 tight",
+    "ledge 0-1,15 unreachable",
+  ]
 }
 
 test "with no route to the exit, a ledge is a pit only if there's no way back either" {
