@@ -49,20 +49,53 @@ test "a climb is tight if its turn has to be timed" {
 
 // The window as NOTES.md defines it, from every timing that could count toward it.
 fn plain_window(world: World, from: Cell, move: Move) -> Int {
-  all_ledges = ledges.find(world.level)
   on_time = moves.attempt(world, from, move)
-  goal: List<Place> = match on_time.end else panic("the move doesn't work") {
-    :exit => [:exit]
-    :spot(cell) => all_ledges
-      .filter(ledge => ledge.spots().has(cell))
-      .flat_map(ledge => ledge.spots().map(spot => Place.spot(spot)))
+  goal = same_ledge(world, on_time.end else panic("the move doesn't work"))
+  if goal.has(:spot(from)) and on_time.pickups.is_empty() { return 4 }
+  takeoff = widest_run(goal, slip => moves.attempt(world, from, move, slip).end)
+  turn = widest_run(goal, lag => end_with_lag(world, from, move, lag))
+  letting_go = widest_run(goal, extra => end_with_longer_hold(world, from, on_time.inputs, extra))
+  min(takeoff, min(turn, letting_go))
+}
+
+fn same_ledge(world: World, place: Place) -> List<Place> {
+  :spot(cell) = place else return [:exit]
+  ledges.find(world.level)
+    .filter(ledge => ledge.spots().has(cell))
+    .flat_map(ledge => ledge.spots().map(spot => Place.spot(spot)))
+}
+
+// Plays these buttons with their last hold of left or right `extra` ticks longer, and then lets the
+// hero come to rest. It knows nothing of moves.
+fn end_with_longer_hold(world: World, from: Cell, inputs: [Input], extra: Int) -> Place? {
+  var held = inputs.map(input => (input.direction, input.holds_jump)) + List.filled(3, (0, false))
+  if held.find_last_where(buttons => buttons.0 != 0) is some(last) {
+    direction = held[last].0
+    first = (held[..last].find_last_where(buttons => buttons.0 != direction) else -1) + 1
+    length = last + 1 - first + extra
+    if length < 0 { return none }
+    for tick in first..held.size {
+      held[tick].0 = if tick < first + length { direction } else { 0 }
+    }
   }
 
-  if goal.has(:spot(from)) and on_time.pickups.is_empty() { return 4 }
-  min(
-    widest_run(goal, slip => moves.attempt(world, from, move, slip).end),
-    widest_run(goal, lag => end_with_lag(world, from, move, lag)),
-  )
+  while held.size > 1 and held.last() == (0, false) { _ = held.pop() }
+  var hero = Hero.at(from)
+  for (direction, holds_jump) in held { hero = world.step(hero, input_of(direction, holds_jump)) }
+  while not hero.is_over() {
+    if hero == Hero.at(hero.cell()) and ledges.is_standing_spot(world.level, hero.cell()) {
+      return :spot(hero.cell())
+    }
+
+    hero = world.step(hero, :wait)
+  }
+
+  if hero.phase is :finished { :exit } else { none }
+}
+
+fn input_of(direction: Int, holds_jump: Bool) -> Input {
+  Input.all.first_where(held => (held.direction, held.holds_jump) == (direction, holds_jump))
+    else panic("no such buttons")
 }
 
 // Plays a move by hand, and lets go of a hop, or turns in the air, `lag` ticks late.
@@ -106,10 +139,7 @@ fn end_with_lag(world: World, from: Cell, move: Move, lag: Int) -> Place? {
     }
 
     holds_jump = if kind is :hop { tick < turn } else { kind is :climb | :hook and not is_running }
-    input = Input.all.first_where(
-      held => (held.direction, held.holds_jump) == (direction, holds_jump)
-    ) else panic("no such buttons")
-    hero = world.step(hero, if has_landed { :wait } else { input })
+    hero = world.step(hero, if has_landed { :wait } else { input_of(direction, holds_jump) })
     tick += 1
   }
 
@@ -169,6 +199,31 @@ test "every link's window allows for each button that has to be timed" (tuning: 
   world = outdoors(cramped, tuning.physics())
   for link in Network.new(world).links {
     expect (link.move, link.window) == (link.move, plain_window(world, link.from, link.move))
+  }
+}
+
+type Depth = Int where 0 <= it <= 8
+
+// A start and an exit on either side of a floor of spikes, which has safe tiles and springs in it.
+data Pit { depth: Depth, is_start_on_spring: Bool, floor: [u8; 8] }
+
+fn Pit.picture(self) -> List<Text> {
+  tiles = @floor.map(choice => ["^#", "^#", ".#", ".="][choice % 4])
+  [Text() + "S" + ".".repeat(9), if @is_start_on_spring { "=........." } else { "#........." }]
+    + List.filled(@depth, ".".repeat(10))
+    + ["^{tiles.map(tile => tile[..1]).join("")}E", "#{tiles.map(tile => tile[1..]).join("")}#"]
+}
+
+test "no link is comfortable if letting go has to be timed to three ticks or less" (
+  pit: Pit,
+  tuning: Tuning,
+) {
+  world = outdoors(pit.picture(), tuning.physics())
+  for link in Network.new(world).links.filter(link => not link.is_tight()) {
+    goal = same_ledge(world, link.to)
+    if goal.has(:spot(link.from)) and link.pickups.is_empty() { continue }
+    lengths = widest_run(goal, extra => end_with_longer_hold(world, link.from, link.inputs, extra))
+    expect (link.from, link.move, lengths) == (link.from, link.move, 4)
   }
 }
 
