@@ -26,14 +26,19 @@
 11. A line whose level and physics haven't changed keeps its figures, and isn't worked out again.
 12. Watching a folder in which nothing changes doesn't hold up my keys.
 13. Once the editor has appeared, no number of Ctrl-Cs loses unsaved work.
+14. A move isn't shown as comfortable if letting go has to be timed to three ticks or less.
 
 ## Other rules
 - The moves, to each side, are a walk, a drop, a jump, a leap from the edge, a short hop, a climb
   (straight up, then across), a hook (around a platform overhead), and from a spring a bounce or a
   vault (straight up, then across). They aim for a column up to 12 away, or go as far as they can.
-- A move's window is how many timings in a row still get to the same ledge. The takeoff is timed,
-  and apart from it, letting go of a hop or turning in the air. The harder of the two counts. A move
-  along its own ledge that takes no pickup is never tight, since the hero could walk.
+- A move's window is how many timings in a row still get to the same ledge. Three things are timed,
+  each by itself: the takeoff, letting go of a hop or turning in the air, and letting go of left or
+  right. The hardest counts. A move along its own ledge that takes no pickup is never tight, since
+  the hero could walk.
+- Letting go of left or right is timed by making the move's last hold of a direction shorter or
+  longer, with the other buttons unchanged. The hold goes on after a landing, even on a spring, and
+  what counts is where the hero next comes to rest. Not pressing it at all is one of its lengths.
 - A jump is tight if its window is three ticks or less. A miss is any end but the same ledge, so
   catching a pickup isn't timed, and landing on the next spring of a row is a miss.
 - Moves only begin on standing spots, so nothing is reachable from a start in the air.

@@ -170,7 +170,8 @@ Besides what's named above:
 - That the physics follows the rules in this file. A second engine, test/engine.py, replays saved
   routes. It's also compared tick by tick on runs that live, die and finish, and on the pickups that
   each move takes.
-- Timing windows, and which ledges are reachable, tight or pits, against plain searches.
+- Timing windows, and which ledges are reachable, tight or pits, against plain searches. That
+  includes letting go of left or right, which is tried on each link's own buttons.
 - Undo, the physics panel and saving, against a plain model.
 - Two people in one game, by generated steps. That no key waits for a line, by test/game.py.
 - That saves are noticed within two seconds, and that watching 100 huge levels holds up no key, by
@@ -179,4 +180,7 @@ Besides what's named above:
 - That work is rescued when a busy editor is stopped, by test/stop.py, and however often Ctrl-C is
   pressed, by test/interrupt.py.
 
-"Out of reach" means that none of the fixed moves gets there. A player may still find a way.
+## Limits
+- "Out of reach" means that none of the fixed moves gets there. A player may still find a way.
+- A move with nothing to time can be called tight, such as a spring that throws the hero straight up
+  between two spikes. A late or early takeoff is tried as one from a little to the side.

@@ -156,6 +156,43 @@ pub fn attempt(world: World, from: Cell, move: Move, slip: Int = 0, lag: Int = 0
   Attempt { inputs, pickups, end: place_of(hero) }
 }
 
+// Where a move's last hold of left or right is let go, at tick `end`. `earliest` is the first tick
+// that's worth trying instead, and `hero` is the hero just before it.
+pub type Release { direction: Int, end: Int, earliest: Int, hero: Hero }
+
+// Returns none if these buttons never hold left or right.
+pub fn Release.find(world: World, from: Cell, inputs: [Input], max_lead: Int) -> Release? {
+  last = try inputs.find_last_where(input => input.direction != 0)
+  direction = inputs[last].direction
+  first = (inputs[..last].find_last_where(input => input.direction != direction) else -1) + 1
+  earliest = max(first, last + 1 - max_lead)
+  var hero = Hero.at(from)
+  for input in inputs[..earliest] { hero = world.step(hero, input) }
+  Release { direction, end: last + 1, earliest, hero }
+}
+
+// Where the hero comes to rest if it lets go `lag` ticks late, or early if that's negative, with
+// the other buttons unchanged. The hold goes on even after a landing. Returns none if the hero
+// dies, or if that's too early.
+pub fn Release.end_with_lag(self, world: World, inputs: [Input], lag: Int) -> Place? {
+  if @end + lag < @earliest { return none }
+
+  // A move lasts a tick at least, which is all that a spring needs.
+  last_jump = inputs.find_last_where(input => input.holds_jump) else 0
+  var hero = @hero
+  for tick in @earliest..max(@end + lag, last_jump + 1) {
+    holds_jump = tick < inputs.size and inputs[tick].holds_jump
+    hero = world.step(hero, buttons(if tick < @end + lag { @direction } else { 0 }, holds_jump))
+  }
+
+  while not hero.is_over() and not is_at_rest(world, hero) { hero = world.step(hero, :wait) }
+  place_of(hero)
+}
+
+fn is_at_rest(world: World, hero: Hero) -> Bool {
+  hero == Hero.at(hero.cell()) and world.footing(hero) is not none
+}
+
 // A hero takes nothing in the tick that it dies.
 fn take_pickups(world: World, hero: Hero, edit pickups: List<Cell>) {
   claim every cell: Cell {

@@ -1,7 +1,7 @@
 // Tries every move from every standing spot, and keeps those that work as links.
 import ./ledges { Ledge, is_standing_spot }
 import ./level { Cell, Level }
-import ./moves { Attempt, Move, Place, is_at }
+import ./moves { Attempt, Move, Place, Release, is_at }
 import ./physics { Hero, Input, World, after, collects }
 
 // A player who has this many ticks for each of a move's buttons has room for error.
@@ -173,9 +173,7 @@ fn explore(
       window: comfortable_window,
     }
 
-    // Measuring the window takes several more attempts, so first see if it could matter.
-    if links.any(kept => kept.is_as_good_as(link)) { continue }
-    link.window = timing_window(world, ledge_by_spot, link)
+    link.measure_window(world, ledge_by_spot, links)
     if links.any(kept => kept.is_as_good_as(link)) { continue }
     links.retain(kept => not (link.window > kept.window and link.is_as_good_as(kept)))
     links.push(link)
@@ -186,38 +184,57 @@ fn explore(
 
 fn Link.is_as_good_as(self, other: Link) -> Bool { @window >= other.window and @covers(other) }
 
-// A move is as hard as the harder of its timings: its takeoff, and its change of buttons in the
-// air.
-fn timing_window(world: World, ledge_by_spot: Map<Cell, Ledge>, link: Link) -> Int {
+// What a player has to time, with the quickest to measure first. A `turn` is any change of buttons
+// that the move makes on purpose in the air.
+type Timing = letting_go | takeoff | turn
+
+// A move is as hard as the hardest of its timings. Measuring stops early if it's no easier than one
+// of the links that are kept, since it's then dropped.
+fn Link.measure_window(edit self, world: World, ledge_by_spot: Map<Cell, Ledge>, kept: [Link]) {
   // There's nothing to time if the hero might as well walk.
-  if link.pickups.is_empty() and share_ledge(ledge_by_spot, :spot(link.from), link.to) {
-    return comfortable_window
+  if @pickups.is_empty() and share_ledge(ledge_by_spot, :spot(@from), @to) { return }
+  for timing in Timing.all {
+    if kept.any(other => other.is_as_good_as(self)) { return }
+    @window = match timing {
+      :letting_go => {
+        release = Release.find(world, @from, @inputs, comfortable_window - 1) else continue
+        @count_timings(ledge_by_spot, [-1, 1], lag => release.end_with_lag(world, @inputs, lag))
+      }
+      :takeoff =>
+        @count_timings(ledge_by_spot, [-1, 1], slip => moves.attempt(world, @from, @move, slip).end)
+      :turn => {
+        directions = @move.lag_directions()
+        if directions.is_empty() { continue }
+        @count_timings(
+          ledge_by_spot,
+          directions,
+          lag => moves.attempt(world, @from, @move, 0, lag).end,
+        )
+      }
+    }
   }
-
-  takeoff_window = count_timings([-1, 1], slip => arrives(world, ledge_by_spot, link, slip, 0))
-  directions = link.move.lag_directions()
-  if directions.is_empty() { return takeoff_window }
-  min(takeoff_window, count_timings(directions, lag => arrives(world, ledge_by_spot, link, 0, lag)))
 }
 
-// The link's move still gets to its ledge if it's mistimed by this much.
-fn arrives(world: World, ledge_by_spot: Map<Cell, Ledge>, link: Link, slip: Int, lag: Int) -> Bool {
-  end = moves.attempt(world, link.from, link.move, slip, lag).end else return false
-  share_ledge(ledge_by_spot, end, link.to)
-}
-
-// Counts the right timing, and those that work in each direction from it, up to the first miss.
-fn count_timings(directions: [Int], works: fn(Int) -> Bool) -> Int {
-  var window = 1
+// Counts the right timing, and those in each direction from it that get to the link's ledge, up to
+// the first miss. It counts no further than the link's window so far.
+fn Link.count_timings(
+  self,
+  ledge_by_spot: Map<Cell, Ledge>,
+  directions: [Int],
+  end_when_late_by: fn(Int) -> Place?,
+) -> Int {
+  var count = 1
   for direction in directions {
     var ticks = direction
-    while window < comfortable_window and works(ticks) {
-      window += 1
+    while count < @window
+        and end_when_late_by(ticks) is some(end)
+        and share_ledge(ledge_by_spot, end, @to) {
+      count += 1
       ticks += direction
     }
   }
 
-  window
+  count
 }
 
 fn share_ledge(ledge_by_spot: Map<Cell, Ledge>, a: Place, b: Place) -> Bool {
