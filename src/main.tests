@@ -791,6 +791,21 @@ test "a level that's rewritten at the same size is worked out again, or says why
   })
 }
 
+test "a level that's spoiled is counted in the headline, until it's mended" with scenarios {
+  with_game(() => {
+    write_physics(heavy)
+    editor = start_overview()
+    write_file("game/quarry.json", concat(["<<<<<<< HEAD\n", quarry]))
+    expect notices(editor, "quarry.json isn't a level")[1] == "1 file can't be read"
+    expect frame(editor).runs()[1][0].style.color == :red
+
+    write_physics(Physics { ..standard, gravity: 60 })
+    expect notices(editor, "gravity 60")[1] == "1 level can't be finished, 1 file can't be read"
+    write_file("game/quarry.json", quarry)
+    expect notices(editor, "quarry.json no route")[1] == "2 levels can't be finished"
+  })
+}
+
 test "a level that I save isn't announced, and nor is one that's saved as it was" with scenarios {
   with_game(() => {
     editor = start_overview()
