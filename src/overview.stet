@@ -63,6 +63,25 @@ fn read_line(folder: Path, name: Str) -> Line {
 pub fn Overview.statuses(self) -> List<Status> { @lines.map(line => line.status(@physics)) }
 pub fn Overview.is_working(self) -> Bool { @lines.any(line => line.status(@physics) is :pending) }
 
+// What the lines add up to. The counts are of the levels with no route, the lines that aren't
+// worked out, and the files that can't be read as levels.
+pub type Outlook = no_levels | all_clear | troubled(stuck: Int, unknown: Int, unreadable: Int)
+
+pub fn Overview.outlook(self) -> Outlook {
+  // **All is clear only if every line has a route.**
+  claim (result is :all_clear)
+    == (not @lines.is_empty() and every line in @lines {
+      line.status(@physics) is :ready(figures) and figures.finish is not none
+    })
+
+  statuses = @statuses()
+  stuck = statuses.count(status => status is :ready(figures) and figures.finish is none)
+  unknown = statuses.count(status => status is :pending | :stopped)
+  unreadable = statuses.count(status => status is :unreadable(_))
+  if unreadable == statuses.size { return :no_levels }
+  if stuck + unknown == 0 { :all_clear } else { :troubled(stuck, unknown, unreadable) }
+}
+
 // The lines that aren't worked out yet. Small levels go first, so a huge one doesn't hold them up.
 pub fn Overview.jobs(self) -> List<Job> {
   @lines

@@ -47,21 +47,14 @@ fn follow(edit overview: Overview) {
 }
 
 fn headline(overview: Overview) {
-  statuses = overview.statuses()
-  unknown = statuses.count(status => status is :pending | :stopped)
-  stuck = statuses.count(status => status is :ready(figures) and figures.finish is none)
-  text = "{stuck.with_noun("level", "levels")} can't be finished"
-  if unknown > 0 {
-    ui.label(
-      "{text} so far, with {unknown} not worked out",
-      style: status_view.warning_if(stuck > 0),
-    )
-  } else if stuck > 0 {
-    ui.label(text, style: looks.bad)
-  } else if statuses.all(status => status is :unreadable(_)) {
-    ui.label("There are no levels in this folder")
-  } else {
-    ui.label("Every level can be finished", style: looks.good)
+  match overview.outlook() {
+    :no_levels => ui.label("There are no levels in this folder")
+    :all_clear => ui.label("Every level can be finished", style: looks.good)
+    :troubled(stuck, unknown, _) => {
+      var text = "{stuck.with_noun("level", "levels")} can't be finished"
+      if unknown > 0 { text.add(" so far, with {unknown} not worked out") }
+      ui.label(text, style: status_view.warning_if(stuck > 0))
+    }
   }
 }
 
