@@ -27,6 +27,7 @@
 12. Watching a folder in which nothing changes doesn't hold up my keys.
 13. Once the editor has appeared, no number of Ctrl-Cs loses unsaved work.
 14. A move isn't shown as comfortable if letting go has to be timed to three ticks or less.
+15. The overview says "Every level can be finished" only if every line has a route.
 
 ## Other rules
 - The moves, to each side, are a walk, a drop, a jump, a leap from the edge, a short hop, a climb
@@ -89,7 +90,8 @@
 ### In a game
 - The overview is in the order of the names' bytes, so capitals come first. A folder whose name ends
   in .json isn't listed. A level has losses if a link is lost or there's a new problem.
-- The headline leaves out files that aren't levels, and says how many lines aren't worked out yet.
+- The headline says how many lines aren't worked out yet. After that, as a warning, it counts the
+  files that can't be read as levels, unless there are no levels at all.
 - Lines are worked out one at a time, the smallest levels first. One that runs out of memory says
   that it couldn't be worked out, and isn't tried again until its level or the physics changes.
 - In a folder that's opened as a game, a symbolic link that leads out of it can't be read.

@@ -56,7 +56,8 @@ an overview:
     × quarry.json          no route                   0 of 5         16           12
 
 Losses are measured from the physics that each level was last saved under, and `×` marks a level
-that has some. The lines are worked out on another thread, so no key waits for them.
+that has some. The lines are worked out on another thread, so no key waits for them. The headline
+also counts any files that can't be read as levels.
 
 | Key | What it does in the overview |
 |-|-|
@@ -150,9 +151,10 @@ result is drawn or worded is only tested. Each rule says where else its proof st
   files' paths and the text of `game.physics` are only tested.
 - **The overview.** A line never gives figures that were worked out for another level or other
   physics. Its losses are those that the level opens with, from its saved physics to the game's. It
-  has no route exactly if the editor finds none, and if it has no losses, nothing was lost. That
-  every level has a line, from its file as last read and under the physics on the screen, is only
-  tested. So are the counts, and the headline "Every level can be finished".
+  has no route exactly if the editor finds none, and if it has no losses, nothing was lost. The
+  headline is "Every level can be finished" exactly if there are lines and each has a route, under
+  the physics on the screen. That every level has a line, from its file as last read, is only tested.
+  So are the counts, and the other headlines.
 - **Following the folder.** Taking in a teammate's save writes no file, and changes nothing while a
   level is open. It never replaces your physics while that's unsaved, a dial is turned or a question
   is up. Their physics only counts as read once it's on the screen. With nothing unsaved, and no

@@ -564,7 +564,7 @@ test "a folder opens as a list of its levels" with scenarios {
     lines = table_of(editor)
     expect lines[..5] == [
       "game gravity 40 speed 180 jump 500 spring 720",
-      "Every level can be finished",
+      "1 file can't be read",
       "Level Exit in Tight jumps Safe pickups Links lost New problems",
       "flat.json 1.2 s 0 0 of 0 0 0",
       "gap.json 1.4 s 0 0 of 0 0 0",

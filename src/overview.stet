@@ -79,7 +79,7 @@ pub fn Overview.outlook(self) -> Outlook {
   unknown = statuses.count(status => status is :pending | :stopped)
   unreadable = statuses.count(status => status is :unreadable(_))
   if unreadable == statuses.size { return :no_levels }
-  if stuck + unknown == 0 { :all_clear } else { :troubled(stuck, unknown, unreadable) }
+  if stuck + unknown + unreadable == 0 { :all_clear } else { :troubled(stuck, unknown, unreadable) }
 }
 
 // The lines that aren't worked out yet. Small levels go first, so a huge one doesn't hold them up.

@@ -50,10 +50,20 @@ fn headline(overview: Overview) {
   match overview.outlook() {
     :no_levels => ui.label("There are no levels in this folder")
     :all_clear => ui.label("Every level can be finished", style: looks.good)
-    :troubled(stuck, unknown, _) => {
-      var text = "{stuck.with_noun("level", "levels")} can't be finished"
-      if unknown > 0 { text.add(" so far, with {unknown} not worked out") }
-      ui.label(text, style: status_view.warning_if(stuck > 0))
+    :troubled(stuck, unknown, unreadable) => {
+      var parts = List<Text>()
+      levels = "{stuck.with_noun("level", "levels")} can't be finished"
+      if unknown > 0 {
+        parts.push("{levels} so far, with {unknown} not worked out")
+      } else if stuck > 0 {
+        parts.push(levels)
+      }
+
+      if unreadable > 0 {
+        parts.push("{unreadable.with_noun("file", "files")} can't be read")
+      }
+
+      ui.label(parts.join(", "), style: status_view.warning_if(stuck + unreadable > 0))
     }
   }
 }

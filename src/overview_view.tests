@@ -62,6 +62,14 @@ test "a line that isn't worked out says so, and the headline doesn't reassure un
   expect screen.work_out().contains("Every level can be finished")
 }
 
+test "files that can't be read are a warning, even before the levels are worked out" {
+  var screen = open([("a", "hello"), ("b", ""), ("flat", level_text(flat))])
+  expect screen.press("").lines()[1].trim_end()
+    == "0 levels can't be finished so far, with 1 not worked out, 2 files can't be read"
+  expect screen.frame().runs()[1][0].style.color == :red
+  expect screen.work_out().lines()[1].trim_end() == "2 files can't be read"
+}
+
 test "the list scrolls to show the chosen level, and stops at its ends" {
   var screen = open(List.filled_by(50, number => (number.zero_pad(2), level_text(flat))))
   for number in 0..50 {
@@ -83,7 +91,7 @@ test "a long name is cut short in the table, and given in full below it" {
 
 test "a folder with no levels says so" {
   var screen = open(if each(true, false) { [] } else { [("notes", "hello")] })
-  expect screen.press("jk\r").contains("There are no levels in this folder")
+  expect screen.press("jk\r").lines()[1].trim_end() == "There are no levels in this folder"
 }
 
 test "every line follows a dial at once, in sight of the panel, and Esc puts the physics back" {
