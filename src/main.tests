@@ -934,3 +934,78 @@ test "my unsaved physics stays when a teammate saves theirs, and s still asks" w
     expect table_of(editor)[status] == "Read the folder again." and physics_in() == heavy
   })
 }
+
+const gone = "game.physics isn't there any more."
+
+// Opens the game under gravity 44, and then takes that file away.
+fn start_and_lose_physics() -> HostProcess {
+  write_physics(heavy)
+  editor = start_overview()
+  remove_file("game/game.physics")
+  if each(true, false) { _ = notices(editor, gone) }
+  editor
+}
+
+test "while game.physics is gone, r keeps the physics, and the overview goes on saying so"
+    with scenarios {
+  with_game(() => {
+    editor = start_and_lose_physics()
+    write_file("game/cave.json", level_text(flat))
+    press(editor, "r", "Read the folder again.")
+    lines = table_of(editor)
+    expect lines[..2]
+      == ["game gravity 44 speed 180 jump 500 spring 720", "1 level can't be finished"]
+    expect lines[3].starts_with("cave.json") and lines[status].contains(gone)
+
+    press(editor, "\r", "ledges reached")
+    press(editor, "r", "There's no game.physics")
+    expect go_back(editor)[status].contains(gone)
+    write_physics(Physics { ..standard, gravity: 60 })
+    expect notices(editor, "game gravity 60")[1] == "2 levels can't be finished"
+    quit(editor)
+  })
+}
+
+test "while game.physics is gone, r keeps physics that I've tuned, and so does its return"
+    with scenarios {
+  with_game(() => {
+    editor = start_and_lose_physics()
+    press(editor, raise_jump + "r", "Read the folder again.")
+    mine = "game* gravity 44 speed 180 jump 580 spring 720"
+    expect table_of(editor)[0] == mine
+    write_physics(Physics { ..standard, gravity: 60 })
+    expect notices(editor, "game.physics has changed. Your unsaved physics stays.")[0] == mine
+    press(editor, "s", "Overwrite it?")
+  })
+}
+
+test "the first level's physics gives way to a new game.physics, unless an option has tuned it"
+    with scenarios {
+  with_game(() => {
+    remove_file("game/game.physics")
+    is_tuned = each(false, true)
+    editor = start_overview(if is_tuned { "--jump 580" } else { "" })
+    if is_tuned and each(true, false) { press(editor, "\r", "Enter open") }
+    expect table_of(editor)[0].starts_with("game* gravity 40")
+    write_physics(heavy)
+    if is_tuned {
+      expect notices(editor, "Your unsaved physics stays.")[0]
+        == "game* gravity 40 speed 180 jump 580 spring 720"
+    } else {
+      _ = notices(editor, "game gravity 44 speed 180 jump 500 spring 720")
+      quit(editor)
+    }
+  })
+}
+
+test "in a level, s takes up a new game.physics if I haven't tuned the physics" with scenarios {
+  with_game(() => {
+    remove_file("game/game.physics")
+    editor = start_overview()
+    press(editor, "j\r" + bridge, "1,0 platform")
+    write_physics(heavy)
+    press(editor, "s", "Not saved: game.physics has changed")
+    press(editor, "s", "Saved, with a route")
+    expect read_file("game/gap.json") == level_text(bridged_gap, heavy) and physics_in() == heavy
+  })
+}
