@@ -37,6 +37,13 @@ pub fn press(edit overview: Overview, key: Key, mods: Mods) -> Bool {
     overview.shown_physics() == old overview.physics or agrees_to(old overview, :drop_physics, key)
   }
 
+  // Outside the panel, no physics is put on the screen but what game.physics has just been found to
+  // hold.
+  claim if old overview.mode is :choosing | :asking(_) {
+    overview.shown_physics() == old overview.physics
+      or overview.game.found == :held(overview.shown_physics())
+  }
+
   // **Saving in the overview never touches a level.**
   claim if old overview.mode is not :in_level(_) { Document.save never called }
   claim before Game.save(_, physics) { physics == (old overview).shown_physics() }

@@ -14,9 +14,9 @@ with Fs, Disk, FileInfo, FileControl = FakeDisk.new(), Backlog = Jobs {}, Watch 
 // Nothing works on the backlog here, so a line is only worked out when the test says.
 type Screen { overview: Overview, session: ui.Session }
 
-fn open(levels: [(Text, Text)], physics: Physics = standard) -> Screen {
+fn open(levels: [(Text, Text)], physics: Physics? = standard) -> Screen {
   io.make_folders("game")
-  io.save("game/game.physics", physics_text(physics))
+  if physics is some(saved) { io.save("game/game.physics", physics_text(saved)) }
   for (name, text) in levels { io.save("game/{name}.json", text) }
   Screen { overview: Overview.open("game"), session: ui.Session.new((80, 24)) }
 }
@@ -333,6 +333,14 @@ test "a question keeps its physics, and what changed behind it is announced afte
   }
 }
 
+test "what changed behind r's question is announced after either answer" {
+  var screen = open(three_levels())
+  expect screen.press("gl\rr").contains("drop your change")
+  io.save("game/gap.json", level_text(flat))
+  _ = screen.follow()
+  expect screen.press(each("y", "n")).contains("gap.json has changed.")
+}
+
 test "a key that runs into a spoiled game.physics doesn't repeat the reason" {
   var screen = open(three_levels())
   io.save("game/game.physics", "hello")
@@ -353,4 +361,70 @@ test "a folder that never had game.physics isn't said to have lost it, and its p
   expect screen.follow().contains("game*  gravity 40")
   they_save(standard)
   expect screen.follow().contains("game  gravity 40")
+}
+
+type PhysicsStep =
+  | turn(is_up: Bool, is_in_level: Bool)
+  | read_again
+  | read_again_in_level
+  | refuse_to_save_in_level
+  | they_save(Gravity)
+  | they_remove
+
+type PhysicsSteps = List<PhysicsStep> where it.size <= 12
+
+// Whose physics is on the screen, by the rules in NOTES.md. `untuned` is what it was before I
+// turned any dial.
+data Ownership { shown: Physics, untuned: Physics, file: Physics?, has_had_file: Bool }
+
+fn Ownership.take_up(edit self) {
+  if @file is some(theirs) { (@shown, @untuned) = (theirs, theirs) }
+}
+
+fn Ownership.act(edit self, step: PhysicsStep) {
+  match step {
+    :turn(is_up, _) => @shown.gravity += if is_up { 1 } else { -1 }
+    :read_again | :refuse_to_save_in_level => {}
+    :read_again_in_level => @take_up()
+    :they_save(gravity) => (@file, @has_had_file) = (under(gravity), true)
+    :they_remove => @file = none
+  }
+
+  if @shown == @untuned or @shown == @file { @take_up() }
+}
+
+fn Screen.act(edit self, step: PhysicsStep) {
+  match step {
+    :turn(is_up, is_in_level) => {
+      keys = if is_up { "g+\r" } else { "g-\r" }
+      _ = @press(if is_in_level { "\r{keys}q" } else { "{keys}" })
+    }
+    :read_again => if @press("r").contains("(y/n)") {
+      expect on_disk("game.physics") is not none
+      _ = @press("n")
+    }
+    :read_again_in_level => _ = @press("\rrq")
+    :refuse_to_save_in_level => _ = @press("\rsnq")
+    :they_save(gravity) => they_save(under(gravity))
+    :they_remove => io.remove("game/game.physics")
+  }
+}
+
+test "however game.physics comes and goes, only physics that I've tuned stands in its way" (
+  first_file: Gravity?,
+  steps: PhysicsSteps,
+) {
+  file = first_file.map(gravity => under(gravity))
+  var screen = open([("a", level_text(["S..E", "####"], under(100)))], file)
+  shown = file else under(100)
+  var model = Ownership { shown, untuned: shown, file, has_had_file: file is not none }
+  for step in steps {
+    screen.act(step)
+    model.act(step)
+    text = screen.follow()
+    expect screen.overview.physics == model.shown and saved_physics() == model.file
+    expect text.contains("isn't there any more") == (model.has_had_file and model.file is none)
+    if model.shown == model.file { expect text.starts_with("game  ") }
+    if model.shown != model.untuned { expect text.starts_with("game*") }
+  }
 }
