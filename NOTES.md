@@ -1,9 +1,9 @@
 # Notes
 
 ## Open questions
-- **Should a teammate's new physics replace physics that's marked as unsaved?** Here it doesn't, by
-  rule 6: mine stays, and the status line says that game.physics has changed. That goes even for
-  physics that I haven't tuned, and that came from the first level because there was no game.physics.
+- **Should `r` or `s` in a level mark the physics as unsaved while game.physics is gone?** Here it
+  does, since the screen may hold the only copy, and the `*` then comes back to the overview. That
+  physics still gives way to a new game.physics. `r` in the overview adds no `*`.
 
 ## Rules that must always hold
 1. Every jump that's shown as possible really works: its buttons, replayed under the same physics,
@@ -99,16 +99,20 @@
   a level, its line says why and nothing opens.
 - Whether a level is in a game is decided as it opens.
 - In the overview's panel, Tab and the page keys go through the levels. The overview has no undo.
-- In the overview, `r` asks only if the physics is unsaved and reading would change it. In a level it
+- In the overview, `r` asks only if I've tuned the physics and reading would change it. With no
+  game.physics, even if there never was one, it reads the levels and keeps the physics. In a level it
   never asks, since it can be undone.
 - The `*` after a name marks unsaved work of either kind. The physics is unsaved if it isn't what
   game.physics held when I last took it up or saved it.
+- I've tuned the physics if it isn't what I last took up or saved, or before any of that, what came
+  from the first level. Losing the file doesn't make it tuned, and a dial that's turned back isn't.
 - game.physics has only changed if its values have. Saving it asks first if it now holds neither what
   I read nor what I'm saving, even if I've changed nothing, and even if it has been removed.
 - A yes to saving the physics writes it at once, even if the level then isn't saved.
 - game.physics is read again just before a level is written, so also after a yes to a question.
 - If game.physics has been removed, `r` or `s` in a level says so and writes nothing. The physics on
-  the screen stays, as an unsaved change.
+  the screen stays, as an unsaved change. Unless I've tuned it, `s` takes up a file that has appeared
+  since, as it does one that has changed.
 - While game.physics can't be read, `r` changes nothing and no yes overwrites it. An unknown field
   makes it unreadable.
 - Unsaved physics is rescued to a .physics file of its own. The level is rescued only if it has
@@ -116,7 +120,7 @@
 
 ### Following the folder
 - The overview takes in what's saved in the folder within two seconds, and never asks a question.
-- New physics waits while mine is unsaved, a dial in the panel is turned, or a question is on the
+- New physics waits while mine is tuned, a dial in the panel is turned, or a question is on the
   screen. Meanwhile the levels are followed, and `s` still asks before overwriting it. It's taken up
   as soon as nothing of mine is in its way, or if it's the same as mine.
 - The choice stays on its level. If that has gone, it keeps its place, or goes to the last line.
@@ -124,6 +128,7 @@
   that answers a question leaves them, since the question hid them. My own saves don't count.
 - A level has only changed if its rows or its physics have, or the reason that it isn't a level.
 - For as long as game.physics is gone, can't be read or is waiting, the status line says so, even
-  after a key. Losing the file doesn't make the physics on the screen unsaved.
+  after a key or a visit to a level. Losing the file doesn't make the physics on the screen unsaved.
+  A game.physics that hasn't been seen since the folder was opened isn't said to be gone.
 - If the folder can't be listed, the lines stay, and the status line says why.
 - An open level doesn't follow the folder. The overview catches up when it comes back.

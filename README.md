@@ -68,11 +68,13 @@ also counts any files that can't be read as levels.
 | `r` `q` | Read the folder again, quit |
 
 The overview keeps itself up to date. Within two seconds of a save in the folder, it takes in new,
-changed and removed levels and new physics, and the status line says what changed. Your own unsaved
-physics stays on the screen, and so does the last good physics while `game.physics` is gone or can't
-be read. An open level doesn't follow the folder, and the overview catches up when you come back.
+changed and removed levels and new physics, and the status line says what changed. Physics that
+you've tuned stays on the screen, and so does the last good physics while `game.physics` is gone or
+can't be read, even after `r`. An open level doesn't follow the folder, and the overview catches up
+when you come back.
 
-With no `game.physics`, the first readable level gives the physics, and `s` makes the file.
+If the folder opens with no `game.physics`, the first readable level gives the physics, and `s` makes
+the file. If a teammate makes it first, it's taken up, unless you've tuned the physics.
 
 A level that's opened by name is in the game if `game.physics` is beside it. A level in a game opens
 under the game's physics, with its losses, and is only saved under what `game.physics` holds. So `s`
@@ -138,9 +140,10 @@ result is drawn or worded is only tested. Each rule says where else its proof st
   wall, whatever is pressed.
 - **Unsaved work.** Quitting with unsaved work takes a `y`, and so does closing a level with unsaved
   edits. Unsaved physics goes with you into a level, and the level's physics comes back with you.
-  Outside its panel, the overview drops unsaved physics only after a `y`. In a level, `r` replaces
-  it without asking. Ctrl-C doesn't ask either, but rescues your work to a new file. That rescue,
-  and telling whether anything is unsaved, are only tested.
+  Outside its panel, a key in the overview replaces physics that you've tuned only after a `y`, and
+  brings in no physics but what was last found in `game.physics`. In a level, `r` replaces it without
+  asking. Ctrl-C doesn't ask either, but rescues your work to a new file. That rescue, and telling
+  whether anything is unsaved or tuned, are only tested.
 - **Saving.** A save first checks for a teammate's changes to that level, or to `game.physics`. Only
   a `y` to overwriting skips the check, and nothing else is written but rescued work. The level
   that's saved is the one that you're editing. Saving one with no route takes a `y`, to a draft or
@@ -156,11 +159,12 @@ result is drawn or worded is only tested. Each rule says where else its proof st
   the physics on the screen. That every level has a line, from its file as last read, is only tested.
   So are the counts, and the other headlines.
 - **Following the folder.** Taking in a teammate's save writes no file, and changes nothing while a
-  level is open. It never replaces your physics while that's unsaved, a dial is turned or a question
-  is up. Their physics only counts as read once it's on the screen. With nothing unsaved, and no
+  level is open. It never replaces your physics while that's tuned, a dial is turned or a question
+  is up. Their physics only counts as read once it's on the screen. With nothing tuned, and no
   panel or question, the physics last found in `game.physics` is taken up. A line keeps its figures
   if its level and physics are the same. The scan that notices saves is only tested, including that
-  it writes nothing. So are which files are read again, and which line stays chosen.
+  it writes nothing. So are which files are read again, which line stays chosen, and the warning
+  that `game.physics` is gone.
 
 ## What's checked at run time
 Before a level is saved, its text is read back and its route is replayed. The text of `game.physics`

@@ -330,7 +330,19 @@ pub fn App.ask_to_go_back(edit self) {
 }
 
 pub fn App.ask_to_save(edit self) {
-  if @has_unsaved_physics() { @mode = :asking(:save_physics) } else { @ask_to_save_level() }
+  if @has_unsaved_physics() and not @gives_way_to_file() {
+    @mode = :asking(:save_physics)
+  } else {
+    @ask_to_save_level()
+  }
+}
+
+// Physics that's only unsaved because game.physics was missing gives way once that's there.
+fn App.gives_way_to_file(self) -> Bool {
+  game = @game else return false
+  if game.is_tuned(@design.world().physics) { return false }
+  latest = game.latest() catch _ { return false }
+  latest.saved is not none
 }
 
 // Saves the game's physics, and then goes on to the level.

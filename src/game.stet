@@ -6,7 +6,16 @@ import ./physics { Physics }
 
 // `saved` is the physics that was last taken from the file or written to it here, or none if the
 // file was missing. `found` is what it held at the latest look, which needn't have been taken up.
-pub type Game { path: Path, pub readonly saved: Physics?, pub readonly found: Found }
+pub type Game {
+  path: Path,
+  pub readonly saved: Physics?,
+  pub readonly found: Found,
+  // The physics that my tuning starts from. It's the same as `saved`, but outlasts the file.
+  untuned: Physics?,
+  // This tells a file that's gone from one that was never there.
+  pub readonly has_held_physics: Bool,
+}
+  claim @saved is none or @untuned == @saved
 
 pub type Found = held(Physics) | missing | unreadable(message: Text)
 
@@ -28,9 +37,23 @@ fn read(path: Path) -> (Snapshot, Physics?) {
 }
 
 pub fn Game.open(take path: Path) -> Game {
-  saved = read(path).1
-  Game { path, saved, found: if saved is some(physics) { :held(physics) } else { :missing } }
+  if read(path).1 is some(physics) { return Game.holding(path, physics) }
+  Game { path, saved: none, found: :missing, untuned: none, has_held_physics: false }
 }
+
+fn Game.holding(take path: Path, physics: Physics) -> Game {
+  Game { path, saved: physics, found: :held(physics), untuned: physics, has_held_physics: true }
+}
+
+// Returns the physics to begin with, which is `stand_in` if the file is missing.
+pub fn Game.start_from(edit self, stand_in: Physics) -> Physics {
+  physics = @saved else stand_in
+  @untuned = physics
+  physics
+}
+
+// Whether this physics is my work, and not just what the file held or what stands in for it.
+pub fn Game.is_tuned(self, physics: Physics) -> Bool { physics != @untuned }
 
 pub fn physics_path(folder: Path) -> Path { "{folder}/game.physics" }
 
@@ -40,7 +63,10 @@ pub fn look_at(path: Path) -> Found {
 }
 
 // This leaves `saved` alone, so saving still asks before it overwrites what was found.
-pub fn Game.look_again(edit self) { @found = look_at(@path) }
+pub fn Game.look_again(edit self) {
+  @found = look_at(@path)
+  if @found is :held(_) { @has_held_physics = true }
+}
 
 // Physics that a teammate has saved, and that hasn't been taken up.
 pub fn Game.waiting(self) -> Physics? {
@@ -48,11 +74,14 @@ pub fn Game.waiting(self) -> Physics? {
 }
 
 pub fn Game.take_up_waiting(edit self) {
-  if @waiting() is some(physics) { @saved = physics }
+  if @waiting() is some(physics) { (@saved, @untuned) = (physics, physics) }
 }
 
 // Reads the file again, since a teammate may have saved it.
-pub fn Game.latest(self) -> Game { Game.open(@path) }
+pub fn Game.latest(self) -> Game {
+  opened = Game.open(@path)
+  if opened.saved is none { Game { ..self, saved: none, found: :missing } } else { opened }
+}
 
 // Fails with `changed` if that would lose physics that a teammate has saved since it was read.
 pub fn Game.save(edit self, physics: Physics) {
@@ -74,7 +103,7 @@ pub fn Game.save(edit self, physics: Physics) {
   (on_disk, held) = read(@path)
   if held != @saved and held != physics { fail io.error(@path, :changed) }
   on_disk.replace_if_unchanged(@path, encode(physics))
-  (@saved, @found) = (physics, :held(physics))
+  self = Game.holding(@path, physics)
 }
 
 // Saves over whatever physics the file holds now.

@@ -39,9 +39,10 @@ pub data Overview {
 }
 
 pub fn Overview.open(take folder: Path) -> Overview {
-  opened = Game.open(game.physics_path(folder))
-  lines = game.level_names(folder).map(name => read_line(folder, name))
-  Overview { physics: opened.saved else first_physics(lines), folder, game: opened, lines }
+  var opened = Game.open(game.physics_path(folder))
+  lines = read_lines(folder)
+  physics = opened.start_from(first_physics(lines))
+  Overview { folder, game: opened, physics, lines }
 }
 
 fn first_physics(lines: [Line]) -> Physics {
@@ -50,6 +51,10 @@ fn first_physics(lines: [Line]) -> Physics {
   }
 
   physics.standard
+}
+
+fn read_lines(folder: Path) -> List<Line> {
+  game.level_names(folder).map(name => read_line(folder, name))
 }
 
 fn read_line(folder: Path, name: Str) -> Line {
@@ -147,6 +152,9 @@ pub fn Overview.has_unsaved_work(self) -> Bool {
   if @mode is :in_level(app) { app.has_unsaved_work() } else { @game.saved != @physics }
 }
 
+// Physics can be unsaved without my having tuned it, if there's no game.physics.
+pub fn Overview.has_tuned_physics(self) -> Bool { @game.is_tuned(@physics) }
+
 pub fn Overview.save(edit self, overwrites: Bool = false) {
   {
     if overwrites { @game.overwrite(@physics) } else { @game.save(@physics) }
@@ -163,16 +171,24 @@ pub fn Overview.save(edit self, overwrites: Bool = false) {
   @notice = "Saved game.physics."
 }
 
-// Reads the whole folder again.
+// Reads the whole folder again. If there's no game.physics, the physics on the screen stays.
 pub fn Overview.reload(edit self, may_drop_physics: Bool = false) {
-  var fresh = Overview.open(@folder) catch e { return @notice.add("Not reloaded: {e}") }
-  if @has_unsaved_work() and fresh.physics != @physics and not may_drop_physics {
-    @mode = :asking(:drop_physics)
-    return
+  @game.look_again()
+  if @game.found is :unreadable(message) { return @notice.add("Not reloaded: {message}") }
+  lines = read_lines(@folder) catch e { return @notice.add("Not reloaded: {e}") }
+  if @game.found is :held(theirs) {
+    if @has_tuned_physics() and theirs != @physics and not may_drop_physics {
+      @mode = :asking(:drop_physics)
+      return
+    }
+
+    @game.take_up_waiting()
+    @physics = theirs
   }
 
-  _ = @replace_lines(fresh.lines)
-  self = Overview { ..fresh, lines: @lines, chosen: @chosen, notice: "Read the folder again." }
+  _ = @replace_lines(lines)
+  @folder_problem = none
+  @notice = "Read the folder again."
 }
 
 spec fn keeps_figures(earlier: [Line], later: [Line], physics: Physics) -> Bool {
@@ -229,8 +245,8 @@ pub fn Overview.follow(edit self, listing: Listing) {
   claim never uses files except [files.read]
   claim if old @mode is :in_level(_) { identical(self, old self) }
 
-  // **It drops none of my work:** neither unsaved physics, nor what Esc would bring back.
-  claim if (old self).has_unsaved_work() { @physics == old @physics }
+  // **It drops none of my work:** neither physics that I've tuned, nor what Esc would bring back.
+  claim if (old self).has_tuned_physics() { @physics == old @physics }
   claim if old @mode is :tuning(panel) and panel.original != old @physics {
     @physics == old @physics and @mode is :tuning(kept) and kept.original == panel.original
   }
@@ -243,9 +259,12 @@ pub fn Overview.follow(edit self, listing: Listing) {
   claim @game.saved == (old @game).saved or @game.saved == @physics
 
   // If nothing of mine is in its way, the physics that was found is taken up, as saved.
-  claim if old @mode is :choosing and not (old self).has_unsaved_work() {
-    not @has_unsaved_work()
-      and @physics == if @game.found is :held(theirs) { theirs } else { old @physics }
+  claim if old @mode is :choosing and not (old self).has_tuned_physics() {
+    if @game.found is :held(theirs) {
+      @physics == theirs and not @has_unsaved_work()
+    } else {
+      @physics == old @physics and @has_unsaved_work() == (old self).has_unsaved_work()
+    }
   }
 
   // **A line whose level and physics are the same keeps its figures.**
@@ -273,8 +292,8 @@ fn Overview.take_up_physics(edit self) {
 // question is about.
 fn Overview.has_room_for(self, theirs: Physics) -> Bool {
   match @mode {
-    :choosing => not @has_unsaved_work() or @physics == theirs
-    :tuning(panel) => not @has_unsaved_work() and panel.original == @physics
+    :choosing => not @has_tuned_physics() or @physics == theirs
+    :tuning(panel) => not @has_tuned_physics() and panel.original == @physics
     :asking(_) | :in_level(_) => false
   }
 }
@@ -283,7 +302,7 @@ fn Overview.has_room_for(self, theirs: Physics) -> Bool {
 pub fn Overview.physics_problem(self) -> Text? {
   match @game.found {
     :unreadable(message) => message
-    :missing if @game.saved is not none => "game.physics isn't there any more."
+    :missing if @game.has_held_physics => "game.physics isn't there any more."
     :held(_) if @game.waiting() is not none =>
       "game.physics has changed. Your unsaved physics stays."
     else => none

@@ -32,13 +32,12 @@ pub fn press(edit overview: Overview, key: Key, mods: Mods) -> Bool {
     old overview.mode is :in_level(_) or agrees_to(old overview, :overwrite, key)
   }
 
-  // Outside the panel, unsaved physics stays on the screen, even as a level is opened.
-  claim if old overview.mode is :choosing | :asking(_) and (old overview).has_unsaved_work() {
+  // Outside the panel, physics that I've tuned stays on the screen, even as a level is opened.
+  claim if old overview.mode is :choosing | :asking(_) and (old overview).has_tuned_physics() {
     overview.shown_physics() == old overview.physics or agrees_to(old overview, :drop_physics, key)
   }
 
-  // Outside the panel, no physics is put on the screen but what game.physics has just been found to
-  // hold.
+  // Outside the panel, no physics is put on the screen but what was last found in game.physics.
   claim if old overview.mode is :choosing | :asking(_) {
     overview.shown_physics() == old overview.physics
       or overview.game.found == :held(overview.shown_physics())

@@ -223,7 +223,10 @@ fn Screen.tick_and_check(edit self, edit known: Set<Physics>) {
   (before, changes) = (copy @overview, Fs.changes_tried)
   _ = @tick()
   expect Fs.changes_tried == changes
-  if before.has_unsaved_work() { expect @overview.shown_physics() == before.shown_physics() }
+  if before.has_tuned_physics() or before.mode is :in_level(_) {
+    expect @overview.shown_physics() == before.shown_physics()
+  }
+
   if @overview.physics != before.physics {
     known.add(@overview.physics)
     return
@@ -277,7 +280,7 @@ test "whatever we both do, levels are saved under the game's physics, and theirs
   if screen.overview.mode is :in_level(_) { return }
   expect screen.overview.lines.map(line => (line.name, line.contents))
     == lines_on_disk().map(line => (line.name, line.contents))
-  if screen.overview.mode is :choosing and not screen.overview.has_unsaved_work() {
+  if screen.overview.mode is :choosing and not screen.overview.has_tuned_physics() {
     expect saved_physics() is none or saved_physics() == screen.overview.physics
   }
 }
@@ -351,14 +354,16 @@ test "a key that runs into a spoiled game.physics doesn't repeat the reason" {
   expect not screen.follow().contains("game.physics")
 }
 
-test "a folder that never had game.physics isn't said to have lost it, and its physics is mine" {
-  var screen = open(three_levels())
-  io.remove("game/game.physics")
+test "a folder that never had game.physics isn't said to have lost it, and takes up a new one" {
+  var screen = open(three_levels(), none)
   _ = screen.press("r")
   _ = screen.press("x")
-  expect not screen.follow().contains("game.physics")
+  text = screen.follow()
+  expect text.contains("game*  gravity 40") and not text.contains("game.physics")
   they_save(heavy)
-  expect screen.follow().contains("game*  gravity 40")
+  expect (if each(true, false) { screen.follow() } else { screen.press("r") }).contains(
+    "game  gravity 44"
+  )
   they_save(standard)
   expect screen.follow().contains("game  gravity 40")
 }
