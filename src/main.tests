@@ -1,4 +1,5 @@
 // These tests run the real main on a simulated machine, with a terminal, a disk and signals.
+import file_details
 import json
 import tasks
 import unix
@@ -1007,5 +1008,32 @@ test "in a level, s takes up a new game.physics if I haven't tuned the physics" 
     press(editor, "s", "Not saved: game.physics has changed")
     press(editor, "s", "Saved, with a route")
     expect read_file("game/gap.json") == level_text(bridged_gap, heavy) and physics_in() == heavy
+  })
+}
+
+const raised_flat: List<Text> = flat[..3] + ["#......."] + flat[4..]
+
+test "a level that's a symbolic link is saved from the overview, and stays a link" with scenarios {
+  with_game(() => {
+    write_file("game/drafts/v2.json", level_text(flat))
+    main_host().edit_disk(disk => {
+      with Fs, Disk, FileInfo, FileControl = edit disk {
+        file_details.make_symlink("drafts/v2.json", "game/boss.json") catch e { panic("no link") }
+      }
+    })
+
+    editor = start_overview()
+    press(editor, "\r\x1b[A1", "boss.json*")
+    if each(false, true) {
+      write_file("game/drafts/v2.json", level_text(gap))
+      press(editor, "s", "Overwrite it?")
+      expect read_file("game/drafts/v2.json") == level_text(gap)
+      press(editor, "y", "Saved")
+    } else {
+      press(editor, "s", "Saved")
+    }
+
+    expect read_file("game/drafts/v2.json") == level_text(raised_flat)
+    expect not all_files().has("game/boss.json") and screen(editor).contains("boss.json  ")
   })
 }
