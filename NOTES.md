@@ -94,7 +94,7 @@
   files that can't be read as levels, unless there are no levels at all.
 - Lines are worked out one at a time, the smallest levels first. One that runs out of memory says
   that it couldn't be worked out, and isn't tried again until its level or the physics changes.
-- In a folder that's opened as a game, a symbolic link that leads out of it can't be read.
+- A level that's a symbolic link is saved to the file that it leads to just then, and stays a link.
 - Enter reads the level's file again, but not game.physics. If the file has just gone or is no longer
   a level, its line says why and nothing opens.
 - Whether a level is in a game is decided as it opens.
@@ -125,7 +125,8 @@
   as soon as nothing of mine is in its way, or if it's the same as mine.
 - The choice stays on its level. If that has gone, it keeps its place, or goes to the last line.
 - The status line names or counts the files that have changed since my last key, each once. A key
-  that answers a question leaves them, since the question hid them. My own saves don't count.
+  that answers a question leaves them, since the question hid them. My own saves don't count,
+  except under a second name that a link gives the same level.
 - A level has only changed if its rows or its physics have, or the reason that it isn't a level.
 - For as long as game.physics is gone, can't be read or is waiting, the status line says so, even
   after a key or a visit to a level. Losing the file doesn't make the physics on the screen unsaved.

@@ -190,3 +190,5 @@ Besides what's named above:
 - "Out of reach" means that none of the fixed moves gets there. A player may still find a way.
 - A move with nothing to time can be called tight, such as a spring that throws the hero straight up
   between two spikes. A late or early takeoff is tried as one from a little to the side.
+- In the overview, a level may be a symbolic link only if the link stays within the folder all the
+  way. Otherwise its line says that access is denied, and Enter doesn't open it. Open it by name.

@@ -5,17 +5,19 @@ import ./samples { flat, gap, level_text }
 with Fs, Disk, FileInfo, FileControl = FakeDisk.new()
 
 // How boss.json leads to the level, which is in drafts/v2.json unless it's a plain file.
-type Way = plain_file | link | chain_of_links | through_linked_folder
+type Way = plain_file | link | absolute_link | chain_of_links | through_linked_folder
 
 // What a teammate does while I have the level open.
 type Meanwhile = nothing | edits_it | removes_draft | removes_name | replaces_name | repoints_name
 
 fn make_level(folder: Path, way: Way) {
+  draft: Path = "{folder}/drafts/v2.json"
   io.make_folders("{folder}/drafts")
-  io.save("{folder}/drafts/v2.json", level_text(flat))
+  io.save(draft, level_text(flat))
   match way {
     :plain_file => io.save("{folder}/boss.json", level_text(flat))
     :link => file_details.make_symlink("drafts/v2.json", "{folder}/boss.json")
+    :absolute_link => file_details.make_symlink(draft, "{folder}/boss.json")
     :chain_of_links => {
       file_details.make_symlink("../drafts/v2.json", "{folder}/drafts/latest")
       file_details.make_symlink("drafts/latest", "{folder}/boss.json")
@@ -57,15 +59,16 @@ fn contents(folder: Path) -> List<(Snapshot, Bool)> {
 
 test "a level from a folder's listing is saved just as one that's opened by name" {
   (way, meanwhile) = (each(Way.all), each(Meanwhile.all))
-  make_level("named", way)
-  make_level("listed", way)
+  make_level("/here/named", way)
+  make_level("/here/listed", way)
   (by_name, (from_listing, _)) =
-    (Document.open("named/boss.json"), read_level("listed", "boss.json"))
-  interfere("named", meanwhile)
-  interfere("listed", meanwhile)
+    (Document.open("/here/named/boss.json"), read_level("/here/listed", "boss.json"))
+  interfere("/here/named", meanwhile)
+  interfere("/here/listed", meanwhile)
   expect save_edit(from_listing) == save_edit(by_name)
-  expect contents("listed") == contents("named")
-  expect level_file.decode(io.read("listed/boss.json")).world.level.picture() == ["S.E", "###"]
+  expect contents("/here/listed") == contents("/here/named")
+  expect level_file.decode(io.read("/here/listed/boss.json")).world.level.picture()
+    == ["S.E", "###"]
 }
 
 test "a link that's made to lead out of the folder isn't saved through" {
