@@ -428,8 +428,19 @@ test "however game.physics comes and goes, only physics that I've tuned stands i
     model.act(step)
     text = screen.follow()
     expect screen.overview.physics == model.shown and saved_physics() == model.file
-    expect text.contains("isn't there any more") == (model.has_had_file and model.file is none)
+    unwrapped = text.words().list().join(" ")
+    expect unwrapped.contains("isn't there any more") == (model.has_had_file and model.file is none)
     if model.shown == model.file { expect text.starts_with("game  ") }
     if model.shown != model.untuned { expect text.starts_with("game*") }
   }
+}
+
+test "a status line with much to say wraps, and loses none of it" {
+  var screen = open(three_levels())
+  _ = screen.press("r")
+  they_save(heavy)
+  _ = screen.follow()
+  io.remove("game/game.physics")
+  expect screen.follow().lines()[21..23].map(line => Text() + line.trim_end())
+    == ["Read the folder again.  game.physics has changed.  game.physics isn't there any", "more."]
 }
