@@ -130,6 +130,7 @@
 - A level has only changed if its rows or its physics have, or the reason that it isn't a level.
 - For as long as game.physics is gone, can't be read or is waiting, the status line says so, even
   after a key or a visit to a level. Losing the file doesn't make the physics on the screen unsaved.
-  A game.physics that hasn't been seen since the folder was opened isn't said to be gone.
+  That it's gone stays in sight above a question. A game.physics that hasn't been seen since the
+  folder was opened isn't said to be gone.
 - If the folder can't be listed, the lines stay, and the status line says why.
 - An open level doesn't follow the folder. The overview catches up when it comes back.

@@ -298,11 +298,13 @@ fn Overview.has_room_for(self, theirs: Physics) -> Bool {
   }
 }
 
+pub fn Overview.is_physics_gone(self) -> Bool { @game.found is :missing and @game.has_held_physics }
+
 // Why the physics on the screen can't follow game.physics.
 pub fn Overview.physics_problem(self) -> Text? {
   match @game.found {
     :unreadable(message) => message
-    :missing if @game.has_held_physics => "game.physics isn't there any more."
+    :missing if @is_physics_gone() => "game.physics isn't there any more."
     :held(_) if @game.waiting() is not none =>
       "game.physics has changed. Your unsaved physics stays."
     else => none

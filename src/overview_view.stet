@@ -129,7 +129,11 @@ fn table_row(name: Str, figures: Str, style: Style) {
 }
 
 fn status_line(overview: Overview) {
-  if overview.mode is :asking(question) { return ui.label(question.text, style: looks.question) }
+  if overview.mode is :asking(question) {
+    if overview.is_physics_gone() { ui.text(problems_notice(overview), style: looks.strong) }
+    return ui.label(question.text, style: looks.question)
+  }
+
   news = joined([overview.notice, change_notice(overview.changed_files.keys())])
   problems = problems_notice(overview)
   text = joined([if news.is_empty() { choice(overview) } else { news }, problems])

@@ -354,6 +354,15 @@ test "a key that runs into a spoiled game.physics doesn't repeat the reason" {
   expect not screen.follow().contains("game.physics")
 }
 
+test "a question doesn't hide that game.physics is gone" {
+  var screen = open(three_levels())
+  io.remove("game/game.physics")
+  _ = screen.follow()
+  text = screen.press(each("s", "gl\rq"))
+  expect text.lines()[21].trim_end() == "game.physics isn't there any more."
+  expect text.lines()[22].contains("(y/n)")
+}
+
 test "a folder that never had game.physics isn't said to have lost it, and takes up a new one" {
   var screen = open(three_levels(), none)
   _ = screen.press("r")
