@@ -1,10 +1,5 @@
 # Notes
 
-## Open questions
-- **Should `r` or `s` in a level mark the physics as unsaved while game.physics is gone?** Here it
-  does, since the screen may hold the only copy, and the `*` then comes back to the overview. That
-  physics still gives way to a new game.physics. `r` in the overview adds no `*`.
-
 ## Rules that must always hold
 1. Every jump that's shown as possible really works: its buttons, replayed under the same physics,
    take the hero where the editor says.
@@ -111,8 +106,8 @@
 - A yes to saving the physics writes it at once, even if the level then isn't saved.
 - game.physics is read again just before a level is written, so also after a yes to a question.
 - If game.physics has been removed, `r` or `s` in a level says so and writes nothing. The physics on
-  the screen stays, as an unsaved change. Unless I've tuned it, `s` takes up a file that has appeared
-  since, as it does one that has changed.
+  the screen stays, as an unsaved change, and its `*` comes back to the overview. Unless I've tuned
+  it, `s` takes up a file that has appeared since, as it does one that has changed.
 - While game.physics can't be read, `r` changes nothing and no yes overwrites it. An unknown field
   makes it unreadable.
 - Unsaved physics is rescued to a .physics file of its own. The level is rescued only if it has
