@@ -285,6 +285,14 @@ fn remove_file(name: Str) {
   main_host().edit_disk(disk => _ = disk.files.swap_remove(name))
 }
 
+fn make_link(target: Path, name: Path) {
+  main_host().edit_disk(disk => {
+    with Fs, Disk, FileInfo, FileControl = edit disk {
+      file_details.make_symlink(target, name) catch e { panic("no link") }
+    }
+  })
+}
+
 test "a level opens under the physics beside it, with its losses and no unsaved work"
     with scenarios {
   with_game(() => {
@@ -1016,12 +1024,7 @@ const raised_flat: List<Text> = flat[..3] + ["#......."] + flat[4..]
 test "a level that's a symbolic link is saved from the overview, and stays a link" with scenarios {
   with_game(() => {
     write_file("game/drafts/v2.json", level_text(flat))
-    main_host().edit_disk(disk => {
-      with Fs, Disk, FileInfo, FileControl = edit disk {
-        file_details.make_symlink("drafts/v2.json", "game/boss.json") catch e { panic("no link") }
-      }
-    })
-
+    make_link("drafts/v2.json", "game/boss.json")
     editor = start_overview()
     press(editor, "\r\x1b[A1", "boss.json*")
     if each(false, true) {
@@ -1035,5 +1038,106 @@ test "a level that's a symbolic link is saved from the overview, and stays a lin
 
     expect read_file("game/drafts/v2.json") == level_text(raised_flat)
     expect not all_files().has("game/boss.json") and screen(editor).contains("boss.json  ")
+  })
+}
+
+test "while game.physics is gone, r in the overview leaves nothing unsaved" with scenarios {
+  with_game(() => {
+    editor = start_and_lose_physics()
+    press(editor, "r", "Read the folder again.")
+    expect table_of(editor)[0].starts_with("game gravity 44")
+    quit(editor)
+  })
+}
+
+test "while game.physics is gone, r in a level leaves the physics unsaved, and s makes the file"
+    with scenarios {
+  with_game(() => {
+    editor = start_and_lose_physics()
+    press(editor, "\rr", "There's no game.physics")
+    expect go_back(editor)[0].starts_with("game* gravity 44")
+    press(editor, "q", "Quit without saving the physics?")
+    press(editor, "ns", "Saved game.physics")
+    expect physics_in() == heavy
+  })
+}
+
+test "a teammate's physics that has been waiting is taken up once I turn my dial back"
+    with scenarios {
+  with_game(() => {
+    write_physics(heavy)
+    editor = start_overview()
+    press(editor, "gl\r", "game*  gravity 46")
+    write_physics(Physics { ..standard, gravity: 60 })
+    expect notices(editor, "Your unsaved physics stays.")[0].starts_with("game* gravity 46")
+    press(editor, "gh\r", "game  gravity 60")
+    expect table_of(editor)[1] == "2 levels can't be finished"
+  })
+}
+
+test "a link that leaves the folder is refused in the overview, but is in the game by name"
+    with scenarios {
+  with_game(() => {
+    write_physics(heavy)
+    write_file("far.json", level_text(flat))
+    make_link("../far.json", "game/boss.json")
+    overview = start_overview()
+    press(overview, "\r", "1/4 boss.json can't be read: access is denied")
+    expect table_of(overview)[1] == "1 level can't be finished, 1 file can't be read"
+    expect table_of(overview)[3] == "boss.json can't be read: access is denied"
+    quit(overview)
+
+    editor = start("game/boss.json")
+    press(editor, "", "game/boss.json  gravity 44")
+    press(editor, "\x1b[A1s", "Saved")
+    expect read_file("far.json") == level_text(raised_flat, heavy)
+    expect not all_files().has("game/boss.json")
+  })
+}
+
+test "a game's level that's opened through a link from another folder is outside the game"
+    with scenarios {
+  with_game(() => {
+    write_physics(heavy)
+    make_link("game/quarry.json", "cur.json")
+    text = screen(start("cur.json"))
+    expect text.lines()[0].trim_end() == "cur.json  gravity 40 speed 180 jump 500 spring 720"
+    expect text.contains("Exit in 13.2 s, 2 tight jumps")
+  })
+}
+
+test "a level has no mark if the game's new physics only spoils the route in its file"
+    with scenarios {
+  with_game(() => {
+    editor = start_overview()
+    press(editor, "j\rs", "Saved, with a route")
+    _ = go_back(editor)
+    write_physics(Physics { ..standard, speed: 200 })
+    expect notices(editor, "speed 200")[4] == "gap.json 1.2 s 0 0 of 0 0 0"
+    text = read_file("game/gap.json") else panic("it was just saved")
+    expect level_file.decode(text.replace("180", "200")).route == :broken
+  })
+}
+
+test "a level and its physics are both printed if they can't be rescued to files" with scenarios {
+  with_game(() => {
+    write_physics(heavy)
+    write_file("jumpreach-unsaved", "not a folder")
+    editor = start_overview()
+    press(editor, "\r\x1b[A1" + raise_jump, "flat.json*  gravity 44 speed 180 jump 580")
+    editor.type_text("\x03")
+    expect editor.wait_for_exit(1s) == 130
+
+    mine = Physics { ..heavy, jump: 580 }
+    output = editor.terminal_output().replace("\r", "")
+    var rest = output[..]
+    for part in [
+      level_text(raised_flat, mine),
+      "can't keep your unsaved level, so it's printed above: ",
+      game.encode(mine),
+      "can't keep your unsaved physics, so it's printed above: ",
+    ] {
+      rest = rest.cut_text(part).1 else panic("{part} is missing from {rest}")
+    }
   })
 }

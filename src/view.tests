@@ -4,20 +4,17 @@ import system { FakeDisk }
 import extra/tui { Frame }
 import ./arcs
 import ./document { Document }
-import ./level { Cell, Level }
-import ./level_file
+import ./level { Cell }
 import ./network { Link }
-import ./physics { World }
-import ./samples { Sketch, Tuning, quarry }
-import ./survey { Survey }
+import ./physics { Physics, standard }
+import ./samples { Sketch, Tuning, level_text, quarry }
 
 with Fs, Disk, FileInfo, FileControl = FakeDisk.new()
 
 type Screen { app: App, session: ui.Session }
 
-fn open(picture: [Text], size: (Int, Int) = (80, 24)) -> Screen {
-  world = World { level: Level.from_picture(picture), physics: physics.standard }
-  io.save("level.json", level_file.encode(Survey.new(world)))
+fn open(picture: [Text], size: (Int, Int) = (80, 24), physics: Physics = standard) -> Screen {
+  io.save("level.json", level_text(picture, physics))
   Screen { app: App.new(Document.open("level.json")), session: ui.Session.new(size) }
 }
 
@@ -79,6 +76,14 @@ test "ledges and pickups are colored, and summed up in words" {
   expect text.contains("1 tight jump  5/6 ledges reached  1 pit  1/3 pickups safe")
   expect screen.color_of("▒▒▒▒") == :numbered(244) and screen.color_of("▓▓▓▓") == :yellow
   expect screen.color_of("▚▚") == :red and screen.color_of("()") == :green
+}
+
+test "each pickup is judged by itself, so two can be safe though no run takes both" {
+  picture: List<Text> =
+    ["...S...", ".#####.", "o#####o"] + List.filled(3, ".#####.") + ["...E...", "#######"]
+  var screen = open(picture)
+  text = screen.press("")
+  expect text.contains("Exit in 1.6 s") and text.contains("0 pits  2/2 pickups safe")
 }
 
 test "the findings follow each edit" {
@@ -148,6 +153,15 @@ test "Tab goes through the spot's links one at a time, and another key leaves th
   expect screen.press("").contains("tight: a window of 3 ticks")
   expect screen.arc_colors() == Set.of([tui.Color.yellow])
   expect not screen.press("\x1b[Z").contains("→ 12,5") and not screen.press("k").contains("→")
+}
+
+test "a walk onto a spring is tight if holding on too long bounces the hero to its death" {
+  (speed, described) =
+    each((180, "0,1 → 1,1: walk right"), (220, "0,1 → 1,1: walk right, tight: a window of 3 ticks"))
+
+  picture: List<Text> = List.filled(3, ".....") + ["S.^.E", "#=###"]
+  var screen = open(picture, physics: Physics { ..standard, speed })
+  expect screen.press("\t").lines()[21].trim_end() == described
 }
 
 test "Tab says so if there's no link" {
