@@ -2,7 +2,7 @@
 import io
 import ./design { Design, Recipe, baseline, describes, restores }
 import ./document { Document }
-import ./game { Game }
+import ./game { Found, Game }
 import ./level { Cell, Edit, Level, Tile }
 import ./losses { Finding }
 import ./moves { is_at }
@@ -91,6 +91,7 @@ fn App.showing(take design: Design, take document: Document) -> App {
 
 pub fn App.survey(self) -> read Survey { @design.survey.value }
 pub fn App.level(self) -> read Level { @design.world().level }
+pub fn App.physics(self) -> Physics { @design.world().physics }
 
 // The cursor stops at the level's edges.
 fn App.put_cursor(edit self, wanted: Cell) {
@@ -218,7 +219,7 @@ pub fn App.start_tuning(edit self) { @mode = :tuning(Tuner { original: @design }
 
 // Opens the tuner with its dials already turned, unless this is the physics that's in use.
 pub fn App.propose_physics(edit self, physics: Physics) {
-  if physics == @design.world().physics { return }
+  if physics == @physics() { return }
   @start_tuning()
   @design = @design.with_physics(physics)
 }
@@ -244,9 +245,7 @@ pub fn App.turn_dial(edit self, amount: Int) {
 
 pub fn App.keep_tuning(edit self) {
   :tuning(tuner) = @mode else return
-  if tuner.original.world().physics != @design.world().physics {
-    @remember(tuner.original.recipe())
-  }
+  if tuner.original.world().physics != @physics() { @remember(tuner.original.recipe()) }
 
   @mode = :editing
 }
@@ -285,44 +284,46 @@ pub fn App.dismiss_losses(edit self) {
   @design = Design.new(@design.world())
 }
 
-// Takes up the physics that the game's file holds now, and keeps the level's edits.
-pub fn App.reload_physics(edit self) {
-  game = @game else return
-  latest = game.latest() catch e { return @notice.add("Not reloaded: {e}") }
-  @notice = match latest.saved {
-    none => "There's no game.physics, so this physics is unsaved."
-    some(physics) if physics == @design.world().physics => "game.physics holds this physics."
-    some(_) => "Took up the physics in game.physics."
-  }
-
-  @take_up(latest)
-}
-
-fn App.take_up(edit self, take latest: Game) {
+// Takes up what game.physics holds now, as a change that can be undone, and keeps the level's
+// edits. Returns what was found, or none outside a game.
+fn App.take_up_physics(edit self) -> Found? {
   claim @level() == (old self).level()
   claim if @design.world().physics != (old @design).world().physics {
     baseline(@design) == (old @design).world().physics
   }
 
-  if latest.saved is some(physics) and physics != @design.world().physics {
+  var latest = copy try @game
+  latest.look_again()
+  if latest.found is :unreadable(_) { return latest.found }
+  physics = latest.take_up(@physics())
+  if physics != @physics() {
     @remember(@design.recipe())
     @design = @design.with_physics(physics)
   }
 
   @game = latest
+  latest.found
+}
+
+pub fn App.reload_physics(edit self) {
+  mine = @physics()
+  found = @take_up_physics() else return
+  @notice = match found {
+    :held(theirs) if theirs == mine => "game.physics holds this physics."
+    :held(_) => "Took up the physics in game.physics."
+    :missing => "There's no game.physics, so this physics is unsaved."
+    :unreadable(message) => "Not reloaded: {message}"
+  }
 }
 
 pub fn App.has_unsaved_work(self) -> Bool { @has_unsaved_level() or @has_unsaved_physics() }
 
 // Outside a game, the physics is part of the level.
 pub fn App.has_unsaved_level(self) -> Bool {
-  @level() != @document.world.level
-    or (@game is none and @design.world().physics != @document.world.physics)
+  @level() != @document.world.level or (@game is none and @physics() != @document.world.physics)
 }
 
-pub fn App.has_unsaved_physics(self) -> Bool {
-  @game is some(game) and game.saved != @design.world().physics
-}
+pub fn App.has_unsaved_physics(self) -> Bool { @game is some(game) and game.is_unsaved(@physics()) }
 
 // Unsaved physics isn't asked about, since it goes along to the overview.
 pub fn App.ask_to_go_back(edit self) {
@@ -330,24 +331,16 @@ pub fn App.ask_to_go_back(edit self) {
 }
 
 pub fn App.ask_to_save(edit self) {
-  if @has_unsaved_physics() and not @gives_way_to_file() {
+  if @game is some(game) and game.needs_saving(@physics()) {
     @mode = :asking(:save_physics)
   } else {
     @ask_to_save_level()
   }
 }
 
-// Physics that's only unsaved because game.physics was missing gives way once that's there.
-fn App.gives_way_to_file(self) -> Bool {
-  game = @game else return false
-  if game.is_tuned(@design.world().physics) { return false }
-  latest = game.latest() catch _ { return false }
-  latest.saved is not none
-}
-
 // Saves the game's physics, and then goes on to the level.
 pub fn App.save_with_physics(edit self, overwrites: Bool = false) {
-  physics = @design.world().physics
+  physics = @physics()
   edit game = @game else return
   {
     if overwrites { game.overwrite(physics) } else { game.save(physics) }
@@ -367,36 +360,31 @@ pub fn App.save_with_physics(edit self, overwrites: Bool = false) {
 fn App.ask_to_save_level(edit self) {
   if @survey().reaches_exit() {
     @save()
-  } else if @confirm_physics() {
+  } else if @catch_up_before_saving() is :may_save {
     @mode = :asking(:save_draft)
   }
 }
 
-// Returns true if the level may be saved under the physics on the screen. If the game's file holds
-// other physics, that's taken up instead.
-fn App.confirm_physics(edit self) -> Bool {
-  game = @game else return true
-  latest = game.latest() catch e {
-    @notice = "Not saved: {e}"
-    return false
+// A level in a game is only saved under physics that was on the screen, and is in game.physics now.
+// This takes up whatever else is there, and says why the save has to stop.
+fn App.catch_up_before_saving(edit self) -> Clearance {
+  mine = @physics()
+  found = @take_up_physics() else return :may_save
+  @notice = match found {
+    :held(theirs) if theirs == mine => return :may_save
+    :held(_) => "Not saved: game.physics has changed. Press s again to save under its physics."
+    :missing => "Not saved: game.physics is gone. Press s again to make it."
+    :unreadable(message) => "Not saved: {message}"
   }
 
-  is_current = latest.saved == @design.world().physics
-  if not is_current {
-    @notice = if latest.saved is none {
-      "Not saved: game.physics is gone. Press s again to make it."
-    } else {
-      "Not saved: game.physics has changed. Press s again to save under its physics."
-    }
-  }
-
-  @take_up(latest)
-  is_current
+  :must_stop
 }
+
+type Clearance = may_save | must_stop
 
 pub fn App.save(edit self, overwrites: Bool = false) {
   // A question may have been on the screen for a long time, so this is done after the answer too.
-  if not @confirm_physics() { return }
+  if @catch_up_before_saving() is :must_stop { return }
   survey = @design.survey
   {
     if overwrites { @document.overwrite(survey.value) } else { @document.save(survey.value) }

@@ -55,7 +55,7 @@ pub fn press(edit app: App, key: Key, mods: Mods) -> Bool {
   // file.**
   claim before Document.save(_, survey) {
     old app.game is none
-      or (last Game.open returned latest and latest.saved == survey.world().physics)
+      or (last game.look_at returned found and found == :held(survey.world().physics))
   }
 
   claim (app.game is none) == (old app.game is none)

@@ -150,7 +150,7 @@ fn rescue_unsaved_work(editor: Editor) {
 
 fn rescue_from_level(app: App) {
   if app.has_unsaved_level() { rescue("level", level_file.encode(app.survey()), "json") }
-  if app.has_unsaved_physics() { rescue_physics(app.design.world().physics) }
+  if app.has_unsaved_physics() { rescue_physics(app.physics()) }
 }
 
 fn rescue_physics(physics: Physics) { rescue("physics", game.encode(physics), "physics") }
@@ -181,8 +181,9 @@ fn physics_path_beside_level() -> Path {
 
 fn open_level(take path: Path) -> App {
   opened = Document.open(path)
-  beside = Game.open(physics_path_beside_level())
-  if beside.saved is some(saved) { App.in_game(opened, beside, saved) } else { App.new(opened) }
+  beside = physics_path_beside_level()
+  saved = game.physics_in(beside) else return App.new(opened)
+  App.in_game(opened, Game.holding(beside, saved), saved)
 }
 
 fn open(options: Options) -> Editor {
@@ -194,7 +195,7 @@ fn open(options: Options) -> Editor {
   }
 
   var app = open_level(path)
-  app.propose_physics(options.applied_to(app.design.world().physics))
+  app.propose_physics(options.applied_to(app.physics()))
   :level(app)
 }
 

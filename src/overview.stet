@@ -39,9 +39,16 @@ pub data Overview {
 }
 
 pub fn Overview.open(take folder: Path) -> Overview {
-  var opened = Game.open(game.physics_path(folder))
+  path = game.physics_path(folder)
+  saved = game.physics_in(path)
   lines = read_lines(folder)
-  physics = opened.start_from(first_physics(lines))
+  physics = saved else first_physics(lines)
+  opened = if saved is none {
+    Game.without_file(path, physics)
+  } else {
+    Game.holding(path, physics)
+  }
+
   Overview { folder, game: opened, physics, lines }
 }
 
@@ -127,7 +134,7 @@ pub fn Overview.take_back(edit self) {
   if app.mode is not :closed { return }
   @lines[@chosen].update(:level(app.document.world))
   @game = app.game else panic("a level that's opened from the overview is in its game")
-  @physics = app.design.world().physics
+  @physics = app.physics()
   @mode = :choosing
 }
 
@@ -145,14 +152,13 @@ pub fn Overview.turn_dial(edit self, dial: Dial, amount: Int) {
 }
 
 pub fn Overview.shown_physics(self) -> Physics {
-  if @mode is :in_level(app) { app.design.world().physics } else { @physics }
+  if @mode is :in_level(app) { app.physics() } else { @physics }
 }
 
 pub fn Overview.has_unsaved_work(self) -> Bool {
-  if @mode is :in_level(app) { app.has_unsaved_work() } else { @game.saved != @physics }
+  if @mode is :in_level(app) { app.has_unsaved_work() } else { @game.is_unsaved(@physics) }
 }
 
-// Physics can be unsaved without my having tuned it, if there's no game.physics.
 pub fn Overview.has_tuned_physics(self) -> Bool { @game.is_tuned(@physics) }
 
 pub fn Overview.save(edit self, overwrites: Bool = false) {
@@ -171,6 +177,14 @@ pub fn Overview.save(edit self, overwrites: Bool = false) {
   @notice = "Saved game.physics."
 }
 
+// Only physics is taken up here, and never a missing file, so losing that makes nothing unsaved.
+fn Overview.take_up_physics(edit self) {
+  proved require @game.found is :held(_)
+
+  @physics = @game.take_up(@physics)
+  if edit @mode is :tuning(panel) { panel.original = @physics }
+}
+
 // Reads the whole folder again. If there's no game.physics, the physics on the screen stays.
 pub fn Overview.reload(edit self, may_drop_physics: Bool = false) {
   @game.look_again()
@@ -182,8 +196,7 @@ pub fn Overview.reload(edit self, may_drop_physics: Bool = false) {
       return
     }
 
-    @game.take_up_waiting()
-    @physics = theirs
+    @take_up_physics()
   }
 
   _ = @replace_lines(lines)
@@ -256,7 +269,7 @@ pub fn Overview.follow(edit self, listing: Listing) {
   }
 
   // A teammate's physics only counts as read once it's on the screen. Until then, `s` asks.
-  claim @game.saved == (old @game).saved or @game.saved == @physics
+  claim @game.saved() == (old @game).saved() or @game.saved() == @physics
 
   // If nothing of mine is in its way, the physics that was found is taken up, as saved.
   claim if old @mode is :choosing and not (old self).has_tuned_physics() {
@@ -272,20 +285,15 @@ pub fn Overview.follow(edit self, listing: Listing) {
 
   if @mode is :in_level(_) { return }
   if listing.physics != @game.found { @game.look_again() }
-  @take_up_physics()
+  if @game.waiting() is some(theirs) and @has_room_for(theirs) {
+    @take_up_physics()
+    @changed_files.add("game.physics")
+  }
+
   @folder_problem = none
   @follow_levels(listing.levels) catch e {
     @folder_problem = "The folder can't be read: {e.reason}."
   }
-}
-
-fn Overview.take_up_physics(edit self) {
-  theirs = @game.waiting() else return
-  if not @has_room_for(theirs) { return }
-  @game.take_up_waiting()
-  @physics = theirs
-  if edit @mode is :tuning(panel) { panel.original = theirs }
-  @changed_files.add("game.physics")
 }
 
 // A teammate's physics mustn't replace mine, or what Esc would bring back. Nor may it change what a
@@ -298,13 +306,11 @@ fn Overview.has_room_for(self, theirs: Physics) -> Bool {
   }
 }
 
-pub fn Overview.is_physics_gone(self) -> Bool { @game.found is :missing and @game.has_held_physics }
-
 // Why the physics on the screen can't follow game.physics.
 pub fn Overview.physics_problem(self) -> Text? {
   match @game.found {
     :unreadable(message) => message
-    :missing if @is_physics_gone() => "game.physics isn't there any more."
+    :missing if @game.is_gone() => "game.physics isn't there any more."
     :held(_) if @game.waiting() is not none =>
       "game.physics has changed. Your unsaved physics stays."
     else => none

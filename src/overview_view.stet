@@ -130,7 +130,7 @@ fn table_row(name: Str, figures: Str, style: Style) {
 
 fn status_line(overview: Overview) {
   if overview.mode is :asking(question) {
-    if overview.is_physics_gone() { ui.text(problems_notice(overview), style: looks.strong) }
+    if overview.game.is_gone() { ui.text(problems_notice(overview), style: looks.strong) }
     return ui.label(question.text, style: looks.question)
   }
 

@@ -13,7 +13,7 @@ import ./tuner_view
 pub fn header(app: App) {
   warning = app.design.change.map(change => tuner_view.headline(change.losses))
   name = if app.is_from_overview { app.document.name_in_folder() } else { app.document.name() }
-  title(name, app.has_unsaved_work(), app.design.world().physics, warning)
+  title(name, app.has_unsaved_work(), app.physics(), warning)
 }
 
 pub fn title(name: Str, is_unsaved: Bool, physics: Physics, warning: Text? = none) {
