@@ -4,7 +4,7 @@ import ./losses { Finding, Group }
 import ./moves { Place }
 import ./network { Link, Network }
 import ./physics { Hero, standard }
-import ./samples { Sketch, Tuning, at, outdoors, quarry }
+import ./samples { Sketch, Tuning, at, flat, gap, heavy, high_jump, outdoors, quarry }
 
 fn losses_of(design: Design) -> Losses { design.change?.losses else panic("nothing changed") }
 
@@ -84,7 +84,7 @@ fn losses_in(picture: [Text], physics: Physics) -> Losses {
 fn ends(group: Group) -> List<Text> { group.links.map(link => "{link.from}→{link.to}") }
 
 test "more gravity loses some of the quarry's links, and leaves others working" {
-  losses = losses_in(quarry(), Physics { ..standard, gravity: 44 })
+  losses = losses_in(quarry(), heavy)
   expect losses.lost.links.size == 16 and losses.working.links.size == 14
   expect ends(losses.lost).has("27,5→33,5") and ends(losses.working).has("2,5→8,5")
 
@@ -96,20 +96,18 @@ test "more gravity loses some of the quarry's links, and leaves others working" 
 }
 
 test "a jump that lands short still works if its buttons run on, to a spot or into the exit" {
-  picture = List.filled(4, ".".repeat(8)) + ["S......E", "########"]
-  losses = losses_in(picture, Physics { ..standard, gravity: 50 })
+  losses = losses_in(flat, Physics { ..standard, gravity: 50 })
   expect losses.lost.links.is_empty()
   expect ends(losses.working).sorted() == ["0,1→6,1", "1,1→exit", "6,1→0,1"]
 }
 
 test "a jump is lost if its buttons now fall out of the bottom" {
-  picture = List.filled(4, ".".repeat(9)) + ["S.......E", "#....####"]
-  losses = losses_in(picture, Physics { ..standard, gravity: 44 })
+  losses = losses_in(gap, heavy)
   expect ends(losses.lost).has("6,1→0,1") and ends(losses.working).has("0,1→6,1")
 }
 
 test "a jump is lost if its buttons end on its spot but miss its pickup" {
-  losses = losses_in(quarry(), Physics { ..standard, jump: 580 })
+  losses = losses_in(quarry(), high_jump)
   expect losses.lost.links.size == 4 and losses.working.links.is_empty()
   expect losses.lost.links.any(link => {
     link.from == at(17, 13) and link.to == :spot(at(23, 5)) and link.pickups.has(at(18, 13))
@@ -117,18 +115,18 @@ test "a jump is lost if its buttons end on its spot but miss its pickup" {
 }
 
 test "an edit moves a link from one group to the other, or out of both" {
-  flat =
+  walkway =
     Design.new(outdoors(["S......E", "########"])).with_physics(Physics { ..standard, gravity: 50 })
-  expect ends(losses_of(flat).working).has("6,1→0,1")
+  expect ends(losses_of(walkway).working).has("6,1→0,1")
 
   // The jump now comes down on the tile before its end.
-  var level = copy flat.world().level
+  var level = copy walkway.world().level
   level.apply(:paint(at(1, 0), :empty))
-  holed = losses_of(flat.with_level(level))
+  holed = losses_of(walkway.with_level(level))
   expect ends(holed.lost).has("6,1→0,1") and not ends(holed.working).has("6,1→0,1")
 
   level.apply(:paint(at(6, 0), :empty))
-  gone = losses_of(flat.with_level(level))
+  gone = losses_of(walkway.with_level(level))
   expect not (ends(gone.lost) + ends(gone.working)).has("6,1→0,1")
 }
 

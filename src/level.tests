@@ -1,4 +1,4 @@
-fn at(column: Int, row: Int) -> Cell { Cell { column, row } }
+import ./samples { at }
 
 fn small() -> Level { Level.from_picture(["S.o.E", "#=#^#"]) }
 

@@ -1,4 +1,4 @@
-import ./samples { Sketch, Tuning }
+import ./samples { Sketch, Tuning, level_text }
 
 const sample = """
   \{
@@ -17,17 +17,13 @@ const sample = """
 
   """
 
-fn text_of(picture: [Text]) -> Text {
-  encode(Survey.new(World { level: Level.from_picture(picture), physics: physics.standard }))
-}
-
 test "a level is written with its physics and its route" {
-  expect text_of(["So.E", "####"]) == sample
+  expect level_text(["So.E", "####"]) == sample
   expect decode(sample).route == :replays
 }
 
 test "a level with no route says so" {
-  draft = text_of(["S#.E", "####"])
+  draft = level_text(["S#.E", "####"])
   expect draft.contains(`"route": null`) and decode(draft).route == :missing
 }
 

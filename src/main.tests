@@ -10,7 +10,10 @@ import server/scenarios {
 }
 import ./level_file { Loaded }
 import ./physics { standard }
-import ./samples { flat, gap, heavy, high_jump, level_text, physics_text }
+import ./samples {
+  bridge, bridged_gap, flat, game_files, gap, heavier, heavy, high_jump, level_text, physics_text,
+  quarry, quarry_file, raise_flat, raise_jump, raised_flat, three_levels,
+}
 
 const floor = `{"physics": {"gravity": 40, "speed": 180, "jump": 500, "spring": 720}, "rows": ["S...E", "#####"]}`
 
@@ -226,12 +229,10 @@ test "a file that isn't a level is refused, and so is a run with no terminal" wi
   })
 }
 
-const quarry: [u8] = embed "../levels/quarry.json"
-
 test "the sample level has a route, which physics on the command line can take away"
     with scenarios {
   with_floor(() => {
-    write_file("quarry.json", quarry)
+    write_file("quarry.json", quarry_file)
     expect saved("quarry.json").route == :replays
     editor = start("quarry.json --gravity 44")
     press(editor, "", "gravity  44  (was 40)")
@@ -243,7 +244,7 @@ test "the sample level has a route, which physics on the command line can take a
 
 test "links whose old buttons still work aren't counted as lost" with scenarios {
   with_floor(() => {
-    write_file("quarry.json", quarry)
+    write_file("quarry.json", quarry_file)
     press(start("quarry.json --gravity 44"), "", "16 links lost")
   })
 }
@@ -271,10 +272,7 @@ test "the mark for unsaved work is shown after a name that's cut short" with sce
 // The folder game/ has game.physics and three levels, all with the standard physics.
 fn with_game(scene: fn()) {
   scenarios.run(main, autostart: false, () => {
-    write_physics(standard)
-    write_file("game/flat.json", level_text(flat))
-    write_file("game/gap.json", level_text(gap))
-    write_file("game/quarry.json", quarry)
+    for (name, text) in game_files(three_levels(), standard) { write_file("game/{name}", text) }
     scene()
   })
 }
@@ -296,7 +294,7 @@ fn make_link(target: Path, name: Path) {
 test "a level opens under the physics beside it, with its losses and no unsaved work"
     with scenarios {
   with_game(() => {
-    write_file("game/quarry.json", level_text(samples.quarry(), high_jump))
+    write_file("game/quarry.json", level_text(quarry(), high_jump))
     editor = start("game/quarry.json")
     press(editor, "", "game/quarry.json  gravity 40 speed 180 jump 500 spring 720  39 links lost")
     press(editor, "u", "nothing to undo")
@@ -343,10 +341,6 @@ test "neither a level nor the folder is opened if the game's physics can't be re
     expect refused.stderr.contains(reason)
   })
 }
-
-// From the start of gap.json, this places a platform at 1,0.
-const bridge = "lj1"
-const bridged_gap: List<Text> = gap[..5] + ["##...####"]
 
 test "s takes up a teammate's physics and keeps my edits, and the next s saves" with scenarios {
   with_game(() => {
@@ -424,8 +418,6 @@ fn physics_in(name: Str = "game/game.physics") -> Physics {
   json.decode<Physics>(read_file(name) else panic("there's no such file"))
 }
 
-const raise_jump = "gjjllllllll\r"
-
 test "s asks about a change to the physics, and saves both after a yes and neither after a no"
     with scenarios {
   with_game(() => {
@@ -450,7 +442,7 @@ test "the questions about a draft and an overwrite follow the one about the phys
     press(editor, "y", "The file has changed")
     expect physics_in() == heavy and read_file("game/quarry.json") == level_text(flat)
     press(editor, "y", "Saved as a draft")
-    expect read_file("game/quarry.json") == level_text(samples.quarry(), heavy)
+    expect read_file("game/quarry.json") == level_text(quarry(), heavy)
   })
 }
 
@@ -594,7 +586,6 @@ fn go_back(editor: HostProcess, keys: Str = "q") -> List<Text> {
 test "a level that's saved under the game's physics has no losses, and the others keep theirs"
     with scenarios {
   with_game(() => {
-    heavier = Physics { ..standard, gravity: 60 }
     write_physics(heavier)
     editor = start_overview()
     expect table_of(editor)[4] == "× gap.json no route 0 of 0 4 2"
@@ -804,13 +795,13 @@ test "a level that's spoiled is counted in the headline, until it's mended" with
   with_game(() => {
     write_physics(heavy)
     editor = start_overview()
-    write_file("game/quarry.json", concat(["<<<<<<< HEAD\n", quarry]))
+    write_file("game/quarry.json", concat(["<<<<<<< HEAD\n", quarry_file]))
     expect notices(editor, "quarry.json isn't a level")[1] == "1 file can't be read"
     expect frame(editor).runs()[1][0].style.color == :red
 
-    write_physics(Physics { ..standard, gravity: 60 })
+    write_physics(heavier)
     expect notices(editor, "gravity 60")[1] == "1 level can't be finished, 1 file can't be read"
-    write_file("game/quarry.json", quarry)
+    write_file("game/quarry.json", quarry_file)
     expect notices(editor, "quarry.json no route")[1] == "2 levels can't be finished"
   })
 }
@@ -853,7 +844,6 @@ test "a teammate's physics appears on the top line, and every line follows" with
 test "a line keeps its figures while another level is worked out again" with scenarios {
   with_game(() => {
     editor = start_overview()
-    heavier = Physics { ..standard, gravity: 60 }
     write_physics(heavier)
     expect notices(editor, "× gap.json no route 0 of 0 4 2")[1] == "2 levels can't be finished"
 
@@ -969,7 +959,7 @@ test "while game.physics is gone, r keeps the physics, and the overview goes on 
     press(editor, "\r", "ledges reached")
     press(editor, "r", "There's no game.physics")
     expect go_back(editor)[status].contains(gone)
-    write_physics(Physics { ..standard, gravity: 60 })
+    write_physics(heavier)
     expect notices(editor, "game gravity 60")[1] == "2 levels can't be finished"
     quit(editor)
   })
@@ -982,7 +972,7 @@ test "while game.physics is gone, r keeps physics that I've tuned, and so does i
     press(editor, raise_jump + "r", "Read the folder again.")
     mine = "game* gravity 44 speed 180 jump 580 spring 720"
     expect table_of(editor)[0] == mine
-    write_physics(Physics { ..standard, gravity: 60 })
+    write_physics(heavier)
     expect notices(editor, "game.physics has changed. Your unsaved physics stays.")[0] == mine
     press(editor, "s", "Overwrite it?")
   })
@@ -1019,14 +1009,12 @@ test "in a level, s takes up a new game.physics if I haven't tuned the physics" 
   })
 }
 
-const raised_flat: List<Text> = flat[..3] + ["#......."] + flat[4..]
-
 test "a level that's a symbolic link is saved from the overview, and stays a link" with scenarios {
   with_game(() => {
     write_file("game/drafts/v2.json", level_text(flat))
     make_link("drafts/v2.json", "game/boss.json")
     editor = start_overview()
-    press(editor, "\r\x1b[A1", "boss.json*")
+    press(editor, "\r" + raise_flat, "boss.json*")
     if each(false, true) {
       write_file("game/drafts/v2.json", level_text(gap))
       press(editor, "s", "Overwrite it?")
@@ -1068,7 +1056,7 @@ test "a teammate's physics that has been waiting is taken up once I turn my dial
     write_physics(heavy)
     editor = start_overview()
     press(editor, "gl\r", "game*  gravity 46")
-    write_physics(Physics { ..standard, gravity: 60 })
+    write_physics(heavier)
     expect notices(editor, "Your unsaved physics stays.")[0].starts_with("game* gravity 46")
     press(editor, "gh\r", "game  gravity 60")
     expect table_of(editor)[1] == "2 levels can't be finished"
@@ -1089,7 +1077,7 @@ test "a link that leaves the folder is refused in the overview, but is in the ga
 
     editor = start("game/boss.json")
     press(editor, "", "game/boss.json  gravity 44")
-    press(editor, "\x1b[A1s", "Saved")
+    press(editor, raise_flat + "s", "Saved")
     expect read_file("far.json") == level_text(raised_flat, heavy)
     expect not all_files().has("game/boss.json")
   })
@@ -1124,7 +1112,7 @@ test "a level and its physics are both printed if they can't be rescued to files
     write_physics(heavy)
     write_file("jumpreach-unsaved", "not a folder")
     editor = start_overview()
-    press(editor, "\r\x1b[A1" + raise_jump, "flat.json*  gravity 44 speed 180 jump 580")
+    press(editor, "\r" + raise_flat + raise_jump, "flat.json*  gravity 44 speed 180 jump 580")
     editor.type_text("\x03")
     expect editor.wait_for_exit(1s) == 130
 

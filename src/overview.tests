@@ -1,17 +1,9 @@
 import system { FakeDisk }
 import ./figures { Figures, Finish }
 import ./physics { standard }
-import ./samples { flat, gap, heavy, high_jump, level_text, physics_text, quarry }
+import ./samples { flat, gap, heavy, high_jump, level_text, make_game, physics_text, quarry }
 
 with Fs, Disk, FileInfo, FileControl = FakeDisk.new()
-
-fn make_game(physics: Physics? = standard) {
-  io.make_folders("game")
-  if physics is some(saved) { io.save("game/game.physics", physics_text(saved)) }
-  io.save("game/quarry.json", level_text(quarry()))
-  io.save("game/flat.json", level_text(flat))
-  io.save("game/gap.json", level_text(gap))
-}
 
 fn Overview.work_out(edit self) -> List<Figures> {
   for job in @jobs() { @accept(Report.new(job)) }

@@ -6,7 +6,9 @@ import ./backlog { Backlog, Jobs }
 import ./figures { Report }
 import ./level_file
 import ./physics { standard }
-import ./samples { Sketch, Tuning, flat, gap, heavy, level_text, physics_text, quarry }
+import ./samples {
+  Levels, Sketch, Tuning, flat, gap, heavy, level_text, make_game, physics_text, three_levels,
+}
 import ./watch { Listings }
 
 with Fs, Disk, FileInfo, FileControl = FakeDisk.new(), Backlog = Jobs {}, Watch = Listings {}
@@ -14,15 +16,9 @@ with Fs, Disk, FileInfo, FileControl = FakeDisk.new(), Backlog = Jobs {}, Watch 
 // Nothing works on the backlog here, so a line is only worked out when the test says.
 type Screen { overview: Overview, session: ui.Session }
 
-fn open(levels: [(Text, Text)], physics: Physics? = standard) -> Screen {
-  io.make_folders("game")
-  if physics is some(saved) { io.save("game/game.physics", physics_text(saved)) }
-  for (name, text) in levels { io.save("game/{name}.json", text) }
+fn open(physics: Physics? = standard, levels: Levels = three_levels()) -> Screen {
+  make_game(physics, levels)
   Screen { overview: Overview.open("game"), session: ui.Session.new((80, 24)) }
-}
-
-fn three_levels() -> List<(Text, Text)> {
-  [("flat", level_text(flat)), ("gap", level_text(gap)), ("quarry", level_text(quarry()))]
 }
 
 fn Screen.frame(edit self) -> Frame {
@@ -40,7 +36,7 @@ fn Screen.work_out(edit self, count: Size = 100) -> Text {
 }
 
 test "the table fits a standard terminal, and levels with losses stand out" {
-  var screen = open(three_levels(), heavy)
+  var screen = open(heavy)
   expect screen.work_out().lines()[..6].map(line => Text() + line.trim_end()) == [
     "game  gravity 44 speed 180 jump 500 spring 720",
     "1 level can't be finished",
@@ -54,7 +50,7 @@ test "the table fits a standard terminal, and levels with losses stand out" {
 }
 
 test "a line that isn't worked out says so, and the headline doesn't reassure until all are" {
-  var screen = open(three_levels())
+  var screen = open()
   expect screen.press("").count("not worked out yet") == 3
   partial = screen.work_out(2)
   expect partial.count("not worked out yet") == 1
@@ -63,7 +59,7 @@ test "a line that isn't worked out says so, and the headline doesn't reassure un
 }
 
 test "files that can't be read are a warning, even before the levels are worked out" {
-  var screen = open([("a", "hello"), ("b", ""), ("flat", level_text(flat))])
+  var screen = open(levels: [("a", "hello"), ("b", ""), ("flat", level_text(flat))])
   expect screen.press("").lines()[1].trim_end()
     == "0 levels can't be finished so far, with 1 not worked out, 2 files can't be read"
   expect screen.frame().runs()[1][0].style.color == :red
@@ -71,7 +67,7 @@ test "files that can't be read are a warning, even before the levels are worked 
 }
 
 test "the list scrolls to show the chosen level, and stops at its ends" {
-  var screen = open(List.filled_by(50, number => (number.zero_pad(2), level_text(flat))))
+  var screen = open(levels: List.filled_by(50, number => (number.zero_pad(2), level_text(flat))))
   for number in 0..50 {
     expect ui.highlighted_text(screen.frame()).trim().starts_with("{number.zero_pad(2)}.json")
     _ = screen.press(if number % 2 == 0 { "j" } else { "\x1b[B" })
@@ -84,18 +80,18 @@ test "the list scrolls to show the chosen level, and stops at its ends" {
 
 test "a long name is cut short in the table, and given in full below it" {
   name = "the-second-cave-under-the-old-quarry"
-  var screen = open([(name, level_text(flat))])
+  var screen = open(levels: [(name, level_text(flat))])
   text = screen.work_out()
   expect text.contains("…     1.2 s") and text.contains("1/1 {name}.json")
 }
 
 test "a folder with no levels says so" {
-  var screen = open(if each(true, false) { [] } else { [("notes", "hello")] })
+  var screen = open(levels: if each(true, false) { [] } else { [("notes", "hello")] })
   expect screen.press("jk\r").lines()[1].trim_end() == "There are no levels in this folder"
 }
 
 test "every line follows a dial at once, in sight of the panel, and Esc puts the physics back" {
-  var screen = open(three_levels())
+  var screen = open()
   before = screen.work_out()
   turned = screen.press("gll")
   expect turned.contains("gravity  44  (was 40)") and turned.count("not worked out yet") == 3
@@ -106,7 +102,7 @@ test "every line follows a dial at once, in sight of the panel, and Esc puts the
 }
 
 test "the panel has a level's keys, and Enter keeps the change as unsaved work" {
-  var screen = open(three_levels())
+  var screen = open()
   expect screen.press("g+j-jlkkkh\t\t\x1b[Z").contains("2/3 gap.json")
   expect screen.press("\r").contains("game*  gravity 41 speed 179 jump 510 spring 710")
   expect screen.press("g" + "h".repeat(21)).contains("The gravity has to be from 1 to 999.")
@@ -115,7 +111,7 @@ test "the panel has a level's keys, and Enter keeps the change as unsaved work" 
 
 // Nothing watches the folder here either, so these keys come before it's followed.
 test "Enter opens what the file holds now, or says why it can't" {
-  var screen = open(three_levels())
+  var screen = open()
   io.save("game/flat.json", level_text(gap))
   io.save("game/gap.json", "hello")
   io.remove("game/quarry.json")
@@ -131,7 +127,7 @@ test "a line's figures are those on the level's own screen" (
   saved: Tuning,
   now: Tuning,
 ) {
-  var screen = open([("a", level_text(sketch.level().picture(), saved.physics()))], now.physics())
+  var screen = open(now.physics(), [("a", level_text(sketch.level().picture(), saved.physics()))])
   _ = screen.work_out()
   [:ready(figures)] = screen.overview.statuses() else panic("it isn't worked out")
   text = screen.press("\r")
@@ -253,7 +249,7 @@ test "whatever we both do, levels are saved under the game's physics, and theirs
   steps: Steps,
 ) {
   ledge: List<Text> = ["S..E", "####"]
-  var screen = open([("a", level_text(ledge)), ("b", level_text(ledge))], under(100))
+  var screen = open(under(100), [("a", level_text(ledge)), ("b", level_text(ledge))])
   var known = Set.of([under(100)])
   for (first, second, step) in steps {
     for each_step in [Step.keys(first), :keys(second), step] {
@@ -293,7 +289,7 @@ fn Screen.follow(edit self) -> Text {
 fn they_save(physics: Physics) { io.save("game/game.physics", physics_text(physics)) }
 
 test "a panel with no dial turned follows the physics, and Esc doesn't bring the old one back" {
-  var screen = open(three_levels())
+  var screen = open()
   _ = screen.press("g")
   they_save(heavy)
   text = screen.follow()
@@ -302,7 +298,7 @@ test "a panel with no dial turned follows the physics, and Esc doesn't bring the
 }
 
 test "a turned dial stays, and a teammate's physics is taken up if I drop mine or it's the same" {
-  var screen = open(three_levels())
+  var screen = open()
   (dials, key, top_line) = each(
     ("gl", "\x1b", "game  gravity 44"),
     ("gl", "\r", "game*  gravity 42"),
@@ -320,7 +316,7 @@ test "a turned dial stays, and a teammate's physics is taken up if I drop mine o
 }
 
 test "a question keeps its physics, and what changed behind it is announced after the answer" {
-  var screen = open(three_levels())
+  var screen = open()
   they_save(heavy)
   expect screen.press("s").contains("Overwrite it?")
   io.remove("game/gap.json")
@@ -337,7 +333,7 @@ test "a question keeps its physics, and what changed behind it is announced afte
 }
 
 test "what changed behind r's question is announced after either answer" {
-  var screen = open(three_levels())
+  var screen = open()
   expect screen.press("gl\rr").contains("drop your change")
   io.save("game/gap.json", level_text(flat))
   _ = screen.follow()
@@ -345,7 +341,7 @@ test "what changed behind r's question is announced after either answer" {
 }
 
 test "a key that runs into a spoiled game.physics doesn't repeat the reason" {
-  var screen = open(three_levels())
+  var screen = open()
   io.save("game/game.physics", "hello")
   expect screen.follow().contains("1/3 flat.json  can't read game.physics: ")
   expect screen.press(each("r", "s")).count("can't read game.physics") == 1
@@ -355,7 +351,7 @@ test "a key that runs into a spoiled game.physics doesn't repeat the reason" {
 }
 
 test "a question doesn't hide that game.physics is gone" {
-  var screen = open(three_levels())
+  var screen = open()
   io.remove("game/game.physics")
   _ = screen.follow()
   text = screen.press(each("s", "gl\rq"))
@@ -364,7 +360,7 @@ test "a question doesn't hide that game.physics is gone" {
 }
 
 test "a folder that never had game.physics isn't said to have lost it, and takes up a new one" {
-  var screen = open(three_levels(), none)
+  var screen = open(none)
   _ = screen.press("r")
   _ = screen.press("x")
   text = screen.follow()
@@ -429,7 +425,7 @@ test "however game.physics comes and goes, only physics that I've tuned stands i
   steps: PhysicsSteps,
 ) {
   file = first_file.map(gravity => under(gravity))
-  var screen = open([("a", level_text(["S..E", "####"], under(100)))], file)
+  var screen = open(file, [("a", level_text(["S..E", "####"], under(100)))])
   shown = file else under(100)
   var model = Ownership { shown, untuned: shown, file, has_had_file: file is not none }
   for step in steps {
@@ -445,7 +441,7 @@ test "however game.physics comes and goes, only physics that I've tuned stands i
 }
 
 test "a status line with much to say wraps, and loses none of it" {
-  var screen = open(three_levels())
+  var screen = open()
   _ = screen.press("r")
   they_save(heavy)
   _ = screen.follow()

@@ -1,4 +1,5 @@
-// Levels for the tests, drawn by hand or generated.
+// Levels, games and keys for the tests, drawn by hand or generated.
+import io
 import json
 import ./level { Cell, Level, Tile }
 import ./level_file
@@ -13,7 +14,7 @@ pub fn outdoors(picture: [Text], physics: Physics = standard) -> World {
   World { level: Level.from_picture(sky + picture), physics }
 }
 
-const quarry_file: [u8] = embed "../levels/quarry.json"
+pub const quarry_file: [u8] = embed "../levels/quarry.json"
 
 // The picture of the sample level.
 pub fn quarry() -> List<Text> { level_file.decode(quarry_file).world.level.picture() }
@@ -21,8 +22,21 @@ pub fn quarry() -> List<Text> { level_file.decode(quarry_file).world.level.pictu
 pub const flat: List<Text> = List.filled(4, "........") + ["S......E", "########"]
 pub const gap: List<Text> = List.filled(4, ".........") + ["S.......E", "#....####"]
 
+// Keys that place a platform from the start of flat or of gap, and what they leave.
+pub const raise_flat = "\x1b[A1"
+pub const raised_flat: List<Text> = flat[..3] + ["#......."] + flat[4..]
+pub const bridge = "lj1"
+pub const bridged_gap: List<Text> = gap[..5] + ["##...####"]
+
 pub const heavy = Physics { ..standard, gravity: 44 }
+pub const heavier = Physics { ..standard, gravity: 60 }
 pub const high_jump = Physics { ..standard, jump: 580 }
+
+// Keys that open the physics panel, turn the jump from 500 to 580 and keep that.
+pub const raise_jump = try_high_jump + "\r"
+
+// The same without the Enter, so the panel stays open.
+pub const try_high_jump = "gjjllllllll"
 
 // The file of a level that was saved under this physics.
 pub fn level_text(picture: [Text], physics: Physics = standard) -> Text {
@@ -30,6 +44,27 @@ pub fn level_text(picture: [Text], physics: Physics = standard) -> Text {
 }
 
 pub fn physics_text(physics: Physics) -> Text { json.encode(physics) }
+
+// Each level's name, without .json, and its file.
+pub type Levels = List<(Text, Text)>
+
+pub fn three_levels() -> Levels {
+  quarry_text = quarry_file.utf8() else panic("it's JSON")
+  [("flat", level_text(flat)), ("gap", level_text(gap)), ("quarry", Text() + quarry_text)]
+}
+
+// The name and the text of each file in a game's folder.
+pub fn game_files(levels: Levels, physics: Physics?) -> List<(Text, Text)> {
+  var files = levels.map(((name, text)) => ("{name}.json", Text() + text))
+  if physics is some(saved) { files.push(("game.physics", physics_text(saved))) }
+  files
+}
+
+// Puts a game in the folder game/ of the test's fake disk.
+pub fn make_game(physics: Physics? = standard, levels: Levels = three_levels()) {
+  io.make_folders("game")
+  for (name, text) in game_files(levels, physics) { io.save("game/{name}", text) }
+}
 
 type Column = Int where 0 <= it < 14
 type Row = Int where 0 <= it < 8

@@ -7,7 +7,7 @@ import ./document { Document }
 import ./level { Cell }
 import ./network { Link }
 import ./physics { Physics, standard }
-import ./samples { Sketch, Tuning, level_text, quarry }
+import ./samples { Sketch, Tuning, flat, heavy, level_text, quarry, raise_jump, try_high_jump }
 
 with Fs, Disk, FileInfo, FileControl = FakeDisk.new()
 
@@ -197,7 +197,6 @@ test "the cursor comes back inside a level that shrinks" {
 const step_up: List<Text> = ["......", "......", "..o..E", "..####", "..####", "S.####", "######"]
 
 const weaken_jump = "gjjhhhhh"
-const raise_jump = "gjjllllllll"
 
 test "turning a dial lists what's lost, and marks the ledge that's put out of reach" {
   var screen = open(step_up)
@@ -300,7 +299,7 @@ test "the page keys reach the links that still work, even with one row for the l
 
 test "there's no second heading if no link still works" {
   var screen = open(quarry())
-  text = screen.press(raise_jump)
+  text = screen.press(try_high_jump)
   expect text.contains("│4 links lost") and not text.contains("still work")
 }
 
@@ -334,7 +333,7 @@ test "the chosen link is said to still work, and drawn along the path that its b
 }
 
 test "both headlines say that no link is lost if the only links in the list still work" {
-  var screen = open(List.filled(4, ".".repeat(8)) + ["S......E", "########"])
+  var screen = open(flat)
   text = screen.press("glllll")
   expect text.contains("spring 720  No link is lost") and text.contains("│No link is lost")
   expect text.contains("Old buttons still work: 3 links")
@@ -386,7 +385,7 @@ test "Esc puts the physics back, and Enter keeps it as one step to undo" {
 
 test "undoing a stronger jump lists what that loses, and so does redoing it" {
   var screen = open(quarry(), (80, 80))
-  raised = screen.press(raise_jump + "\r")
+  raised = screen.press(raise_jump)
   expect screen.press("u").contains("jump 500 spring 720  39 links lost")
   panel = screen.press("g")
   for line in [
@@ -404,7 +403,7 @@ test "undoing a stronger jump lists what that loses, and so does redoing it" {
 
 test "undoing an edit keeps the physics and its list" {
   var screen = open(quarry())
-  screen.app.propose_physics(physics.Physics { ..physics.standard, gravity: 44 })
+  screen.app.propose_physics(heavy)
   listed = screen.app.design.change?.losses
   _ = screen.press("\rllll1")
   expect screen.app.level().tile(Cell { column: 5, row: 5 }) is :platform
@@ -414,7 +413,7 @@ test "undoing an edit keeps the physics and its list" {
 
 test "Esc drops a proposal, and lists nothing" {
   var screen = open(quarry())
-  expect screen.press(raise_jump).contains("jump 580")
+  expect screen.press(try_high_jump).contains("jump 580")
   text = screen.press("\x1b")
   expect text.contains("jump 500")
     and not text.contains("lost")
