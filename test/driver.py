@@ -1,5 +1,6 @@
-"""Runs the built program, $PROGRAM, on a terminal of its own, and makes levels for it."""
+"""Runs the built program, $PROGRAM, on a terminal of its own, and writes and reads its files."""
 import fcntl
+import glob
 import json
 import os
 import pty
@@ -8,10 +9,12 @@ import re
 import select
 import struct
 import subprocess
+import tempfile
 import termios
 import time
 
 STANDARD = {"gravity": 40, "speed": 180, "jump": 500, "spring": 720}
+FLAT = ["S......E", "########"]
 
 
 def scattered_level(seed, width, height):
@@ -28,9 +31,36 @@ def scattered_level(seed, width, height):
     return ["".join(line) for line in grid]
 
 
+def new_folder(prefix=None):
+    return tempfile.mkdtemp(prefix=prefix, dir=".")
+
+
 def write_json(path, value):
     with open(path, "w") as file:
         json.dump(value, file)
+
+
+def read_json(path):
+    with open(path) as file:
+        return json.load(file)
+
+
+def write_level(path, rows, physics=STANDARD):
+    write_json(path, {"physics": physics, "rows": rows})
+
+
+def make_game(levels, physics=STANDARD, prefix=None):
+    """Returns a new folder with this game.physics, and levels saved under the standard physics."""
+    folder = new_folder(prefix)
+    write_json(f"{folder}/game.physics", physics)
+    for name, rows in levels.items():
+        write_level(f"{folder}/{name}.json", rows)
+    return folder
+
+
+def rescued(folder, pattern="*"):
+    """What each file holds that an editor rescued, when it ran in this folder."""
+    return [read_json(path) for path in glob.glob(f"{folder}/jumpreach-unsaved/{pattern}")]
 
 
 class Program:
@@ -94,6 +124,6 @@ class Program:
 class Editor(Program):
     """Has a level open, as level.json in `folder`."""
 
-    def __init__(self, rows, physics, folder="."):
-        write_json(f"{folder}/level.json", {"physics": physics, "rows": rows})
-        super().__init__(["level.json"], folder)
+    def __init__(self, rows, physics=STANDARD, folder=".", shows_messages=False):
+        write_level(f"{folder}/level.json", rows, physics)
+        super().__init__(["level.json"], folder, shows_messages)

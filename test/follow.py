@@ -2,17 +2,9 @@
 """Leaves the overview of a large game open in the built program, $PROGRAM, on a real disk and clock."""
 import os
 import select
-import tempfile
 import time
 
-from driver import STANDARD, Program, scattered_level, write_json
-
-FLAT = ["S......E", "########"]
-folder = tempfile.mkdtemp(dir=".")
-
-
-def save_level(name, rows):
-    write_json(f"{folder}/{name}.json", {"physics": STANDARD, "rows": rows})
+from driver import FLAT, STANDARD, Program, make_game, scattered_level, write_json, write_level
 
 
 def expect_noticed(editor, text):
@@ -21,12 +13,8 @@ def expect_noticed(editor, text):
     assert time.monotonic() - began < 2, f"{text} came late"
 
 
-write_json(f"{folder}/game.physics", STANDARD)
-save_level("flat", FLAT)
 huge = scattered_level(1, 1000, 200)
-for number in range(100):
-    save_level(f"huge{number:02}", huge)
-
+folder = make_game({"flat": FLAT, **{f"huge{number:02}": huge for number in range(100)}})
 with Program([folder]) as editor:
     editor.wait_for_screen(b"1.2 s")
 
@@ -45,7 +33,7 @@ with Program([folder]) as editor:
     # This save keeps the file's size and its time, as a copy may.
     editor.keyboard.write(b"\x1b[5~" * 5)
     before = os.stat(f"{folder}/flat.json")
-    save_level("flat", ["S...E...", "########"])
+    write_level(f"{folder}/flat.json", ["S...E...", "########"])
     os.utime(f"{folder}/flat.json", ns=(before.st_atime_ns, before.st_mtime_ns))
     expect_noticed(editor, b"flat.json has changed.")
     editor.wait_for_screen(b"0.6 s")

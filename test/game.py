@@ -3,33 +3,17 @@
 
 That's the real limits on its files, and keys while a line takes real time to work out.
 """
-import glob
-import json
 import os
 import signal
-import tempfile
 import time
 
-from driver import STANDARD, Program, scattered_level, write_json
+from driver import FLAT, STANDARD, Program, make_game, read_json, rescued, scattered_level
 
-FLAT = ["S......E", "########"]
-
-
-def read_json(path):
-    with open(path) as file:
-        return json.load(file)
-
-
-def make_game(levels, physics):
-    folder = tempfile.mkdtemp(prefix="our game, ", dir=".")
-    write_json(f"{folder}/game.physics", physics)
-    for name, rows in levels.items():
-        write_json(f"{folder}/{name}.json", {"physics": STANDARD, "rows": rows})
-    return folder
-
+# A folder's name may have a space or a comma.
+PREFIX = "our game, "
 
 # A level that's opened by name reads and writes the game.physics beside it, however it's named.
-folder = make_game({"flat": FLAT}, {**STANDARD, "gravity": 44})
+folder = make_game({"flat": FLAT}, {**STANDARD, "gravity": 44}, PREFIX)
 level = f"{folder}/flat.json"
 ways = [(510, level, "."), (520, os.path.abspath(level), "."), (530, "flat.json", folder)]
 for jump, name, where in ways:
@@ -41,7 +25,7 @@ for jump, name, where in ways:
     assert read_json(f"{folder}/game.physics") == read_json(level)["physics"] == expected
 
 # At a speed of 1, the huge level takes minutes, which is far longer than these wait.
-folder = make_game({"flat": FLAT, "huge": scattered_level(1, 3000, 200)}, STANDARD)
+folder = make_game({"flat": FLAT, "huge": scattered_level(1, 3000, 200)}, STANDARD, PREFIX)
 with Program([folder, "--speed", "1"]) as editor:
     editor.wait_for(b"not worked out yet")
     editor.wait_for_screen(b"so far, with 1 not worked out")
@@ -56,4 +40,4 @@ with Program([folder, "--speed", "1"]) as editor:
     editor.process.terminate()
     began = time.monotonic()
     assert editor.wait_for_exit() == -signal.SIGTERM and time.monotonic() - began < 20
-assert [read_json(name) for name in glob.glob("jumpreach-unsaved/*")] == [{**STANDARD, "speed": 1}]
+assert rescued(".") == [{**STANDARD, "speed": 1}]

@@ -4,14 +4,12 @@
 On a real terminal, that key turns into a signal as soon as the editor leaves the screen, and it
 throws away any output that hasn't been shown yet.
 """
-import glob
 import json
 import os
 import select
-import tempfile
 import time
 
-from driver import STANDARD, Program, write_json
+from driver import STANDARD, Editor, make_game, new_folder, rescued, write_json
 
 ROWS = ["." * 200] * 28 + ["S" + "." * 198 + "E", "#" * 200]
 
@@ -29,12 +27,9 @@ def hold_ctrl_c(editor, presses_a_second):
 
 
 def expect_rescue(presses_a_second, is_tuned):
-    folder = tempfile.mkdtemp(dir=".")
-    write_json(f"{folder}/level.json", {"physics": STANDARD, "rows": ROWS})
-    if is_tuned:
-        write_json(f"{folder}/game.physics", STANDARD)
-    before = set(os.listdir(folder))
-    with Program(["level.json"], folder, shows_messages=True) as editor:
+    folder = make_game({}) if is_tuned else new_folder()
+    before = set(os.listdir(folder)) | {"level.json"}
+    with Editor(ROWS, folder=folder, shows_messages=True) as editor:
         editor.wait_for(b"reached")
         editor.keyboard.write((b"g+\r" if is_tuned else b"") + b"k4" + b">" * 20)
         shown = hold_ctrl_c(editor, presses_a_second)
@@ -44,15 +39,11 @@ def expect_rescue(presses_a_second, is_tuned):
     assert len(names) == 1 + is_tuned, names
     assert all(f"jumpreach-unsaved/{name}".encode() in shown for name in names), shown[-300:]
 
-    def rescued(extension):
-        [path] = glob.glob(f"{folder}/jumpreach-unsaved/*.{extension}")
-        with open(path) as file:
-            return json.load(file)
-
     edited = ROWS[:-3] + ["o" + "." * 199] + ROWS[-2:]
-    assert rescued("json")["rows"] == [row + "." * 20 for row in edited]
+    [level] = rescued(folder, "*.json")
+    assert level["rows"] == [row + "." * 20 for row in edited]
     if is_tuned:
-        assert rescued("physics") == {**STANDARD, "gravity": 41}
+        assert rescued(folder, "*.physics") == [{**STANDARD, "gravity": 41}]
 
 
 for presses_a_second in [30, 500]:
@@ -60,10 +51,9 @@ for presses_a_second in [30, 500]:
         expect_rescue(presses_a_second, is_tuned)
 
 # Work that can't go to a file is printed, and all of it gets to the terminal.
-folder = tempfile.mkdtemp(dir=".")
-write_json(f"{folder}/level.json", {"physics": STANDARD, "rows": ["." * 200] * 170 + ROWS})
+folder = new_folder()
 write_json(f"{folder}/jumpreach-unsaved", "not a folder")
-with Program(["level.json"], folder, shows_messages=True) as editor:
+with Editor(["." * 200] * 170 + ROWS, folder=folder, shows_messages=True) as editor:
     editor.wait_for(b"reached")
     editor.keyboard.write(b"k4")
     shown = hold_ctrl_c(editor, 500)

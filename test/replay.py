@@ -1,10 +1,9 @@
 #!/usr/bin/env python3
 """Saves levels with the built program, $PROGRAM, and replays their routes in the second engine."""
-import json
 import random
 import time
 
-from driver import STANDARD, Editor, scattered_level
+from driver import STANDARD, Editor, read_json, scattered_level
 from engine import play
 
 
@@ -24,8 +23,7 @@ def edit(rows, physics, keys):
         editor.keyboard.write(keys + b"syq")
         assert editor.wait_for_exit() == 0
 
-    with open("level.json") as file:
-        return json.load(file)
+    return read_json("level.json")
 
 
 routes = 0

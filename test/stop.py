@@ -3,19 +3,16 @@
 
 A scenario test can't show this, since no simulated time passes during a survey.
 """
-import glob
-import json
 import select
 import signal
-import tempfile
 import time
 
-from driver import STANDARD, Editor, scattered_level
+from driver import STANDARD, Editor, new_folder, rescued, scattered_level
 
 
 def expect_rescue(rows, physics, keys, stop, ends_by):
     """Places a pickup above the start, types the keys without waiting, and then calls `stop`."""
-    folder = tempfile.mkdtemp(dir=".")
+    folder = new_folder()
     with Editor(rows, physics, folder) as editor:
         editor.wait_for(b"reached")
         editor.keyboard.write(b"k4")
@@ -25,10 +22,9 @@ def expect_rescue(rows, physics, keys, stop, ends_by):
         stop(editor)
         assert editor.wait_for_exit() == -ends_by
 
-    rescued = glob.glob(f"{folder}/jumpreach-unsaved/*")
-    assert len(rescued) == 1, f"{ends_by.name} after {keys[:6]} left {rescued}"
-    with open(rescued[0]) as file:
-        kept = json.load(file)["rows"]
+    levels = rescued(folder)
+    assert len(levels) == 1, f"{ends_by.name} after {keys[:6]} left {len(levels)} files"
+    kept = levels[0]["rows"]
 
     # The signal may come between a key that adds a column and the one that takes it away.
     edited = rows[:-3] + ["o" + rows[-3][1:]] + rows[-2:]
