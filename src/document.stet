@@ -113,22 +113,3 @@ pub fn Document.overwrite(edit self, survey: Survey) {
   latest.save(survey)
   self = latest
 }
-
-// Keeps work that the user had no chance to save, without touching the file that they opened.
-pub fn rescue(text: Str, extension: Literal) -> Path {
-  claim never uses files except [io.make_folders, io.save_new]
-
-  io.make_folders("jumpreach-unsaved")
-
-  // Closing a window can stop several editors in the same millisecond, so the name may be taken.
-  var number = Clock.now().ms()
-  loop {
-    path: Path = "jumpreach-unsaved/{number}.{extension}"
-    io.save_new(path, text) catch io.Error { reason: :exists, .. } {
-      number += 1
-      continue
-    }
-
-    return path
-  }
-}

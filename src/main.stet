@@ -6,25 +6,20 @@ import cli
 import file_changes
 import file_details
 import io
-import screen_io { ScreenIo }
 import settings
 import sockets
-import tasks
-import terminal
-import unix { SignalKind, Terminal }
 import extra/term_ui as ui
 import ./app { App }
-import ./backlog { Backlog, Jobs }
 import ./controls
 import ./document { Document }
+import ./editor { Editor }
 import ./game { Game }
 import ./level_file
 import ./overview { Overview }
 import ./overview_controls
-import ./overview_view
 import ./physics { Physics, Rate }
-import ./view
-import ./watch { Listings, Watch }
+import ./rescue
+import ./session
 
 // Only a key can quit or overwrite, and any other write leaves alone what someone else has saved.
 claim never uses ui.quit except [controls.press, overview_controls.press]
@@ -33,8 +28,8 @@ claim never uses Document.save except [controls.press]
 claim never uses Game.overwrite except [controls.press, overview_controls.press]
 
 // Work that's on the screen, or is being rescued, is always shielded from signals.
-claim before run_view(_) inside sockets.ignore_signals { true }
-claim before document.rescue(_, _) inside sockets.ignore_signals { true }
+claim before session.run_view(_) inside sockets.ignore_signals { true }
+claim before rescue.write_new_file(_, _) inside sockets.ignore_signals { true }
 
 claim never uses files except [
   file_changes.snapshot,
@@ -43,7 +38,7 @@ claim never uses files except [
   io.stat,
   Document.save,
   Game.save,
-  document.rescue,
+  rescue.write_new_file,
 ]
 
 // Edits a platform level, or a folder of them, and shows where the hero can get to.
@@ -64,111 +59,6 @@ fn Options.applied_to(self, saved: Physics) -> Physics {
     jump: @jump else saved.jump,
     spring: @spring else saved.spring,
   }
-}
-
-type Editor = level(App) | game(Overview)
-
-fn Editor.show(edit self) {
-  match edit self {
-    :level(app) => view.show(edit app)
-    :game(overview) => overview_view.show(edit overview)
-  }
-}
-
-// Takes over the terminal, runs the view until it ends, and then puts the terminal back. Also
-// returns the signal that ended it, if one did.
-fn run_on_screen(edit editor: Editor, edit has_appeared: Bool) -> (ui.Ending, SignalKind?) {
-  folder: Path? = if editor is :game(overview) { overview.folder } else { none }
-
-  // A signal sets no deadline, since work can't be rescued until the survey in hand is done.
-  ((ending, interrupt), received) = terminal.full_screen(forever, screen => {
-    has_appeared = true
-    with ScreenIo = screen.io(), Backlog = Jobs {}, Watch = Listings {} {
-      until_interrupt(() => {
-        tasks.cancel_when(() => run_view(edit editor), () => work_in_background(folder))
-      })
-    }
-  })
-
-  (ending, received else interrupt)
-}
-
-// Cancels `run` at a SIGINT. The screen would do that too, but would end the program at a second.
-fn until_interrupt(run: fn() -> ui.Ending) -> (ui.Ending, SignalKind?) {
-  sockets.ignore_signals([:int], () => {
-    sockets.receive_signals([:int], signals => tasks.race(run, () => signals.next()))
-  })
-}
-
-fn work_in_background(folder: Path?) {
-  _ = tasks.all(() => backlog.work(), () => if folder is some(path) { watch.work(path) })
-}
-
-fn run_view(edit editor: Editor) -> ui.Ending {
-  ui.run(
-    edit editor,
-    ui.Options { uses_mouse: false, uses_alt: false },
-    (edit draft, edit provider) => with ui.View = edit provider { draft.show() },
-  )
-}
-
-// Returns the exit code, and the signal that stopped the editor, if one did.
-fn run_and_rescue(edit editor: Editor) -> (u8, SignalKind?) {
-  var has_appeared = false
-  (ending, received) = run_on_screen(edit editor, edit has_appeared) catch e {
-    // Physics from the command line isn't work to keep, if the editor never appeared.
-    if has_appeared { rescue_unsaved_work(editor) }
-    return (io.report(1, "jumpreach: can't use the terminal: {e}"), none)
-  }
-
-  if ending is :quit { return (0, received) }
-
-  // After a signal the editor may be in the background, where setting the mode would suspend it.
-  if received is none { rescue_in_raw_mode(editor) } else { rescue_unsaved_work(editor) }
-  (130, received)  // as a shell reports Ctrl-C
-}
-
-// Ctrl-C may still be held down, and in the terminal's normal mode, it throws away whatever hasn't
-// been shown yet. The pause lets the terminal take the last line.
-fn rescue_in_raw_mode(editor: Editor) {
-  earlier = Terminal.set_input_mode(:raw)
-  rescue_unsaved_work(editor)
-  _ = tasks.sleep(50ms)
-  if earlier is :done(mode) { _ = Terminal.set_input_mode(mode) }
-}
-
-fn rescue_unsaved_work(editor: Editor) {
-  match editor {
-    :level(app) => rescue_from_level(app)
-    :game(overview) => if overview.mode is :in_level(app) {
-      rescue_from_level(app)
-    } else if overview.has_unsaved_work() {
-      rescue_physics(overview.physics)
-    }
-  }
-}
-
-fn rescue_from_level(app: App) {
-  if app.has_unsaved_level() { rescue("level", level_file.encode(app.survey()), "json") }
-  if app.has_unsaved_physics() { rescue_physics(app.physics()) }
-}
-
-fn rescue_physics(physics: Physics) { rescue("physics", game.encode(physics), "physics") }
-
-// In raw mode, a new line doesn't go back to the margin by itself.
-fn rescue(what: Literal, text: Str, extension: Literal) {
-  path = document.rescue(text, extension) catch e {
-    Console.print(text.replace("\n", "\r\n"))
-    return tell("jumpreach: can't keep your unsaved {what}, so it's printed above: {e}")
-  }
-
-  tell("jumpreach: your unsaved {what} is in {path.display()}")
-}
-
-fn tell(message: LogLine) {
-  Log.line(message)
-  Stdout.write("\r")
-  _ = Stdout.flush()
 }
 
 // The limits in package.stet allow this one file because its path is read inside `settings.load`.
@@ -211,11 +101,5 @@ fn main() -> u8 {
     }
   }
 
-  // The screen catches these while it's shown. After that, they would cut the rescue short.
-  (exit_code, received) =
-    sockets.ignore_signals([:int, :term, :hup, :quit], () => run_and_rescue(edit editor))
-
-  // If a signal stopped the editor, the program exits by that signal once main has returned.
-  if received is some(signal) { Signals.exit_with_signal(signal) }
-  exit_code
+  session.run(edit editor)
 }
