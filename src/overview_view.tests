@@ -1,7 +1,6 @@
 import io
 import json
 import system { FakeDisk }
-import extra/tui { Frame }
 import ./backlog { Backlog, Jobs }
 import ./figures { Report }
 import ./level_file
@@ -9,29 +8,19 @@ import ./physics { standard }
 import ./samples {
   Levels, Sketch, Tuning, flat, gap, heavy, level_text, make_game, physics_text, three_levels,
 }
+import ./screens { Screen }
 import ./watch { Listings }
 
 with Fs, Disk, FileInfo, FileControl = FakeDisk.new(), Backlog = Jobs {}, Watch = Listings {}
 
 // Nothing works on the backlog here, so a line is only worked out when the test says.
-type Screen { overview: Overview, session: ui.Session }
-
 fn open(physics: Physics? = standard, levels: Levels = three_levels()) -> Screen {
   make_game(physics, levels)
-  Screen { overview: Overview.open("game"), session: ui.Session.new((80, 24)) }
-}
-
-fn Screen.frame(edit self) -> Frame {
-  @session.render((edit provider) => with ui.View = edit provider { show(edit @overview) })
-}
-
-fn Screen.press(edit self, keys: Str) -> Text {
-  @session.send_keys(keys)
-  @frame().text()
+  Screen.new(:game(Overview.open("game")))
 }
 
 fn Screen.work_out(edit self, count: Size = 100) -> Text {
-  for job in @overview.jobs().first_items(count) { @overview.accept(Report.new(job)) }
+  for job in @overview().jobs().first_items(count) { @overview().accept(Report.new(job)) }
   @frame().text()
 }
 
@@ -129,7 +118,7 @@ test "a line's figures are those on the level's own screen" (
 ) {
   var screen = open(now.physics(), [("a", level_text(sketch.level().picture(), saved.physics()))])
   _ = screen.work_out()
-  [:ready(figures)] = screen.overview.statuses() else panic("it isn't worked out")
+  [:ready(figures)] = screen.overview().statuses() else panic("it isn't worked out")
   text = screen.press("\r")
   expect text.contains(" {figures.safe_pickups}/{figures.pickups} pickups safe")
   expect if figures.finish is some(finish) {
@@ -139,7 +128,7 @@ test "a line's figures are those on the level's own screen" (
     not text.contains("Exit in")
   }
 
-  :in_level(app) = screen.overview.mode else panic("it didn't open")
+  :in_level(app) = screen.overview().mode else panic("it didn't open")
   losses = app.design.change?.losses else {
     expect not figures.has_losses()
     return
@@ -180,10 +169,10 @@ fn saved_physics() -> Physics? {
 
 // `known` is each physics that I've had on my screen while game.physics held it.
 fn Screen.press_and_check(edit self, key: Char, edit known: Set<Physics>) {
-  (before, was_in_level) = (@press(""), @overview.mode is :in_level(_))
+  (before, was_in_level) = (@press(""), @overview().mode is :in_level(_))
   (physics_file, physics, level_files) =
     (on_disk("game.physics"), saved_physics(), ["a.json", "b.json"].map(name => on_disk(name)))
-  mine = @overview.shown_physics()
+  mine = @overview().shown_physics()
   _ = @press("{key}")
 
   for index, name in ["a.json", "b.json"] {
@@ -203,7 +192,7 @@ fn Screen.press_and_check(edit self, key: Char, edit known: Set<Physics>) {
     }
   }
 
-  if saved_physics() == @overview.shown_physics() { known.add(@overview.shown_physics()) }
+  if saved_physics() == @overview().shown_physics() { known.add(@overview().shown_physics()) }
 }
 
 fn scan() { Watch.post(watch.list("game", Map()).0) }
@@ -216,19 +205,19 @@ fn Screen.tick(edit self) -> Text {
 }
 
 fn Screen.tick_and_check(edit self, edit known: Set<Physics>) {
-  (before, changes) = (copy @overview, Fs.changes_tried)
+  (before, changes) = (copy @overview(), Fs.changes_tried)
   _ = @tick()
   expect Fs.changes_tried == changes
   if before.has_tuned_physics() or before.mode is :in_level(_) {
-    expect @overview.shown_physics() == before.shown_physics()
+    expect @overview().shown_physics() == before.shown_physics()
   }
 
-  if @overview.physics != before.physics {
-    known.add(@overview.physics)
+  if @overview().physics != before.physics {
+    known.add(@overview().physics)
     return
   }
 
-  for line in @overview.lines {
+  for line in @overview().lines {
     earlier = before.lines.first_where(earlier => earlier.name == line.name) else continue
     if earlier.contents != line.contents { continue }
     expect line.status(before.physics) == earlier.status(before.physics)
@@ -273,11 +262,11 @@ test "whatever we both do, levels are saved under the game's physics, and theirs
   // However out of date the earlier scans were, one more brings the overview up to date.
   scan()
   screen.tick_and_check(edit known)
-  if screen.overview.mode is :in_level(_) { return }
-  expect screen.overview.lines.map(line => (line.name, line.contents))
+  if screen.overview().mode is :in_level(_) { return }
+  expect screen.overview().lines.map(line => (line.name, line.contents))
     == lines_on_disk().map(line => (line.name, line.contents))
-  if screen.overview.mode is :choosing and not screen.overview.has_tuned_physics() {
-    expect saved_physics() is none or saved_physics() == screen.overview.physics
+  if screen.overview().mode is :choosing and not screen.overview().has_tuned_physics() {
+    expect saved_physics() is none or saved_physics() == screen.overview().physics
   }
 }
 
@@ -432,7 +421,7 @@ test "however game.physics comes and goes, only physics that I've tuned stands i
     screen.act(step)
     model.act(step)
     text = screen.follow()
-    expect screen.overview.physics == model.shown and saved_physics() == model.file
+    expect screen.overview().physics == model.shown and saved_physics() == model.file
     unwrapped = text.words().list().join(" ")
     expect unwrapped.contains("isn't there any more") == (model.has_had_file and model.file is none)
     if model.shown == model.file { expect text.starts_with("game  ") }

@@ -1,34 +1,21 @@
-// A Session runs the view with no terminal.
 import io
 import system { FakeDisk }
-import extra/tui { Frame }
 import ./arcs
 import ./document { Document }
 import ./level { Cell }
 import ./network { Link }
 import ./physics { Physics, standard }
 import ./samples { Sketch, Tuning, flat, heavy, level_text, quarry, raise_jump, try_high_jump }
+import ./screens { Screen }
 
 with Fs, Disk, FileInfo, FileControl = FakeDisk.new()
 
-type Screen { app: App, session: ui.Session }
-
 fn open(picture: [Text], size: (Int, Int) = (80, 24), physics: Physics = standard) -> Screen {
   io.save("level.json", level_text(picture, physics))
-  Screen { app: App.new(Document.open("level.json")), session: ui.Session.new(size) }
+  Screen.new(:level(App.new(Document.open("level.json"))), size)
 }
 
-fn Screen.frame(edit self) -> Frame {
-  @session.render((edit provider) => with ui.View = edit provider { show(edit @app) })
-}
-
-// Types the keys, and returns the text on the screen.
-fn Screen.press(edit self, keys: Str) -> Text {
-  @session.send_keys(keys)
-  @frame().text()
-}
-
-fn Screen.picture(self) -> List<Text> { @app.level().picture() }
+fn Screen.picture(self) -> List<Text> { @app().level().picture() }
 
 test "each number key places its tile at the cursor" {
   var screen = open(["......", "S....E"])
@@ -45,7 +32,8 @@ test "a refused edit says why, until the next key" {
 
 test "the cursor stays in the level, which scrolls to show it" {
   var screen = open(["S" + ".".repeat(98) + "E"])
-  expect not screen.press("hjk").contains("Ex") and screen.app.cursor == Cell { column: 0, row: 0 }
+  expect not screen.press("hjk").contains("Ex")
+    and screen.app().cursor == Cell { column: 0, row: 0 }
   _ = screen.press("L".repeat(30))
   expect ui.highlighted_text(screen.frame()).trim() == "Ex"
 }
@@ -123,20 +111,20 @@ test "arcs are drawn for guidance, for links, and for the tight jumps that the l
 test "the arcs stay with the last spot while the cursor is in the air" {
   var screen = open(course)
   _ = screen.press("llkkl")
-  expect screen.app.anchor == Cell { column: 2, row: 5 }
+  expect screen.app().anchor == Cell { column: 2, row: 5 }
   _ = screen.press("ljj")
-  expect screen.app.anchor == screen.app.cursor
+  expect screen.app().anchor == screen.app().cursor
 }
 
 // If the cursor is on a standing spot, that's where the arcs start.
 fn Screen.has_arcs_at_cursor(self) -> Bool {
-  @app.survey().network.ledge_at(@app.cursor) is none or @app.anchor == @app.cursor
+  @app().survey().network.ledge_at(@app().cursor) is none or @app().anchor == @app().cursor
 }
 
 test "whatever makes the cursor's cell a standing spot, the arcs start there" {
   var screen = open(["S.#E.", "#####"])
   _ = screen.press(each("ll4", "ll5", "l1hlu", "ll0uhlU", ">L<", "+kL-"))
-  expect screen.app.survey().network.ledge_at(screen.app.cursor) is not none
+  expect screen.app().survey().network.ledge_at(screen.app().cursor) is not none
   expect screen.has_arcs_at_cursor()
 }
 
@@ -190,7 +178,7 @@ test "the cursor comes back inside a level that shrinks" {
   _ = screen.press(">+Lk1")
   expect screen.picture() == ["...#", "S.E."]
   _ = screen.press(each("<-", "uuu"))
-  expect screen.picture() == ["S.E"] and screen.app.cursor == Cell { column: 2, row: 0 }
+  expect screen.picture() == ["S.E"] and screen.app().cursor == Cell { column: 2, row: 0 }
 }
 
 // A step three tiles high, which the standard jump just makes.
@@ -228,7 +216,7 @@ test "a new pit is listed" {
 test "every lost link can be scrolled to, and is drawn as it was" {
   var screen = open(course, (80, 16))
   _ = screen.press("gjhhhhhh")
-  losses = screen.app.design.change?.losses else panic("nothing changed")
+  losses = screen.app().design.change?.losses else panic("nothing changed")
   expect losses.lost.links.size > 16
   var seen = List<Text>()
   for _ in 0..losses.finding_count() {
@@ -240,19 +228,20 @@ test "every lost link can be scrolled to, and is drawn as it was" {
 
   expect losses.lost.links.all(link => seen.has("{link.from}→{link.to} {link.move}"))
   _ = screen.press("\x1b[5~")
-  expect screen.app.chosen_finding() is some(:lost_link(_, _)) and screen.arc_colors().has(:magenta)
+  expect screen.app().chosen_finding() is some(:lost_link(_, _))
+    and screen.arc_colors().has(:magenta)
 }
 
 test "a lost link is dotted along the path that it had, and marked if nothing stands in for it" {
   var screen = open(course)
   _ = screen.press("gjhhhhhh")
-  losses = screen.app.design.change?.losses else panic("nothing changed")
+  losses = screen.app().design.change?.losses else panic("nothing changed")
   expect 0 < losses.lost.severed_count < losses.lost.links.size
   for _ in 0..losses.finding_count() {
     text = screen.press("\t")
-    some(:lost_link(link, is_severed)) = screen.app.chosen_finding() else continue
+    some(:lost_link(link, is_severed)) = screen.app().chosen_finding() else continue
     expect text.contains("{if is_severed { "×" } else { " " }} {link.from}→{link.to} ")
-    drawn = arcs.to_draw(screen.app)
+    drawn = arcs.to_draw(screen.app())
     expect drawn.all(arc => arc.line is :dotted)
     last = drawn.last()?.trail.last() else panic("nothing is drawn")
     expect match link.to {
@@ -270,17 +259,18 @@ const page_down = "\x1b[6~"
 test "links that still work come last, under a heading that stays in sight, and are faint" {
   var screen = open(quarry(), (80, each(16, 24, 70)))
   expect screen.press("gll").contains("Old buttons still work: 14 links")
-  losses = screen.app.design.change?.losses else panic("nothing changed")
+  losses = screen.app().design.change?.losses else panic("nothing changed")
   var seen = List<Link>()
   for _ in 0..losses.finding_count() {
     (above, below) = screen.press("\t").cut_text("Old buttons still work: 14 links")
     expect below is not none
-    match screen.app.chosen_finding() {
+    match screen.app().chosen_finding() {
       some(:lost_link(link, _)) => expect above.contains(" {link.from}→{link.to} {link.move}")
       some(:working_link(link, _)) => {
         line = "{link.from}→{link.to} {link.move}"
         expect below?.contains(" {line}") == true and screen.color_of(" {line}") == :numbered(244)
-        expect ui.highlighted_text(screen.frame()).contains(line) and screen.app.cursor == link.from
+        expect ui.highlighted_text(screen.frame()).contains(line)
+          and screen.app().cursor == link.from
         seen.push(link)
       }
       else => {}
@@ -293,7 +283,7 @@ test "links that still work come last, under a heading that stays in sight, and 
 test "the page keys reach the links that still work, even with one row for the list" {
   var screen = open(quarry(), (80, each(15, 24)))
   _ = screen.press("gll" + page_down.repeat(6))
-  some(:working_link(link, _)) = screen.app.chosen_finding() else panic("it isn't chosen")
+  some(:working_link(link, _)) = screen.app().chosen_finding() else panic("it isn't chosen")
   expect ui.highlighted_text(screen.frame()).contains("{link.from}→{link.to} {link.move}")
 }
 
@@ -314,18 +304,21 @@ test "a link that still works keeps its mark, but isn't counted as lost" {
 test "the chosen link is said to still work, and drawn along the path that its buttons take now" {
   var screen = open(quarry())
   _ = screen.press("gll")
-  losses = screen.app.design.change?.losses else panic("nothing changed")
+  losses = screen.app().design.change?.losses else panic("nothing changed")
   var described = List<Text>()
   for _ in 0..losses.finding_count() {
     status = screen.press("\t").lines()[21].trim_end() + ""
-    some(:working_link(link, _)) = screen.app.chosen_finding() else continue
+    some(:working_link(link, _)) = screen.app().chosen_finding() else continue
     expect status.starts_with("Still works: {link.from} → {link.to}: {link.move}")
     expect not status.contains("tight")
     described.push(status)
 
     var path: List<physics.Hero> = [physics.Hero.at(link.from)]
-    for tick, input in link.inputs { path.push(screen.app.design.world().step(path[tick], input)) }
-    expect arcs.to_draw(screen.app).map(arc => (arc.line, arc.trail)) == [(:solid, path)]
+    for tick, input in link.inputs {
+      path.push(screen.app().design.world().step(path[tick], input))
+    }
+
+    expect arcs.to_draw(screen.app()).map(arc => (arc.line, arc.trail)) == [(:solid, path)]
     expect screen.arc_colors() == Set.of([tui.Color.numbered(244)])
   }
 
@@ -354,8 +347,8 @@ test "the headline only reassures if there's nothing worse in the list than a li
   tuning: Tuning,
 ) {
   var screen = open(sketch.level().picture())
-  screen.app.propose_physics(tuning.physics())
-  change = screen.app.design.change else return
+  screen.app().propose_physics(tuning.physics())
+  change = screen.app().design.change else return
   is_harmless = List
     .filled_by(change.losses.finding_count(), index => change.losses.finding(index))
     .all(finding => finding is :working_link(_, _))
@@ -366,7 +359,7 @@ test "the headline only reassures if there's nothing worse in the list than a li
 test "turning a dial drops the chosen loss, and an edit drops the chosen link" {
   var screen = open(step_up)
   expect screen.press(weaken_jump + "\t\t\t\tlll").contains("jump    480")
-  expect screen.app.chosen_finding() is none
+  expect screen.app().chosen_finding() is none
   expect screen.press("\x1b").contains("jump 500") and screen.press("\t").contains("→")
   expect not screen.press("+").contains("→")
 }
@@ -403,12 +396,12 @@ test "undoing a stronger jump lists what that loses, and so does redoing it" {
 
 test "undoing an edit keeps the physics and its list" {
   var screen = open(quarry())
-  screen.app.propose_physics(heavy)
-  listed = screen.app.design.change?.losses
+  screen.app().propose_physics(heavy)
+  listed = screen.app().design.change?.losses
   _ = screen.press("\rllll1")
-  expect screen.app.level().tile(Cell { column: 5, row: 5 }) is :platform
+  expect screen.app().level().tile(Cell { column: 5, row: 5 }) is :platform
   expect screen.press("u").contains("gravity 44 speed 180 jump 500 spring 720  16 links lost")
-  expect screen.app.design.change?.losses == listed
+  expect screen.app().design.change?.losses == listed
 }
 
 test "Esc drops a proposal, and lists nothing" {
@@ -417,7 +410,7 @@ test "Esc drops a proposal, and lists nothing" {
   text = screen.press("\x1b")
   expect text.contains("jump 500")
     and not text.contains("lost")
-    and screen.app.design.change is none
+    and screen.app().design.change is none
 }
 
 test "each change is compared with the physics just before it" {
@@ -497,23 +490,23 @@ test "any keys on a screen of any size leave the cursor in the level, and can al
   rows: u8,
 ) {
   var screen = open(step_up, (Int(columns) % 100, Int(rows) % 30))
-  original = copy screen.app.design.world()
+  original = copy screen.app().design.world()
   for choice in choices {
     _ = screen.press(every_key[choice % every_key.size])
     _ = screen.watch(1)
-    expect screen.app.level().has(screen.app.cursor) and screen.has_arcs_at_cursor()
+    expect screen.app().level().has(screen.app().cursor) and screen.has_arcs_at_cursor()
   }
 
   _ = screen.press("\x1b")
-  while not screen.app.earlier.is_empty() { _ = screen.press("u") }
-  expect screen.app.design.world() == original
+  while not screen.app().earlier.is_empty() { _ = screen.press("u") }
+  expect screen.app().design.world() == original
 }
 
 test "every solid arc ends at rest or in the exit, from any spot" (sketch: Sketch) {
   var screen = open(sketch.level().picture())
-  for spot in screen.app.survey().network.ledges.flat_map(ledge => ledge.spots()) {
-    screen.app.anchor = spot
-    for arc in arcs.to_draw(screen.app).filter(arc => arc.line is :solid) {
+  for spot in screen.app().survey().network.ledges.flat_map(ledge => ledge.spots()) {
+    screen.app().anchor = spot
+    for arc in arcs.to_draw(screen.app()).filter(arc => arc.line is :solid) {
       last = arc.trail[arc.trail.size - 1]
       expect last.phase is :finished or last == physics.Hero.at(last.cell())
     }
@@ -523,5 +516,6 @@ test "every solid arc ends at rest or in the exit, from any spot" (sketch: Sketc
 test "the cursor and the arcs stay at the loss that was looked at, ready to mend it" {
   var screen = open(step_up)
   _ = screen.press(weaken_jump + "\t\t\r")
-  expect screen.app.cursor == Cell { column: 2, row: 4 } and screen.app.anchor == screen.app.cursor
+  expect screen.app().cursor == Cell { column: 2, row: 4 }
+    and screen.app().anchor == screen.app().cursor
 }
