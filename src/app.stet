@@ -1,8 +1,7 @@
 // The editor's state, and what the user can do to it. This module knows nothing about the screen.
-import io
 import ./design { Design, Recipe, baseline, describes, restores }
 import ./document { Document }
-import ./game { Found, Game }
+import ./game { Found, Game, overwrite_question }
 import ./level { Cell, Edit, Level, Tile }
 import ./losses { Finding }
 import ./moves { is_at }
@@ -25,7 +24,7 @@ pub table Question  | text: Str {
   save_draft        | "There's no route to the exit. Save as a draft without one? (y/n)"
   overwrite         | "The file has changed since you opened it. Overwrite it? (y/n)"
   save_physics      | "You've changed the whole game's physics. Save that too? (y/n)"
-  overwrite_physics | "game.physics has changed since you read it. Overwrite it? (y/n)"
+  overwrite_physics | overwrite_question
   drop_edits        | "Go back without saving this level? (y/n)"
   quit              | "Quit without saving? (y/n)"
 }
@@ -342,19 +341,11 @@ pub fn App.ask_to_save(edit self) {
 pub fn App.save_with_physics(edit self, overwrites: Bool = false) {
   physics = @physics()
   edit game = @game else return
-  {
-    if overwrites { game.overwrite(physics) } else { game.save(physics) }
-  } catch e {
-    if e is io.Error { reason: :changed, .. } {
-      @mode = :asking(:overwrite_physics)
-    } else {
-      @notice = "Not saved: {e}"
-    }
-
-    return
+  match game.try_to_save(physics, overwrites) {
+    :done => @ask_to_save_level()
+    :conflict => @mode = :asking(:overwrite_physics)
+    :failed(notice) => @notice = notice
   }
-
-  @ask_to_save_level()
 }
 
 fn App.ask_to_save_level(edit self) {

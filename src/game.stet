@@ -138,6 +138,25 @@ pub fn Game.overwrite(edit self, physics: Physics) {
   self = latest
 }
 
+// What came of the user's wish to save the physics. A conflict calls for `overwrite_question`.
+pub type Saving = done | conflict | failed(notice: Text)
+
+pub const overwrite_question = "game.physics has changed since you read it. Overwrite it? (y/n)"
+
+pub fn Game.try_to_save(edit self, physics: Physics, overwrites: Bool) -> Saving {
+  {
+    if overwrites { @overwrite(physics) } else { @save(physics) }
+  } catch e {
+    return if e is io.Error { reason: :changed, .. } {
+      :conflict
+    } else {
+      :failed("Not saved: {e}")
+    }
+  }
+
+  :done
+}
+
 pub fn is_folder(path: Path) -> Bool { io.stat(path)?.kind == :folder }
 
 // In order of name.

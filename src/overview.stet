@@ -4,7 +4,7 @@ import io
 import ./app { App }
 import ./document
 import ./figures { Job, Report }
-import ./game { Game }
+import ./game { Game, overwrite_question }
 import ./line { Contents, Line, Status }
 import ./physics { Physics }
 import ./tuner { Dial }
@@ -17,10 +17,10 @@ pub data Panel { original: Physics, dial: Dial = :gravity }
 // closes.
 pub type Mode = choosing | tuning(Panel) | asking(Question) | in_level(App)
 
-pub table Question | text: Str {
-  overwrite        | "game.physics has changed since you read it. Overwrite it? (y/n)"
-  drop_physics     | "Read the folder again, and drop your change to the physics? (y/n)"
-  quit             | "Quit without saving the physics? (y/n)"
+pub table Question  | text: Str {
+  overwrite_physics | overwrite_question
+  drop_physics      | "Read the folder again, and drop your change to the physics? (y/n)"
+  quit              | "Quit without saving the physics? (y/n)"
 }
 
 pub data Overview {
@@ -162,19 +162,11 @@ pub fn Overview.has_unsaved_work(self) -> Bool {
 pub fn Overview.has_tuned_physics(self) -> Bool { @game.is_tuned(@physics) }
 
 pub fn Overview.save(edit self, overwrites: Bool = false) {
-  {
-    if overwrites { @game.overwrite(@physics) } else { @game.save(@physics) }
-  } catch e {
-    if e is io.Error { reason: :changed, .. } {
-      @mode = :asking(:overwrite)
-    } else {
-      @notice = "Not saved: {e}"
-    }
-
-    return
+  match @game.try_to_save(@physics, overwrites) {
+    :done => @notice = "Saved game.physics."
+    :conflict => @mode = :asking(:overwrite_physics)
+    :failed(notice) => @notice = notice
   }
-
-  @notice = "Saved game.physics."
 }
 
 // Only physics is taken up here, and never a missing file, so losing that makes nothing unsaved.

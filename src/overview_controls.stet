@@ -29,7 +29,7 @@ pub fn press(edit overview: Overview, key: Key, mods: Mods) -> Bool {
   }
 
   claim before Game.overwrite(_, _) {
-    old overview.mode is :in_level(_) or agrees_to(old overview, :overwrite, key)
+    old overview.mode is :in_level(_) or agrees_to(old overview, :overwrite_physics, key)
   }
 
   // Outside the panel, physics that I've tuned stays on the screen, even as a level is opened.
@@ -99,7 +99,7 @@ fn answer(edit overview: Overview, question: Question, is_yes: Bool) {
   overview.mode = :choosing
   if not is_yes { return }
   match question {
-    :overwrite => overview.save(overwrites: true)
+    :overwrite_physics => overview.save(overwrites: true)
     :drop_physics => overview.reload(may_drop_physics: true)
     :quit => ui.quit()
   }
