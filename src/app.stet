@@ -7,14 +7,14 @@ import ./losses { Finding }
 import ./moves { is_at }
 import ./network { Link }
 import ./physics { Physics, World }
+import ./physics_panel { Panel, Request }
 import ./playback { Playback, final_hero }
 import ./survey { Survey }
-import ./tuner { Tuner }
 
 // A level that's `closed` is ready for the overview to take back.
 pub type Mode =
   | editing
-  | tuning(Tuner)
+  | tuning(Panel<Design>)
   | playing(Playback)
   | asking(Question)
   | reading_help
@@ -45,6 +45,8 @@ pub data App {
   anchor: Cell,
   // Which of the anchor's links is shown by itself.
   link_index: Size? = none,
+  // Which line of the losses is chosen, while the panel is open.
+  finding_index: Size? = none,
   // The tile that was placed last. While the pen is down, it's placed wherever the cursor goes.
   brush: Tile = :platform,
   is_pen_down: Bool = false,
@@ -214,51 +216,56 @@ pub fn App.play(edit self) {
   @mode = :playing(Playback.new(world, world.level.start, route.inputs))
 }
 
-pub fn App.start_tuning(edit self) { @mode = :tuning(Tuner { original: @design }) }
+pub fn App.start_tuning(edit self) {
+  @mode = :tuning(Panel { original: @design })
+  @finding_index = none
+}
 
-// Opens the tuner with its dials already turned, unless this is the physics that's in use.
+// Opens the panel with its dials already turned, unless this is the physics that's in use.
 pub fn App.propose_physics(edit self, physics: Physics) {
   if physics == @physics() { return }
   @start_tuning()
   @design = @design.with_physics(physics)
 }
 
-pub fn App.choose_dial(edit self, step: Int) {
-  if edit @mode is :tuning(tuner) { tuner.dial = tuner.dial.stepped(step) }
-}
-
-pub fn App.turn_dial(edit self, amount: Int) {
+pub fn App.serve_panel(edit self, request: Request) {
   // However many dials are turned, the comparison is with the design that the panel was opened on.
   claim if old @mode is :tuning(panel) and @design.world() != (old @design).world() {
     @design.world().physics == panel.original.world().physics
       or baseline(@design) == panel.original.world().physics
   }
 
-  :tuning(tuner) = edit @mode else return
-  physics = tuner.dial.turned(@design.world().physics, amount)
-    else return @notice.add(tuner.dial.range_notice())
-
-  tuner.finding = none
-  @design = tuner.preview(physics)
+  :tuning(panel) = @mode else return
+  match request {
+    :show(physics) => (@design, @finding_index) = (preview(panel.original, physics), none)
+    :refuse(notice) => @notice = notice
+    :browse(step) => @browse_losses(step)
+    :keep => {
+      if panel.original.world().physics != @physics() { @remember(panel.original.recipe()) }
+      @mode = :editing
+    }
+    :cancel => (@design, @mode) = (panel.original, :editing)
+  }
 }
 
-pub fn App.keep_tuning(edit self) {
-  :tuning(tuner) = @mode else return
-  if tuner.original.world().physics != @physics() { @remember(tuner.original.recipe()) }
+fn preview(original: Design, physics: Physics) -> Design {
+  claim result.world() == World { ..original.world(), physics }
 
-  @mode = :editing
-}
+  // Turning the dials back is no change at all, so the change before this one shows again.
+  claim if physics == original.world().physics {
+    baseline(result) == baseline(original)
+  } else {
+    baseline(result) == original.world().physics
+  }
 
-pub fn App.cancel_tuning(edit self) {
-  if @mode is :tuning(tuner) { @design = tuner.original }
-  @mode = :editing
+  if physics == original.world().physics { original } else { original.with_physics(physics) }
 }
 
 // Moves through the list of losses, and takes the cursor to each.
-pub fn App.browse_losses(edit self, step: Int) {
+fn App.browse_losses(edit self, step: Int) {
   count = if @design.change is some(change) { change.losses.finding_count() } else { 0 }
   if count == 0 { return }
-  if edit @mode is :tuning(tuner) { tuner.finding = stepped(tuner.finding, step, count) }
+  @finding_index = stepped(@finding_index, step, count)
   finding = @chosen_finding() else return
   @cursor = match finding {
     :exit => @level().exit
@@ -271,9 +278,9 @@ pub fn App.browse_losses(edit self, step: Int) {
 }
 
 pub fn App.chosen_finding(self) -> Finding? {
-  :tuning(tuner) = @mode else return none
+  if @mode is not :tuning(_) { return none }
   change = try @design.change
-  change.losses.finding(try tuner.finding)
+  change.losses.finding(try @finding_index)
 }
 
 // Stops comparing with the physics before the latest change.

@@ -3,7 +3,7 @@ import io
 import system { FakeDisk }
 import ./level_file
 import ./physics { World }
-import ./tuner { Dial }
+import ./physics_panel { Dial }
 
 with Fs, Disk, FileInfo, FileControl = FakeDisk.new()
 
@@ -70,12 +70,15 @@ fn App.act(edit self, action: Action) {
     :tune(turns, is_kept) => {
       @start_tuning()
       for turn in turns {
-        @choose_dial(Int(turn.dial))
-        @turn_dial(if turn.is_up { 1 } else { -1 })
-        @choose_dial(-Int(turn.dial))
+        physics = @physics()
+        :tuning(panel) = edit @mode else panic("the panel has closed")
+        panel.choose_dial(Int(turn.dial))
+        request = panel.turn_dial(physics, if turn.is_up { 1 } else { -1 })
+        panel.choose_dial(-Int(turn.dial))
+        @serve_panel(request)
       }
 
-      if is_kept { @keep_tuning() } else { @cancel_tuning() }
+      @serve_panel(if is_kept { :keep } else { :cancel })
     }
     :dismiss => @dismiss_losses()
     :undo => @undo()

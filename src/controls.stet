@@ -6,7 +6,8 @@ import ./design { baseline }
 import ./document { Document }
 import ./game { Game }
 import ./level { Tile }
-import ./tuner { Dial }
+import ./physics { Physics }
+import ./physics_panel { Panel, Request }
 
 pub const question_hint = "y yes  any other key no"
 
@@ -83,7 +84,7 @@ pub fn press(edit app: App, key: Key, mods: Mods) -> Bool {
   app.notice.clear()
   match app.mode {
     :editing => press_editing(edit app, key, mods)
-    :tuning(tuner) => press_tuning(edit app, key, mods, tuner.dial)
+    :tuning(_) => press_tuning(edit app, key, mods)
     :playing(_) => press_playing(edit app, key)
     :asking(question) => answer(edit app, question, key is :char('y'))
     :reading_help => app.mode = :editing
@@ -125,21 +126,16 @@ fn press_playing(edit app: App, key: Key) {
 }
 
 // The physics panel has the same keys in a level and in the overview.
-pub type PanelAction =
-  | choose_dial(step: Int)
-  | turn_dial(amount: Int)
-  | browse(step: Int)
-  | keep
-  | cancel
-
-pub fn panel_action(key: Key, mods: Mods, dial: Dial) -> PanelAction? {
+pub fn press_in_panel<T>(edit panel: Panel<T>, physics: Physics, key: Key, mods: Mods) -> Request? {
   match key {
-    :up | :char('k') => :choose_dial(-1)
-    :down | :char('j') => :choose_dial(1)
-    :left | :char('h') => :turn_dial(-dial.coarse_step)
-    :right | :char('l') => :turn_dial(dial.coarse_step)
-    :char('-') => :turn_dial(-1)
-    :char('+' | '=') => :turn_dial(1)
+    :up | :char('k') | :down | :char('j') => {
+      panel.choose_dial(if key is :up | :char('k') { -1 } else { 1 })
+      none
+    }
+    :left | :char('h') => panel.turn_dial(physics, -panel.dial.coarse_step)
+    :right | :char('l') => panel.turn_dial(physics, panel.dial.coarse_step)
+    :char('-') => panel.turn_dial(physics, -1)
+    :char('+' | '=') => panel.turn_dial(physics, 1)
     :tab => :browse(if mods.has_shift { -1 } else { 1 })
     :page_up => :browse(-page)
     :page_down => :browse(page)
@@ -149,17 +145,13 @@ pub fn panel_action(key: Key, mods: Mods, dial: Dial) -> PanelAction? {
   }
 }
 
-fn press_tuning(edit app: App, key: Key, mods: Mods, dial: Dial) {
+fn press_tuning(edit app: App, key: Key, mods: Mods) {
   claim if app.mode is :closed { old app.mode is :closed }
 
-  action = panel_action(key, mods, dial) else return
-  match action {
-    :choose_dial(step) => app.choose_dial(step)
-    :turn_dial(amount) => app.turn_dial(amount)
-    :browse(step) => app.browse_losses(step)
-    :keep => app.keep_tuning()
-    :cancel => app.cancel_tuning()
-  }
+  physics = app.physics()
+  :tuning(panel) = edit app.mode else return
+  request = press_in_panel(edit panel, physics, key, mods) else return
+  app.serve_panel(request)
 }
 
 fn press_editing(edit app: App, key: Key, mods: Mods) {

@@ -7,15 +7,12 @@ import ./figures { Job, Report }
 import ./game { Game, overwrite_question }
 import ./line { Contents, Line, Status }
 import ./physics { Physics }
-import ./tuner { Dial }
+import ./physics_panel { Panel, Request }
 import ./watch { Levels, Listing }
-
-// The physics panel, with the physics that it was opened on.
-pub data Panel { original: Physics, dial: Dial = :gravity }
 
 // While a level is open, the game and the physics that count are its own. They're copied back as it
 // closes.
-pub type Mode = choosing | tuning(Panel) | asking(Question) | in_level(App)
+pub type Mode = choosing | tuning(Panel<Physics>) | asking(Question) | in_level(App)
 
 pub table Question  | text: Str {
   overwrite_physics | overwrite_question
@@ -147,8 +144,15 @@ pub fn Overview.propose_physics(edit self, physics: Physics) {
   @physics = physics
 }
 
-pub fn Overview.turn_dial(edit self, dial: Dial, amount: Int) {
-  @physics = dial.turned(@physics, amount) else return @notice.add(dial.range_notice())
+pub fn Overview.serve_panel(edit self, request: Request) {
+  :tuning(panel) = @mode else return
+  match request {
+    :show(physics) => @physics = physics
+    :refuse(notice) => @notice = notice
+    :browse(step) => @choose(step)
+    :keep => @mode = :choosing
+    :cancel => (@physics, @mode) = (panel.original, :choosing)
+  }
 }
 
 pub fn Overview.shown_physics(self) -> Physics {

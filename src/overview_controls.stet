@@ -4,7 +4,7 @@ import extra/tui { Key, Mods }
 import ./controls { page }
 import ./document { Document }
 import ./game { Game }
-import ./overview { Overview, Panel, Question }
+import ./overview { Overview, Question }
 
 pub fn hint(overview: Overview) -> Str {
   match overview.mode {
@@ -58,7 +58,7 @@ pub fn press(edit overview: Overview, key: Key, mods: Mods) -> Bool {
       overview.take_back()
     }
     :choosing => press_choosing(edit overview, key)
-    :tuning(panel) => press_tuning(edit overview, key, mods, copy panel)
+    :tuning(_) => press_tuning(edit overview, key, mods)
     :asking(question) => answer(edit overview, question, key is :char('y'))
   }
 
@@ -84,15 +84,10 @@ fn press_choosing(edit overview: Overview, key: Key) {
   }
 }
 
-fn press_tuning(edit overview: Overview, key: Key, mods: Mods, panel: Panel) {
-  action = controls.panel_action(key, mods, panel.dial) else return
-  match action {
-    :choose_dial(step) => overview.mode = :tuning(Panel { ..panel, dial: panel.dial.stepped(step) })
-    :turn_dial(amount) => overview.turn_dial(panel.dial, amount)
-    :browse(step) => overview.choose(step)
-    :keep => overview.mode = :choosing
-    :cancel => (overview.physics, overview.mode) = (panel.original, :choosing)
-  }
+fn press_tuning(edit overview: Overview, key: Key, mods: Mods) {
+  :tuning(panel) = edit overview.mode else return
+  request = controls.press_in_panel(edit panel, overview.physics, key, mods) else return
+  overview.serve_panel(request)
 }
 
 fn answer(edit overview: Overview, question: Question, is_yes: Bool) {

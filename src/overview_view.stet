@@ -7,9 +7,9 @@ import ./line { Line }
 import ./looks
 import ./overview { Overview }
 import ./overview_controls
+import ./panel_view
 import ./physics { Physics }
 import ./status_view
-import ./tuner_view
 import ./view
 import ./watch { Watch }
 
@@ -35,7 +35,7 @@ pub fn show(edit overview: Overview) {
 
   // The panel goes below the table, which needs the whole width.
   if overview.mode is :tuning(panel) {
-    ui.panel("Physics", () => tuner_view.dials(overview.physics, panel.original, panel.dial))
+    ui.panel("Physics", () => panel_view.dials(overview.physics, panel.original, panel.dial))
   }
 
   status_line(overview)

@@ -4,14 +4,14 @@ import extra/tui { Run, Style }
 import ./app { App }
 import ./looks { Look }
 import ./network { Link }
+import ./panel_view
 import ./physics { Physics, ticks_per_second }
+import ./physics_panel { Dial }
 import ./playback { Playback }
 import ./survey { Survey }
-import ./tuner { Dial }
-import ./tuner_view
 
 pub fn header(app: App) {
-  warning = app.design.change.map(change => tuner_view.headline(change.losses))
+  warning = app.design.change.map(change => panel_view.headline(change.losses))
   name = if app.is_from_overview { app.document.name_in_folder() } else { app.document.name() }
   title(name, app.has_unsaved_work(), app.physics(), warning)
 }

@@ -8,9 +8,9 @@ import ./controls
 import ./help_view
 import ./looks
 import ./map_view
+import ./panel_view
 import ./physics { ticks_per_second }
 import ./status_view
-import ./tuner_view
 
 pub fn on_key(press: fn(Key, Mods) -> Bool) {
   ui.intercept_keys(event => {
@@ -36,7 +36,7 @@ pub fn draw(edit app: App) {
   ui.row(height: :fill, () => {
     if app.mode is :reading_help { return help_view.show() }
     ui.canvas((edit frame) => map_view.draw(edit frame, app))
-    if app.mode is :tuning(tuner) { tuner_view.show(app.design, tuner) }
+    if app.mode is :tuning(panel) { panel_view.show(app.design, panel.dial, app.finding_index) }
   })
 
   status_view.summary(app.survey())

@@ -364,6 +364,12 @@ test "turning a dial drops the chosen loss, and an edit drops the chosen link" {
   expect not screen.press("+").contains("→")
 }
 
+test "the panel opens with no loss chosen, whatever was chosen last time" {
+  var screen = open(step_up)
+  expect screen.press(weaken_jump + "\t\t\t\t").contains("Lost: ")
+  expect not screen.press("\r").contains("Lost: ") and not screen.press("g").contains("Lost: ")
+}
+
 test "Esc puts the physics back, and Enter keeps it as one step to undo" {
   var screen = open(step_up)
   _ = screen.press(weaken_jump + "\x1b")

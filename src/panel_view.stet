@@ -5,15 +5,15 @@ import ./design { Design }
 import ./looks
 import ./losses { Finding, Losses }
 import ./physics { Physics }
-import ./tuner { Dial, Tuner }
+import ./physics_panel { Dial }
 
-pub fn show(design: Design, tuner: Tuner) {
+pub fn show(design: Design, dial: Dial, finding_index: Size?) {
   ui.panel("Physics", width: :fixed(36), height: :fill, () => {
     now = design.world().physics
-    dials(now, design.change?.before.world().physics else now, tuner.dial)
+    dials(now, design.change?.before.world().physics else now, dial)
     ui.separator()
     if design.change is some(change) {
-      losses_list(change.losses, tuner.finding)
+      losses_list(change.losses, finding_index)
     } else {
       ui.text("Turn a dial to see what the change would lose.", style: looks.faint)
     }
