@@ -148,7 +148,7 @@ test "while the folder can't be listed, the lines stay, and the reason is given"
   io.rename("game", "elsewhere")
   overview.follow(scan())
   expect overview.lines.size == 3
-  expect overview.folder_problem == "The folder can't be read: no such file or folder."
+  expect overview.folder_problem == :missing
   io.rename("elsewhere", "game")
   overview.follow(scan())
   expect overview.folder_problem is none and overview.changed_files.is_empty()

@@ -3,6 +3,7 @@ import extra/term_ui as ui
 import extra/tui { Style }
 import ./backlog
 import ./figures { Figures }
+import ./game { Game }
 import ./line { Line }
 import ./looks
 import ./overview { Overview }
@@ -144,8 +145,20 @@ fn status_line(overview: Overview) {
 
 // The last key may have run into one of these, and said so already.
 fn problems_notice(overview: Overview) -> Text {
-  problems = [overview.folder_problem else "", overview.physics_problem() else ""]
+  folder_problem = overview.folder_problem.map(reason => "The folder can't be read: {reason}.")
+  problems = [folder_problem else "", physics_problem(overview.game) else ""]
   joined(problems.filter(problem => not overview.notice.contains(problem)))
+}
+
+// Why the physics on the screen can't follow game.physics.
+fn physics_problem(game: Game) -> Text? {
+  match game.found {
+    :unreadable(message) => message
+    :missing if game.is_gone() => "game.physics isn't there any more."
+    :held(_) if game.waiting() is not none =>
+      "game.physics has changed. Your unsaved physics stays."
+    else => none
+  }
 }
 
 fn joined(parts: [Text]) -> Text { parts.filter(part => not part.is_empty()).join("  ") }

@@ -339,6 +339,12 @@ test "a key that runs into a spoiled game.physics doesn't repeat the reason" {
   expect not screen.follow().contains("game.physics")
 }
 
+test "the status line says why the folder can't be listed" {
+  var screen = open()
+  io.rename("game", "elsewhere")
+  expect screen.follow().contains("The folder can't be read: no such file or folder.")
+}
+
 test "a question doesn't hide that game.physics is gone" {
   var screen = open()
   io.remove("game/game.physics")
