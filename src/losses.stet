@@ -86,7 +86,9 @@ fn unmatched_links(before: Network, after: Network) -> List<Link> {
     result.has(link) == (before.links.has(link) and not stands_in_for(after.links, link))
   }
 
-  before.links.filter(link => not after.links_from(link.from).any(other => other.covers(link)))
+  before.links.filter(
+    link => not after.links_from(link.from).any(other => other.covers(link.to, link.pickups))
+  )
 }
 
 // Returns the links whose buttons fail in this world, and those whose buttons work.

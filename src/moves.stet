@@ -106,13 +106,6 @@ pub fn Move.suits(self, world: World, from: Cell) -> Bool {
   is_open and has_floor == (@kind is :walk)
 }
 
-// The ways in which the move's change of buttons in the air can lag: -1 for early and 1 for late. A
-// hop lets go, and a drop turns back, as soon as it can.
-pub fn Move.lag_directions(self) -> List<Int> {
-  if @kind is :hop or (@kind is :drop and @reach == 0) { return [1] }
-  if @kind.while_rising is none { [] } else { [-1, 1] }
-}
-
 // What came of a move. `end` is none if the hero died.
 pub data Attempt { inputs: List<Input>, pickups: List<Cell>, end: Place? }
 
@@ -128,10 +121,15 @@ spec fn lists_what_is_collected(
   }
 }
 
-// Plays a move from rest. `slip` mistimes it by so many ticks, as a player might: the takeoff and
-// the point where the steering stops are both that much later, or earlier if it's negative. `lag`
-// does the same for letting go of a hop, or for a turn in the air.
-pub fn attempt(world: World, from: Cell, move: Move, slip: Int = 0, lag: Int = 0) -> Attempt {
+// Plays a move from rest. The delays mistime it by so many ticks, as a player might, and
+// timing.stet says what each is.
+pub fn attempt(
+  world: World,
+  from: Cell,
+  move: Move,
+  takeoff_delay: Int = 0,
+  turn_delay: Int = 0,
+) -> Attempt {
   claim if result.end is some(place) { is_at(after(world, Hero.at(from), result.inputs), place) }
   claim if is_standing_spot(world.level, from) and result.end is some(:spot(cell)) {
     is_standing_spot(world.level, cell)
@@ -139,8 +137,8 @@ pub fn attempt(world: World, from: Cell, move: Move, slip: Int = 0, lag: Int = 0
 
   claim lists_what_is_collected(result.pickups, world, from, result.inputs)
 
-  var pilot = Pilot.new(world, from, move, slip)
-  if lag != 0 { pilot.delay(world, from, lag) }
+  var pilot = Pilot.new(world, from, move, takeoff_delay)
+  if turn_delay != 0 { pilot.delay_turn(world, from, turn_delay) }
   var hero = Hero.at(from), inputs = List<Input>(), pickups = List<Cell>()
   while pilot.input(world, hero, inputs.size) is some(input) {
     invariant hero == after(world, Hero.at(from), inputs)
@@ -156,43 +154,6 @@ pub fn attempt(world: World, from: Cell, move: Move, slip: Int = 0, lag: Int = 0
   Attempt { inputs, pickups, end: place_of(hero) }
 }
 
-// Where a move's last hold of left or right is let go, at tick `end`. `earliest` is the first tick
-// that's worth trying instead, and `hero` is the hero just before it.
-pub type Release { direction: Int, end: Int, earliest: Int, hero: Hero }
-
-// Returns none if these buttons never hold left or right.
-pub fn Release.find(world: World, from: Cell, inputs: [Input], max_lead: Int) -> Release? {
-  last = try inputs.find_last_where(input => input.direction != 0)
-  direction = inputs[last].direction
-  first = (inputs[..last].find_last_where(input => input.direction != direction) else -1) + 1
-  earliest = max(first, last + 1 - max_lead)
-  var hero = Hero.at(from)
-  for input in inputs[..earliest] { hero = world.step(hero, input) }
-  Release { direction, end: last + 1, earliest, hero }
-}
-
-// Where the hero comes to rest if it lets go `lag` ticks late, or early if that's negative, with
-// the other buttons unchanged. The hold goes on even after a landing. Returns none if the hero
-// dies, or if that's too early.
-pub fn Release.end_with_lag(self, world: World, inputs: [Input], lag: Int) -> Place? {
-  if @end + lag < @earliest { return none }
-
-  // A move lasts a tick at least, which is all that a spring needs.
-  last_jump = inputs.find_last_where(input => input.holds_jump) else 0
-  var hero = @hero
-  for tick in @earliest..max(@end + lag, last_jump + 1) {
-    holds_jump = tick < inputs.size and inputs[tick].holds_jump
-    hero = world.step(hero, buttons(if tick < @end + lag { @direction } else { 0 }, holds_jump))
-  }
-
-  while not hero.is_over() and not is_at_rest(world, hero) { hero = world.step(hero, :wait) }
-  place_of(hero)
-}
-
-fn is_at_rest(world: World, hero: Hero) -> Bool {
-  hero == Hero.at(hero.cell()) and world.footing(hero) is not none
-}
-
 // A hero takes nothing in the tick that it dies.
 fn take_pickups(world: World, hero: Hero, edit pickups: List<Cell>) {
   claim every cell: Cell {
@@ -206,7 +167,7 @@ fn take_pickups(world: World, hero: Hero, edit pickups: List<Cell>) {
   }
 }
 
-fn place_of(hero: Hero) -> Place? {
+pub fn place_of(hero: Hero) -> Place? {
   if hero.phase is :finished { return :exit }
   if hero == Hero.at(hero.cell()) { :spot(hero.cell()) } else { none }
 }
@@ -223,7 +184,7 @@ type Pilot {
   turn_tick: Int? = none,
 }
 
-fn Pilot.new(world: World, from: Cell, move: Move, slip: Int) -> Pilot {
+fn Pilot.new(world: World, from: Cell, move: Move, takeoff_delay: Int) -> Pilot {
   speed = world.physics.speed
   direction = move.side.direction
   edge = tile_size / 2 + hero_half_width
@@ -234,11 +195,11 @@ fn Pilot.new(world: World, from: Cell, move: Move, slip: Int) -> Pilot {
     :off_edge => (edge - 1) / speed + 1
   }
 
-  origin = middle_of(from.column) + slip * speed * direction
+  origin = middle_of(from.column) + takeoff_delay * speed * direction
   Pilot {
     move,
     run_up_ticks: if move.kind.takeoff is :tap | :held {
-      run_up_ticks + slip
+      run_up_ticks + takeoff_delay
     } else {
       run_up_ticks
     },
@@ -249,11 +210,11 @@ fn Pilot.new(world: World, from: Cell, move: Move, slip: Int) -> Pilot {
   }
 }
 
-fn Pilot.delay(edit self, world: World, from: Cell, lag: Int) {
+fn Pilot.delay_turn(edit self, world: World, from: Cell, turn_delay: Int) {
   match @move.kind.takeoff {
-    :tap => @tap_ticks += lag
-    :on_foot => @run_up_ticks += lag
-    :held | :spring => @turn_tick = @ticks_to_top(world, from) + lag
+    :tap => @tap_ticks += turn_delay
+    :on_foot => @run_up_ticks += turn_delay
+    :held | :spring => @turn_tick = @ticks_to_top(world, from) + turn_delay
   }
 }
 
@@ -297,7 +258,7 @@ fn Pilot.input(self, world: World, hero: Hero, tick: Int) -> Input? {
   })
 }
 
-fn buttons(direction: Int, holds_jump: Bool) -> Input {
+pub fn buttons(direction: Int, holds_jump: Bool) -> Input {
   if direction == 0 {
     return if holds_jump { :jump } else { :wait }
   }

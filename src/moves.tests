@@ -1,9 +1,9 @@
 import ./physics { Physics }
 import ./samples { Sketch, at, outdoors }
 
-fn end_of(picture: [Text], kind: Kind, reach: Int?, slip: Int = 0) -> Place? {
+fn end_of(picture: [Text], kind: Kind, reach: Int?, takeoff_delay: Int = 0) -> Place? {
   world = outdoors(picture)
-  attempt(world, world.level.start, Move { kind, side: :right, reach }, slip).end
+  attempt(world, world.level.start, Move { kind, side: :right, reach }, takeoff_delay).end
 }
 
 test "a jump lands on the column that it aims for" {
@@ -58,23 +58,24 @@ test "a leap from the edge clears a gap that a standing jump doesn't" {
 }
 
 test "a leap that's a tick late runs off the edge" {
-  expect end_of(["S.......E", "#.....###"], :leap, none, slip: 1) is none
+  expect end_of(["S.......E", "#.....###"], :leap, none, takeoff_delay: 1) is none
 }
 
-test "a slip shifts the takeoff and the landing by that many ticks of running" {
+test "a delayed takeoff shifts the whole flight by that many ticks of running" {
   world = outdoors([".....S.....E", "############"])
   move = Move { kind: each(Kind.jump, :leap, :hop, :climb), side: each(Side.all), reach: 2 }
-  slip = each(-2, -1, 1, 2)
-  shift = slip * world.physics.speed * move.side.direction
+  takeoff_delay = each(-2, -1, 1, 2)
+  shift = takeoff_delay * world.physics.speed * move.side.direction
   on_time = flight(world, move, 0)
   expect not on_time.is_empty()
-  expect flight(world, move, slip) == on_time.map(hero => Hero { ..hero, x: hero.x + shift })
+  expect flight(world, move, takeoff_delay)
+    == on_time.map(hero => Hero { ..hero, x: hero.x + shift })
 }
 
 // The ticks of a move from the start in which the hero is above the floor.
-fn flight(world: World, move: Move, slip: Int) -> List<Hero> {
+fn flight(world: World, move: Move, takeoff_delay: Int) -> List<Hero> {
   start = Hero.at(world.level.start)
-  inputs = attempt(world, world.level.start, move, slip).inputs
+  inputs = attempt(world, world.level.start, move, takeoff_delay).inputs
   world.replay(start, inputs).filter(hero => hero.y > start.y)
 }
 

@@ -1,14 +1,11 @@
 // Tries every move from every standing spot, and keeps those that work as links.
 import ./ledges { Ledge, is_standing_spot }
 import ./level { Cell, Level }
-import ./moves { Attempt, Move, Place, Release, is_at }
+import ./moves { Attempt, Move, Place, is_at }
 import ./physics { Hero, Input, World, after, collects }
+import ./timing { comfortable_window }
 
-// A player who has this many ticks for each of a move's buttons has room for error.
-pub const comfortable_window = 4
-
-// A move that works. `window` is how many timings in a row get to the same ledge, counted no
-// further than `comfortable_window`.
+// A move that works. `window` is the room for error that it leaves, in ticks.
 pub data Link {
   from: Cell,
   to: Place,
@@ -20,9 +17,9 @@ pub data Link {
 
 pub fn Link.is_tight(self) -> Bool { @window < comfortable_window }
 
-// Of two links from one spot, this one has the other's end and takes all of its pickups.
-pub fn Link.covers(self, other: Link) -> Bool {
-  @to == other.to and other.pickups.all(pickup => @pickups.has(pickup))
+// The link does as much as a move from its spot that ends there with these pickups.
+pub fn Link.covers(self, to: Place, pickups: [Cell]) -> Bool {
+  @to == to and pickups.all(pickup => @pickups.has(pickup))
 }
 
 // Replayed from rest, the link's buttons take the hero to its end, and collect its pickups.
@@ -164,77 +161,31 @@ fn explore(
     }
 
     if to == :spot(from) and tried.pickups.is_empty() { continue }
-    var link = Link {
-      from,
-      to,
-      move,
-      inputs: tried.inputs,
-      pickups: tried.pickups,
-      window: comfortable_window,
-    }
+    rival_window = widest_window(links, to, tried.pickups)
+    window = timing.measure_window(world, from, move, tried, rival_window, end => {
+      share_ledge(ledge_by_spot, end, to)
+    }) else continue
 
-    link.measure_window(world, ledge_by_spot, links)
-    if links.any(kept => kept.is_as_good_as(link)) { continue }
-    links.retain(kept => not (link.window > kept.window and link.is_as_good_as(kept)))
+    link = Link { from, to, move, inputs: tried.inputs, pickups: tried.pickups, window }
+    links.retain(kept => not (window > kept.window and link.covers(kept.to, kept.pickups)))
     links.push(link)
   }
 
   links
 }
 
-fn Link.is_as_good_as(self, other: Link) -> Bool { @window >= other.window and @covers(other) }
-
-// What a player has to time, with the quickest to measure first. A `turn` is any change of buttons
-// that the move makes on purpose in the air.
-type Timing = letting_go | takeoff | turn
-
-// A move is as hard as the hardest of its timings. Measuring stops early if it's no easier than one
-// of the links that are kept, since it's then dropped.
-fn Link.measure_window(edit self, world: World, ledge_by_spot: Map<Cell, Ledge>, kept: [Link]) {
-  // There's nothing to time if the hero might as well walk.
-  if @pickups.is_empty() and share_ledge(ledge_by_spot, :spot(@from), @to) { return }
-  for timing in Timing.all {
-    if kept.any(other => other.is_as_good_as(self)) { return }
-    @window = match timing {
-      :letting_go => {
-        release = Release.find(world, @from, @inputs, comfortable_window - 1) else continue
-        @count_timings(ledge_by_spot, [-1, 1], lag => release.end_with_lag(world, @inputs, lag))
-      }
-      :takeoff =>
-        @count_timings(ledge_by_spot, [-1, 1], slip => moves.attempt(world, @from, @move, slip).end)
-      :turn => {
-        directions = @move.lag_directions()
-        if directions.is_empty() { continue }
-        @count_timings(
-          ledge_by_spot,
-          directions,
-          lag => moves.attempt(world, @from, @move, 0, lag).end,
-        )
-      }
-    }
-  }
-}
-
-// Counts the right timing, and those in each direction from it that get to the link's ledge, up to
-// the first miss. It counts no further than the link's window so far.
-fn Link.count_timings(
-  self,
-  ledge_by_spot: Map<Cell, Ledge>,
-  directions: [Int],
-  end_when_late_by: fn(Int) -> Place?,
-) -> Int {
-  var count = 1
-  for direction in directions {
-    var ticks = direction
-    while count < @window
-        and end_when_late_by(ticks) is some(end)
-        and share_ledge(ledge_by_spot, end, @to) {
-      count += 1
-      ticks += direction
-    }
+// The widest window among the links that get there with these pickups, if any does.
+fn widest_window(links: [Link], to: Place, pickups: [Cell]) -> Int? {
+  claim if result is not none {
+    any link in links { link.covers(to, pickups) }
   }
 
-  count
+  var widest: Int? = none
+  for link in links {
+    if link.covers(to, pickups) { widest = max(link.window, widest else link.window) }
+  }
+
+  widest
 }
 
 fn share_ledge(ledge_by_spot: Map<Cell, Ledge>, a: Place, b: Place) -> Bool {
