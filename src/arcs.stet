@@ -1,8 +1,8 @@
-// Chooses the arcs that are drawn over the level. Each is a replay of a move's buttons, so the line
+// Chooses the arcs that are drawn over the level. Each is a replay of a move's buttons, so what's
 // on the screen is the path that the hero takes.
 import extra/tui { Style }
 import ./app { App }
-import ./dots { Line }
+import ./dots { Stroke }
 import ./ledges { Ledge }
 import ./level { Cell }
 import ./looks
@@ -14,13 +14,13 @@ import ./survey { Survey }
 // How much of its path a hero who's being replayed leaves behind.
 const tail_ticks = 90
 
-// A line is solid only if the hero can follow it to a safe end, under the present physics.
-pub data Arc { trail: List<Hero>, line: Line, style: Style }
+// An arc is solid only if the hero can follow it to a safe end, under the present physics.
+pub data Arc { trail: List<Hero>, stroke: Stroke, style: Style }
 
 fn Arc.dotted(world: World, from: Cell, inputs: [Input], style: Style) -> Arc {
   proved require is_in_open(world.level, from)
 
-  Arc { trail: world.replay(Hero.at(from), inputs), line: :dotted, style }
+  Arc { trail: world.replay(Hero.at(from), inputs), stroke: :dotted, style }
 }
 
 // The arc is the hero's path under the link's buttons, and gets to the link's end.
@@ -37,7 +37,7 @@ fn Arc.solid(world: World, link: Link, style: Style) -> Arc {
 
   claim follows(result, world, link)
 
-  Arc { trail: world.replay(Hero.at(link.from), link.inputs), line: :solid, style }
+  Arc { trail: world.replay(Hero.at(link.from), link.inputs), stroke: :solid, style }
 }
 
 // Later arcs are drawn over earlier ones.
@@ -45,7 +45,7 @@ pub fn to_draw(app: App) -> List<Arc> {
   // **Every jump that's shown as possible works.**
   claim if app.mode is not :playing(_) {
     every arc in result {
-      arc.line is :dotted
+      arc.stroke is :dotted
         or (any link in app.design.survey.network.links {
           follows(arc, app.design.survey.network.world, link)
         })
@@ -60,7 +60,7 @@ pub fn to_draw(app: App) -> List<Arc> {
     return [
       Arc {
         trail: copy playback.path().last_items(tail_ticks),
-        line: :solid,
+        stroke: :solid,
         style: looks.possible,
       },
     ]

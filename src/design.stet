@@ -5,7 +5,7 @@ import ./losses { Losses, lists_what_is_spoiled, lists_what_is_unmatched }
 import ./physics { Physics, World }
 import ./survey { Survey }
 
-// The latest change to the physics. `before` is the level as it is now, under the earlier physics.
+// The latest change to the physics. `before` is the level as it is now, under the baseline.
 pub data Change { before: Frozen<Survey>, losses: Losses }
 
 pub type Design { pub readonly survey: Frozen<Survey>, pub readonly change: Frozen<Change>? }
@@ -49,24 +49,23 @@ pub fn Design.with_physics(self, physics: Physics) -> Design {
 }
 
 // All that it takes to make a Design again, which is far smaller than the Design.
-pub data Recipe { world: World, earlier_physics: Physics? = none }
+pub data Recipe { world: World, baseline: Physics? = none }
 
 pub spec fn describes(recipe: Recipe, design: Design) -> Bool {
-  recipe.world == design.survey.network.world and recipe.earlier_physics == baseline(design)
+  recipe.world == design.survey.network.world and recipe.baseline == baseline(design)
 }
 
 pub fn Design.recipe(self) -> Recipe {
   claim describes(result, self)
 
-  Recipe { world: @world(), earlier_physics: @change.map(change => change.before.world().physics) }
+  Recipe { world: @world(), baseline: @change.map(change => change.before.world().physics) }
 }
 
 pub fn Design.from_recipe(recipe: Recipe) -> Design {
   claim describes(recipe, result)
 
-  earlier = recipe.earlier_physics else return Design.new(recipe.world)
-  Design.new(World { level: recipe.world.level, physics: earlier })
-    .with_physics(recipe.world.physics)
+  physics = recipe.baseline else return Design.new(recipe.world)
+  Design.new(World { level: recipe.world.level, physics }).with_physics(recipe.world.physics)
 }
 
 // The losses are worked out again for the edited level, so they shrink as the designer mends it.
@@ -86,7 +85,7 @@ pub spec fn restores(version: Recipe, left: Design, design: Design) -> Bool {
   physics = left.survey.network.world.physics
   design.survey.network.world == version.world
     and baseline(design)
-      == if version.world.physics == physics { version.earlier_physics } else { some(physics) }
+      == if version.world.physics == physics { version.baseline } else { some(physics) }
 }
 
 pub fn Design.restored(self, version: Recipe) -> Design {

@@ -25,15 +25,15 @@ pub fn Mark.text(self) -> Text {
 // The bit for each dot, by its height and then its side.
 const bits: [[u8; 2]; 4] = [[0x40, 0x80], [0x04, 0x20], [0x02, 0x10], [0x01, 0x08]]
 
-pub type Line = solid | dotted
+pub type Stroke = solid | dotted
 
 // Adds the line that the middle of the hero's body follows. A character has only one color, so it
 // replaces any dots of another.
-pub fn plot(edit marks: Map<Position, Mark>, trail: [Hero], line: Line, style: Style) {
+pub fn plot(edit marks: Map<Position, Mark>, trail: [Hero], stroke: Stroke, style: Style) {
   var dotted = Set<Dot>()
   for tick in 1..trail.size {
     (from, to) = (trail[tick - 1], trail[tick])
-    match line {
+    match stroke {
       // Dots that touched would look like a solid line.
       :dotted => {
         dot = Dot.at(to.x, to.y)

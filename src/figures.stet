@@ -33,7 +33,7 @@ pub fn Figures.of(design: Design) -> Figures {
     safe_pickups: pickups.count(pickup => design.survey.verdict(pickup) is :safe),
     pickups: pickups.size,
     lost_links: if design.change is some(change) { change.losses.lost.links.size } else { 0 },
-    new_problems: if design.change is some(change) { change.losses.consequence_count() } else { 0 },
+    new_problems: if design.change is some(change) { change.losses.new_problem_count() } else { 0 },
   }
 }
 

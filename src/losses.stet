@@ -135,19 +135,19 @@ pub type Finding =
   | working_link(link: Link, is_severed: Bool)
 
 pub fn Losses.finding_count(self) -> Int { @first_working_index() + @working.links.size }
-pub fn Losses.first_working_index(self) -> Int { @consequence_count() + @lost.links.size }
-pub fn Losses.consequence_count(self) -> Int { @consequences().size }
+pub fn Losses.first_working_index(self) -> Int { @new_problem_count() + @lost.links.size }
+pub fn Losses.new_problem_count(self) -> Int { @new_problems().size }
 
-// The list has the consequences first, then every lost link, and then those that still work.
+// The list has the new problems first, then every lost link, and then those that still work.
 pub fn Losses.finding(self, index: Size) -> Finding {
   require index < @finding_count()
 
   claim if result is :lost_link(link, _) { @lost.links.has(link) }
   claim if result is :working_link(link, _) { @working.links.has(link) }
 
-  consequences = @consequences()
-  if index < consequences.size { return consequences[index] }
-  lost_index = index - consequences.size
+  new_problems = @new_problems()
+  if index < new_problems.size { return new_problems[index] }
+  lost_index = index - new_problems.size
   if lost_index < @lost.links.size {
     return :lost_link(@lost.links[lost_index], lost_index < @lost.severed_count)
   }
@@ -156,7 +156,8 @@ pub fn Losses.finding(self, index: Size) -> Finding {
   :working_link(@working.links[working_index], working_index < @working.severed_count)
 }
 
-fn Losses.consequences(self) -> List<Finding> {
+// What the change has spoiled, apart from links.
+fn Losses.new_problems(self) -> List<Finding> {
   exit: List<Finding> = if @is_exit_lost { [:exit] } else { [] }
   exit
     + @out_of_reach.map(ledge => Finding.out_of_reach(ledge))

@@ -93,7 +93,7 @@ fn draw_hero(edit frame: Frame, camera: Camera, hero: Hero) {
 // Arcs pass behind everything else.
 fn draw_arcs(edit frame: Frame, camera: Camera, app: App, shown: [Arc]) {
   var marks = Map<Position, Mark>()
-  for arc in shown { dots.plot(edit marks, arc.trail, arc.line, arc.style) }
+  for arc in shown { dots.plot(edit marks, arc.trail, arc.stroke, arc.style) }
   for position, mark in marks {
     cell = Cell { column: position.column.floor_div(tile_columns), row: position.row }
     if look_of(app, cell) == looks.nothing {

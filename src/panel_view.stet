@@ -20,16 +20,21 @@ pub fn show(design: Design, dial: Dial, finding_index: Size?) {
   })
 }
 
-pub fn dials(now: Physics, before: Physics, chosen: Dial) {
+pub fn dials(now: Physics, baseline: Physics, chosen: Dial) {
   for dial in Dial.all {
     text = " {dial.name.pad_end(8)}{"{dial.value(now)}".pad_start(3)} "
-    was = if dial.value(before) == dial.value(now) { "" } else { " (was {dial.value(before)}) " }
+    was = if dial.value(baseline) == dial.value(now) {
+      ""
+    } else {
+      " (was {dial.value(baseline)}) "
+    }
+
     ui.label(text + was, style: Style { reverse: dial == chosen })
   }
 }
 
 fn losses_list(losses: Losses, selected: Size?) {
-  is_harmless = losses.lost.links.is_empty() and losses.consequence_count() == 0
+  is_harmless = losses.lost.links.is_empty() and losses.new_problem_count() == 0
   ui.label(headline(losses), style: if is_harmless { looks.good } else { looks.strong })
   if losses.lost.severed_count + losses.working.severed_count > 0 {
     ui.label("× no other jump joins those ledges", style: looks.faint)
@@ -54,7 +59,7 @@ fn losses_list(losses: Losses, selected: Size?) {
 
 // The top line of a standard terminal may have only 15 columns left for this.
 pub fn headline(losses: Losses) -> Text {
-  (lost, problems) = (losses.lost.links.size, losses.consequence_count())
+  (lost, problems) = (losses.lost.links.size, losses.new_problem_count())
   if lost > 0 { return "{lost.with_noun("link", "links")} lost" }
   if problems > 0 { problems.with_noun("new problem", "new problems") } else { "No link is lost" }
 }

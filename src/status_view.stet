@@ -75,7 +75,7 @@ pub fn cursor_line(app: App) {
   if app.chosen_link() is some(link) { return ui.label(describe_link(link)) }
   match app.chosen_finding() {
     some(:lost_link(link, _)) => return ui.label("Lost: {describe_link(link)}")
-    // Its window was measured under the earlier physics, so it's left out.
+    // Its window was measured under the baseline, so it's left out.
     some(:working_link(link, _)) => return ui.label("Still works: {describe_move(link)}")
     else => {}
   }

@@ -242,7 +242,7 @@ test "a lost link is dotted along the path that it had, and marked if nothing st
     some(:lost_link(link, is_severed)) = screen.app().chosen_finding() else continue
     expect text.contains("{if is_severed { "×" } else { " " }} {link.from}→{link.to} ")
     drawn = arcs.to_draw(screen.app())
-    expect drawn.all(arc => arc.line is :dotted)
+    expect drawn.all(arc => arc.stroke is :dotted)
     last = drawn.last()?.trail.last() else panic("nothing is drawn")
     expect match link.to {
       :spot(cell) => last == physics.Hero.at(cell)
@@ -318,7 +318,7 @@ test "the chosen link is said to still work, and drawn along the path that its b
       path.push(screen.app().design.world().step(path[tick], input))
     }
 
-    expect arcs.to_draw(screen.app()).map(arc => (arc.line, arc.trail)) == [(:solid, path)]
+    expect arcs.to_draw(screen.app()).map(arc => (arc.stroke, arc.trail)) == [(:solid, path)]
     expect screen.arc_colors() == Set.of([tui.Color.numbered(244)])
   }
 
@@ -512,7 +512,7 @@ test "every solid arc ends at rest or in the exit, from any spot" (sketch: Sketc
   var screen = open(sketch.level().picture())
   for spot in screen.app().survey().network.ledges.flat_map(ledge => ledge.spots()) {
     screen.app().anchor = spot
-    for arc in arcs.to_draw(screen.app()).filter(arc => arc.line is :solid) {
+    for arc in arcs.to_draw(screen.app()).filter(arc => arc.stroke is :solid) {
       last = arc.trail[arc.trail.size - 1]
       expect last.phase is :finished or last == physics.Hero.at(last.cell())
     }
