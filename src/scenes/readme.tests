@@ -1,0 +1,68 @@
+// Follows README.md's examples, and looks for each line that it quotes, there and on the screen.
+import server/scenarios { HostProcess, read_file, start_command }
+import ../main { with_machine }
+import ../samples { quarry_file }
+import ./helpers { press, quit, screen, start, table_of }
+
+const readme: [u8] = embed "../../README.md"
+
+const right = "\x1b[C"
+const down = "\x1b[B"
+const escape = "\x1b"
+
+fn with_sample(scene: fn()) { with_machine([("levels/quarry.json", quarry_file)], scene) }
+
+fn is_quoted(line: Str) -> Bool { readme.contains("\n    {line}\n") }
+
+fn arguments_of_example(arguments: Str) -> Str {
+  expect is_quoted("tmp/main {arguments}")
+  arguments
+}
+
+fn press_as_shown(editor: HostProcess, keys: Str, lines: [Str]) {
+  editor.type_text(keys)
+  for line in lines {
+    press(editor, "", line)
+    expect is_quoted(line)
+  }
+}
+
+test "the first look at the quarry goes as README.md says" with scenarios {
+  with_sample(() => {
+    editor = start(arguments_of_example("levels/quarry.json"))
+    press_as_shown(editor, "", [
+      "Exit in 13.2 s, 2 tight jumps  17/18 ledges reached  1 pit  3/5 pickups safe",
+    ])
+
+    press(editor, "p", "Tick ")
+    press(editor, escape, "1,5 start")
+    press_as_shown(editor, "g" + right + right, [
+      "No route to the exit  9/18 ledges reached  1 pit  0/5 pickups safe",
+      "16 links lost",
+      "× no other jump joins those ledges",
+      "the exit is out of reach",
+      "ledge 33-37,5 is out of reach",
+    ])
+
+    press_as_shown(editor, "\t".repeat(13), [
+      "Lost: 27,5 → 33,5: leap 6 right, tight: a window of 3 ticks",
+    ])
+
+    press_as_shown(editor, "\r" + right + down + "1", [
+      "No route to the exit  11/18 ledges reached  1 pit  0/5 pickups safe",
+    ])
+    quit(editor, "qy")
+    expect read_file("levels/quarry.json") == quarry_file.utf8()
+  })
+}
+
+test "README.md's other examples open a new level, the panel and the overview" with scenarios {
+  with_sample(() => {
+    press(start(arguments_of_example("mine.json")), "", "1,1 start")
+    press(start(arguments_of_example("levels/quarry.json --gravity 44")), "", "44  (was 40)")
+    overview = start_command(arguments_of_example("levels --gravity 44"), has_terminal: true)
+    _ = table_of(overview)
+    expect is_quoted(screen(overview).lines()[..4].map(line => line.trim_end()).join("\n    "))
+    press(overview, each("\r", escape), "Enter open")
+  })
+}
