@@ -87,9 +87,9 @@ A name that doesn't exist yet starts a new level. The options `--gravity`, `--sp
 | Gray solid arc | The path that an old link's buttons take now, if they still work |
 | Dotted arc | A gray guide that may not land, or in magenta, a link that's lost |
 
-The editor asks before it drops unsaved work, or overwrites what a teammate has saved. Ctrl-C and
-signals don't ask. They rescue your work to a new file in `jumpreach-unsaved`, in the working
-folder, or print it if that fails.
+`q` asks before it drops unsaved work, and `s` asks before it overwrites what a teammate has saved.
+Ctrl-C and signals don't ask. They rescue your work to a new file in `jumpreach-unsaved`, in the
+working folder, or print it if that fails.
 
 The whole level is surveyed again at each edit. That takes about 0.06 s for 200 by 30 tiles and 2 s
 for 1,000 by 200, and twice that while a change's losses are shown.

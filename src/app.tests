@@ -1,4 +1,4 @@
-// Compares the editor with a plain model of NOTES.md's rules on changes, undo and unsaved work.
+// Compares the editor with a plain model of the rules on changes, undo and unsaved work.
 import io
 import system { FakeDisk }
 import ./level_file
