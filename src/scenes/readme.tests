@@ -1,4 +1,5 @@
 // Follows README.md's examples, and looks for each line that it quotes, there and on the screen.
+// Also checks that its lists are laid out as lists.
 import server/scenarios { HostProcess, read_file, start_command }
 import ../main { with_machine }
 import ../samples { quarry_file }
@@ -65,4 +66,29 @@ test "README.md's other examples open a new level, the panel and the overview" w
     expect is_quoted(screen(overview).lines()[..4].map(line => line.trim_end()).join("\n    "))
     press(overview, each("\r", escape), "Enter open")
   })
+}
+
+fn is_step_number(word: Str) -> Bool {
+  word.strip_suffix(".") is some(digits) and digits.to_u64() is not none
+}
+
+test "README.md gives the five steps of a tick as five items" {
+  text = readme.utf8() else panic("README.md isn't UTF-8")
+  (_, some(rest)) = text.cut_text("In each tick:\n\n") else panic("no steps follow a blank line")
+  lines = rest.cut_text("\n## ").0.lines()
+  steps = lines.filter(line => is_step_number(line.cut(' ').0))
+  beginnings = [
+    "1. Left or right moves it",
+    "2. Jump, on the ground",
+    "3. In any other tick",
+    "4. It moves sideways",
+    "5. It dies",
+  ]
+
+  expect steps.size == 5
+  for index, step in steps { expect step.starts_with(beginnings[index]) }
+
+  // A step's other lines are indented under its words, and step 5's number is apart from the 0.
+  expect lines.all(line => steps.has(line) or line.starts_with("   "))
+  expect rest.contains("sets the upward speed to 0.\n5. ")
 }
