@@ -1,11 +1,12 @@
 // Follows README.md's examples, and looks for each line that it quotes, there and on the screen.
-// Also checks that its lists are laid out as lists.
+// Also checks that the lists in README.md and NOTES.md are laid out as lists.
 import server/scenarios { HostProcess, read_file, start_command }
 import ../main { with_machine }
 import ../samples { quarry_file }
 import ./helpers { press, quit, screen, start, table_of }
 
 const readme: [u8] = embed "../../README.md"
+const notes: [u8] = embed "../../NOTES.md"
 
 const right = "\x1b[C"
 const down = "\x1b[B"
@@ -68,7 +69,7 @@ test "README.md's other examples open a new level, the panel and the overview" w
   })
 }
 
-fn is_step_number(word: Str) -> Bool {
+fn is_item_number(word: Str) -> Bool {
   word.strip_suffix(".") is some(digits) and digits.to_u64() is not none
 }
 
@@ -76,7 +77,7 @@ test "README.md gives the five steps of a tick as five items" {
   text = readme.utf8() else panic("README.md isn't UTF-8")
   (_, some(rest)) = text.cut_text("In each tick:\n\n") else panic("no steps follow a blank line")
   lines = rest.cut_text("\n## ").0.lines()
-  steps = lines.filter(line => is_step_number(line.cut(' ').0))
+  steps = lines.filter(line => is_item_number(line.cut(' ').0))
   beginnings = [
     "1. Left or right moves it",
     "2. Jump, on the ground",
@@ -91,4 +92,25 @@ test "README.md gives the five steps of a tick as five items" {
   // A step's other lines are indented under its words, and step 5's number is apart from the 0.
   expect lines.all(line => steps.has(line) or line.starts_with("   "))
   expect rest.contains("sets the upward speed to 0.\n5. ")
+}
+
+// A number or a dash that follows a sentence or a colon begins an item. A figure that ends a
+// sentence, as in "from 40 to 44. The", follows an ordinary word.
+fn has_buried_item(line: Str) -> Bool {
+  var follows_sentence = false
+  for word in line.words() {
+    if follows_sentence and (word == "-" or is_item_number(word)) { return true }
+    follows_sentence = word.ends_with(".") or word.ends_with(":")
+  }
+
+  false
+}
+
+expect has_buried_item("sets the upward speed to 0. 5. It dies")
+expect has_buried_item("It has two limits: - Each pickup")
+expect not has_buried_item("1. Turn gravity from 40 to 44. The ledges")
+
+test "no item of a list in README.md or NOTES.md begins in the middle of a line" {
+  page = each(readme, notes).utf8() else panic("it isn't UTF-8")
+  expect page.lines().filter(has_buried_item) == []
 }
