@@ -148,14 +148,15 @@ when its upward speed is 0 and a platform or a spring is right under it. The til
 is the one under its middle, or else the one under its toes. In each tick:
 
 1. Left or right moves it by `speed`, on the ground or in the air. If it's on the ground with no
-button held, it steps toward the middle of the tile that holds it up, by `speed` at most. 2. Jump,
-on the ground, sets its upward speed to `jump`. A spring ignores the buttons until it has drawn the
-hero to its middle in the same way, and then sets that speed to `spring`. 3. In any other tick,
-`gravity` is taken from the upward speed, down to -900. If jump is let go while the hero is rising
-from one, that speed is halved first. 4. It moves sideways and then up or down, and stops against
-platforms, springs, and the level's sides and top. Hitting a floor or a ceiling sets the upward
-speed to 0. 5. It dies if it touches the lower half of a tile of spikes, or falls out of the bottom.
-Otherwise it takes any pickup that it touches, and touching the exit ends the level.
+   button held, it steps toward the middle of the tile that holds it up, by `speed` at most.
+2. Jump, on the ground, sets its upward speed to `jump`. A spring ignores the buttons until it has
+   drawn the hero to its middle in the same way, and then sets that speed to `spring`.
+3. In any other tick, `gravity` is taken from the upward speed, down to -900. If jump is let go
+   while the hero is rising from one, that speed is halved first.
+4. It moves sideways and then up or down, and stops against platforms, springs, and the level's
+   sides and top. Hitting a floor or a ceiling sets the upward speed to 0.
+5. It dies if it touches the lower half of a tile of spikes, or falls out of the bottom. Otherwise
+   it takes any pickup that it touches, and touching the exit ends the level.
 
 ## What's proved
 Everything in this section is proved. The proofs take the editor's own physics as given, and they
